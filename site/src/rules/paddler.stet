@@ -1,0 +1,35 @@
+// Who is in the squad, and which sides of the boat they can paddle.
+
+pub type PaddlerId = distinct Int
+
+pub table Side | label: Str {
+  left         | "Left"
+  right        | "Right"
+}
+
+pub table Sides | label: Str {
+  left_only     | "Left"
+  either        | "Either"
+  right_only    | "Right"
+}
+
+pub data Paddler {
+  key id: PaddlerId,
+  name: Text,
+  sides: Sides,
+  // Someone who's away can still be selected for the race, but can't be tried at the next practice.
+  is_away: Bool = false,
+  // Someone who has left is never selected. Their pieces still say something about the others.
+  has_left: Bool = false,
+}
+
+pub fn Paddler.can_paddle(self, side: Side) -> Bool {
+  claim if @sides == :left_only { result == (side == :left) }
+  claim if @sides == :right_only { result == (side == :right) }
+  claim if @sides == :either { result }
+
+  match side {
+    :left => @sides != :right_only
+    :right => @sides != :left_only
+  }
+}
