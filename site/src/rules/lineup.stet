@@ -1,5 +1,6 @@
 // Who sat where for one piece. A lineup records what really happened, so it may have gaps, uneven
 // sides or someone on the wrong side. What the page suggests is a Crew, which can't.
+import json { Json }
 import ./paddler { PaddlerId, Side }
 
 pub const row_count = 10
@@ -22,6 +23,8 @@ pub type Lineup { pub readonly seats: List<PaddlerId?> } where seats.size == sea
   claim every i in 0..seat_count {
     every j in 0..seat_count { i == j or @seats[i] is none or @seats[i] != @seats[j] }
   }
+
+pub Lineup is Json
 
 pub fn Lineup.empty() -> Lineup { Lineup { seats: List.filled(seat_count, none) } }
 

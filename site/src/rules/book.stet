@@ -1,0 +1,103 @@
+// Everything that the coach has written down.
+import json { Json }
+import time { Date }
+import unicode
+import ./lineup { row_count }
+import ./paddler { Paddler, PaddlerId, Sides }
+import ./session { Session, SessionId }
+
+pub type Rows = Int where 1 <= it <= row_count
+pub type NameProblem = blank | taken
+
+pub type Book {
+  pub readonly paddlers: List<Paddler> = [],
+  pub readonly sessions: List<Session> = [],
+  // How many rows the coach wants to fill in the race.
+  pub race_rows: Rows = row_count,
+  pub is_sample: Bool = false,
+}
+  // allow(slow-guard): A squad has a few dozen paddlers.
+  claim every i in 0..@paddlers.size {
+    every j in 0..i { @paddlers[i].id != @paddlers[j].id }
+  }
+
+pub Book is Json
+
+pub fn Book.new() -> Book { Book {} }
+
+pub fn Book.paddler(self, id: PaddlerId) -> Paddler? { @paddlers.first_where(it => it.id == id) }
+
+pub fn Book.name_of(self, id: PaddlerId) -> Text { @paddler(id)?.name else "Unknown" }
+
+// Those who can be selected.
+pub fn Book.squad(self) -> List<Paddler> { @paddlers.filter(paddler => not paddler.has_left) }
+
+pub fn Book.add_paddler(edit self, name: Str, sides: Sides) -> ignorable PaddlerId {
+  claim if fails { identical(self, old self) }
+
+  id = PaddlerId((@paddlers.map(paddler => Int(paddler.id)).max() else 0) + 1)
+  @paddlers.push(Paddler { id, name: @checked_name(name, id), sides })
+  id
+}
+
+pub fn Book.rename(edit self, id: PaddlerId, name: Str) {
+  checked = @checked_name(name, id)
+  if @position_of(id) is some(at) { @paddlers[at].name = checked }
+}
+
+pub fn Book.set_sides(edit self, id: PaddlerId, sides: Sides) {
+  if @position_of(id) is some(at) { @paddlers[at].sides = sides }
+}
+
+pub fn Book.set_away(edit self, id: PaddlerId, is_away: Bool) {
+  if @position_of(id) is some(at) { @paddlers[at].is_away = is_away }
+}
+
+// Someone who's in a logged lineup stays in the book, marked as having left.
+pub fn Book.remove_paddler(edit self, id: PaddlerId) {
+  claim identical(@sessions, old @sessions)
+  claim if old @has_seated(id) { @paddlers.size == old @paddlers.size }
+
+  at = @position_of(id) else return
+  if @has_seated(id) { @paddlers[at].has_left = true } else { @paddlers.remove(at) }
+}
+
+pub fn Book.bring_back(edit self, id: PaddlerId) {
+  if @position_of(id) is some(at) { @paddlers[at].has_left = false }
+}
+
+fn Book.has_seated(self, id: PaddlerId) -> Bool {
+  @sessions.any(session => session.pieces.any(piece => piece.lineup.has(id)))
+}
+
+fn Book.position_of(self, id: PaddlerId) -> Int? { @paddlers.find_where(it => it.id == id) }
+
+// A seat shows only a name, so no two paddlers may share one.
+fn Book.checked_name(self, typed: Str, owner: PaddlerId) -> Text {
+  name = unicode.trim(typed)
+  if name.is_empty() { fail NameProblem.blank }
+  key = unicode.name_key(name)
+  if @paddlers.any(it => it.id != owner and unicode.name_key(it.name) == key) {
+    fail NameProblem.taken
+  }
+
+  name
+}
+
+pub fn Book.session(self, id: SessionId) -> Session? { @sessions.first_where(it => it.id == id) }
+
+// The oldest comes first, and those of one day are in the order that they were added.
+pub fn Book.sessions_by_date(self) -> List<Session> { @sessions.sorted_by(session => session.date) }
+
+pub fn Book.add_session(edit self, date: Date) -> SessionId {
+  id = SessionId((@sessions.map(session => Int(session.id)).max() else 0) + 1)
+  @sessions.push(Session { id, date })
+  id
+}
+
+// Does nothing if the session has gone, as it may have from another tab.
+pub fn Book.change_session(edit self, id: SessionId, change: fn(edit Session)) {
+  if edit @sessions.first_where(it => it.id == id) is some(session) { change(edit session) }
+}
+
+pub fn Book.remove_session(edit self, id: SessionId) { @sessions.retain(it => it.id != id) }

@@ -1,0 +1,52 @@
+// Short ways for a test to write a book. Each paddler's name is one letter: "A" has id 1, and so
+// on.
+import time { Date }
+import ./book { Book }
+import ./lineup { Lineup, Seat }
+import ./paddler { PaddlerId, Sides }
+import ./session { Direction, Meters, Piece, PieceId }
+import ./stopwatch { read_time }
+
+pub fn id(letter: Str) -> PaddlerId { PaddlerId(Int(letter[0]) - Int('A') + 1) }
+
+pub fn letters(ids: [PaddlerId]) -> Text {
+  ids.map(each => "{Char(u8(Int(each) - 1 + Int('A')))}").join("")
+}
+
+// "LRE" is a squad in which A paddles on the left, B on the right and C on either side.
+pub fn squad_of(sides: Str) -> Book {
+  var book = Book()
+  for at, side in sides.bytes {
+    book.add_paddler(letters([PaddlerId(at + 1)]), match side {
+      'L' => Sides.left_only
+      'R' => Sides.right_only
+      else => Sides.either
+    })
+  }
+
+  book
+}
+
+// The seats from the bow, with "." for an empty one.
+pub fn lineup_of(seats: Str) -> Lineup {
+  var lineup = Lineup.empty()
+  for seat in 0..seats.size {
+    if seats[seat] != '.' { lineup.put(id(seats[seat..seat + 1]), Seat(seat)) }
+  }
+
+  lineup
+}
+
+pub fn piece(seats: Str, time: Str, direction: Direction = :out, meters: Meters = 500) -> Piece {
+  Piece { id: PieceId(0), direction, meters, lineup: lineup_of(seats), time: read_time(time) }
+}
+
+pub fn march(day: Int) -> Date { Date.of(2026, 3, day) else panic("March has no such day") }
+
+// Adds a session, on the day after the last one.
+pub fn log(edit book: Book, pieces: [Piece]) {
+  session_id = book.add_session(march(1).plus_days(book.sessions.size) else panic("too late"))
+  book.change_session(session_id, session => {
+    for at, each in pieces { session.pieces.push(Piece { ..each, id: PieceId(at + 1) }) }
+  })
+}
