@@ -1,0 +1,90 @@
+// A boatload that the page may suggest. Every function that makes a Crew has to keep its claims, so
+// no suggestion can be lopsided or put someone on the wrong side.
+import ./lineup { Lineup, Seat, all_seats, row_of, seat_count, side_of }
+import ./paddler { Paddler, PaddlerId }
+
+// The seats are filled from the bow, with no gaps.
+pub type Crew { pub readonly seats: List<Paddler> } where seats.size <= seat_count
+  // Every row that's used has a paddler on each side.
+  claim @seats.size % 2 == 0
+  claim every seat, paddler in @seats { paddler.can_paddle(side_of(seat)) }
+  claim every i in 0..@seats.size {
+    every j in 0..i { @seats[i].id != @seats[j].id }
+  }
+
+// Returns none if these seats would break a rule.
+pub fn Crew.of(seats: [Paddler]) -> Crew? {
+  claim if result is some(crew) { crew.seats == seats }
+
+  if seats.size > seat_count or seats.size % 2 != 0 { return none }
+  for seat, paddler in seats {
+    if not paddler.can_paddle(side_of(seat)) { return none }
+    if seats[..seat].any(other => other.id == paddler.id) { return none }
+  }
+
+  Crew { seats: seats.list() }
+}
+
+pub fn Crew.seat_of(self, id: PaddlerId) -> Int? { @seats.find_where(paddler => paddler.id == id) }
+
+pub fn Crew.has(self, id: PaddlerId) -> Bool { @seats.any(paddler => paddler.id == id) }
+
+// Puts `incoming` in the boat in place of whoever has `seat`. If they can't paddle on that side,
+// someone who can paddle on both crosses over to make room.
+pub fn Crew.swapped(self, seat: Int, incoming: Paddler) -> Crew? {
+  require 0 <= seat < @seats.size
+
+  // Exactly one paddler gets out, and one gets in.
+  claim if result is some(crew) {
+    crew.seats.size == @seats.size
+      and crew.seats.has(incoming)
+      and not crew.has(@seats[seat].id)
+      and every other, paddler in @seats { other == seat or crew.seats.has(paddler) }
+  }
+
+  // Nobody is moved without need.
+  claim if incoming.can_paddle(side_of(seat)) and not @has(incoming.id) {
+    result?.seats == @seats.with_item_at(seat, incoming)
+  }
+
+  if @has(incoming.id) { return none }
+  var seats = @seats
+  if incoming.can_paddle(side_of(seat)) {
+    seats[seat] = incoming
+  } else {
+    across = try @nearest_to_cross(seat)
+    seats[seat] = @seats[across]
+    seats[across] = incoming
+  }
+
+  Crew { seats }
+}
+
+fn Crew.nearest_to_cross(self, seat: Int) -> Int? {
+  claim if result is some(across) { @can_cross(across, seat) }
+
+  all_seats
+    .filter(across => @can_cross(across, seat))
+    .min_by(across => (row_of(across) - row_of(seat)).abs())
+}
+
+fn Crew.can_cross(self, from: Int, to: Int) -> Bool {
+  0 <= from < @seats.size and side_of(from) != side_of(to) and @seats[from].sides == :either
+}
+
+// This is what the page draws, and what it writes in the log.
+pub fn Crew.lineup(self) -> Lineup {
+  claim every seat in 0..seat_count { result.seats[seat] == @seats.get(seat)?.id }
+  claim result.count_on(:left) == result.count_on(:right)
+
+  var lineup = Lineup.empty()
+  for seat, paddler in @seats {
+    invariant every other in 0..seat_count {
+      lineup.seats[other] == if other < seat { some(@seats[other].id) } else { none }
+    }
+
+    lineup.put(paddler.id, Seat(seat))
+  }
+
+  lineup
+}
