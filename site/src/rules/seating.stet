@@ -1,0 +1,84 @@
+// Chooses who fits in the boat, and where they sit. This only proposes: `Crew.of` has the last
+// word.
+import ./crew { Crew }
+import ./lineup { all_seats, row_count, row_of, side_of }
+import ./paddler { Paddler, PaddlerId }
+import ./session { Session }
+
+// The seat that each paddler last had.
+pub type Habits = Map<PaddlerId, Int>
+
+// The sessions have to be in order of date.
+pub fn habits_of(sessions: [Session]) -> Habits {
+  var habits = Habits()
+  for session in sessions {
+    for piece in session.pieces {
+      for seat in all_seats {
+        if piece.lineup.seats[seat] is some(paddler) { habits[paddler] = seat }
+      }
+    }
+  }
+
+  habits
+}
+
+// The seats that are still free. Those who can paddle on either side go wherever there's room in
+// the end, so `left` and `right` only count down for those who can't.
+data Room { seats: Int, left: Int, right: Int }
+
+// Takes the best paddlers who fill exactly this many rows, or none if there aren't enough for one
+// side. If there are `sharers`, one seat is left over, which any of them could take.
+//
+// Going down the ranking and skipping whoever doesn't fit gives the strongest crew, since the sets
+// of paddlers that fit form a matroid.
+pub fn fill(ranked: [Paddler], rows: Int, sharers: [Paddler] = []) -> List<Paddler>? {
+  var room = Room {
+    seats: 2 * rows - Int(not sharers.is_empty()),
+    left: rows - Int(sharers.any(paddler => paddler.sides == :left_only)),
+    right: rows - Int(sharers.any(paddler => paddler.sides == :right_only)),
+  }
+
+  var chosen = List<Paddler>()
+  for paddler in ranked {
+    if not sharers.has(paddler) and room.admit(paddler) { chosen.push(paddler) }
+  }
+
+  if room.seats == 0 { chosen } else { none }
+}
+
+fn Room.admit(edit self, paddler: Paddler) -> Bool {
+  if @seats == 0 { return false }
+  match paddler.sides {
+    :left_only if @left == 0 => return false
+    :right_only if @right == 0 => return false
+    :left_only => @left -= 1
+    :right_only => @right -= 1
+    :either => {}
+  }
+
+  @seats -= 1
+  true
+}
+
+// Seats these paddlers as near as it can to where they last sat, so that the stroke pair stays in
+// front. Returns none if they can't be split evenly between the sides.
+pub fn seat(paddlers: [Paddler], habits: Habits) -> Crew? {
+  if paddlers.size % 2 != 0 { return none }
+  rows = paddlers.size / 2
+  left_to_right = paddlers.sorted_by(paddler => leaning(paddler, habits))
+  left = left_to_right[..rows].sorted_by(paddler => usual_row(paddler, habits))
+  right = left_to_right[rows..].sorted_by(paddler => usual_row(paddler, habits))
+  Crew.of(List.filled_by(rows, row => row).flat_map(row => [left[row], right[row]]))
+}
+
+fn leaning(paddler: Paddler, habits: Habits) -> Int {
+  match paddler.sides {
+    :left_only => -2
+    :right_only => 2
+    :either => if side_of(habits.get(paddler.id) else return 0) == :left { -1 } else { 1 }
+  }
+}
+
+fn usual_row(paddler: Paddler, habits: Habits) -> Int {
+  row_of(habits.get(paddler.id) else return row_count + 1)
+}

@@ -1,0 +1,43 @@
+// The race crew that the evidence favors, and the choices in it that are still open.
+import ./belief { Belief }
+import ./crew { Crew }
+import ./estimate { Estimate }
+import ./paddler { Paddler }
+import ./seating { Habits, fill, seat }
+
+// A reserve who might deserve a place more than the paddler who holds it.
+pub data Call {
+  holder: Paddler,
+  challenger: Paddler,
+  // What the boat would gain with the challenger in.
+  advantage: Belief,
+}
+
+// The strongest comes first. Rounding keeps paddlers whom nothing tells apart in the squad's order.
+pub fn ranked(paddlers: [Paddler], estimate: Estimate) -> List<Paddler> {
+  paddlers.sorted_by(paddler => -estimate.effect(paddler.id).mean.round_to(6))
+}
+
+// Fills as many of the rows as the squad's sides allow. Returns none if that's not even one.
+pub fn best_crew(ranking: [Paddler], rows: Int, habits: Habits) -> Crew? {
+  for fewer in reverse 1..=rows {
+    if fill(ranking, fewer) is some(chosen) { return seat(chosen, habits) }
+  }
+
+  none
+}
+
+// A call is close if the range of doubt leaves it open who is the faster. Two paddlers are only
+// rivals if one could take the other's place.
+pub fn close_calls(crew: Crew, squad: [Paddler], estimate: Estimate) -> List<Call> {
+  var calls = List<Call>()
+  for challenger in squad {
+    for at, holder in crew.seats {
+      if crew.swapped(at, challenger) is none { continue }
+      advantage = estimate.advantage(challenger.id, holder.id)
+      if advantage.could_be_zero() { calls.push(Call { holder, challenger, advantage }) }
+    }
+  }
+
+  calls
+}
