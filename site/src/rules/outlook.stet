@@ -1,0 +1,44 @@
+// All that follows from a book: the estimate, the race crew, and what to try next.
+import ./book { Book }
+import ./comparison { all_comparisons }
+import ./crew { Crew }
+import ./estimate { Estimate }
+import ./seating { habits_of }
+import ./selection { Call, best_crew, close_calls, ranked }
+import ./session { Session }
+import ./trial { Trial, trials_for }
+
+const max_trials = 5
+
+pub data Outlook {
+  estimate: Estimate,
+  crew: Crew? = none,
+  calls: List<Call> = [],
+  // The best trial of each challenger, with the most informative first.
+  trials: List<Trial> = [],
+}
+
+pub fn estimate_from(book: Book, sessions: [Session]) -> Estimate {
+  Estimate(book.paddlers.map(paddler => paddler.id), all_comparisons(sessions))
+}
+
+pub fn Outlook.new(book: Book) -> Outlook {
+  estimate = estimate_from(book, book.sessions)
+  ranking = ranked(book.squad(), estimate)
+  habits = habits_of(book.sessions_by_date())
+  crew = best_crew(ranking, book.race_rows, habits) else return Outlook { estimate }
+  calls = close_calls(crew, ranking, estimate)
+  present = ranking.filter(paddler => not paddler.is_away)
+  trials = trials_for(calls, present, book.race_rows, habits, estimate.luck)
+  Outlook { estimate, crew, calls, trials: shortlist(trials) }
+}
+
+fn shortlist(trials: [Trial]) -> List<Trial> {
+  var kept = List<Trial>()
+  for trial in trials {
+    is_new = kept.all(other => other.call.challenger != trial.call.challenger)
+    if is_new and kept.size < max_trials { kept.push(trial) }
+  }
+
+  kept
+}

@@ -1,0 +1,133 @@
+import random
+import ./book { Rows }
+import ./fixtures { id, letters, log, march, piece, squad_of }
+import ./lineup { Lineup, all_seats }
+import ./paddler { PaddlerId, Sides }
+
+fn book_of(sides: Str, rows: Rows) -> Book {
+  var book = squad_of(sides)
+  book.race_rows = rows
+  book
+}
+
+fn suggestions(book: Book) -> List<Text> {
+  Outlook(book).trials
+    .map(it => "{letters(it.lineup(false).aboard())} then {letters(it.lineup(true).aboard())}")
+}
+
+test "an untested reserve is tried before one who has already lost narrowly" {
+  var book = book_of("LRLL", 1)
+  log(edit book, [
+    piece("AB", "2:00"), piece("CB", "2:00.3"), piece("CB", "2:00.3"), piece("AB", "2:00"),
+  ])
+  expect suggestions(book) == ["AB then DB", "AB then CB"]
+}
+
+// By hand: the doubt is √0.72 = 0.849 now, and 1 / √(1/0.72 + 1/0.36) = 0.490 afterward. So the
+// estimate will swing by √(0.72 - 0.24) = 0.693, and half of a bell curve averages 0.399 of that.
+test "a trial's worth, and the doubt that it leaves, match a sum done by hand" {
+  trial = Outlook(book_of("LRL", 1)).trials[0]
+  expect trial.worth().is_near(0.276, 0.001)
+  expect trial.margin_after().is_near(1.645 * 0.490, 0.001)
+}
+
+test "nobody who is away is in a trial, though they keep their place in the race" {
+  var book = book_of("LRLR", 1)
+  book.set_away(id("B"), true)
+  expect suggestions(book) == ["AD then CD"]
+  expect Outlook(book).crew?.has(id("B")) == true
+}
+
+test "a row is dropped if that's the only way to have someone to swap" {
+  var book = book_of("LRLRL", 2)
+  book.set_away(id("D"), true)
+  expect suggestions(book) == ["AB then EB"]
+}
+
+test "a paddler who can take either side starts on the challenger's" {
+  trial = Outlook(book_of("EER", 1)).trials[0]
+  expect (letters(trial.lineup(false).aboard()), trial.crosser()) == ("BA", none)
+}
+
+test "someone crosses over when the two rivals paddle on opposite sides" {
+  book = book_of("LER", 1)
+  expect suggestions(book) == ["AB then BC"]
+  expect Outlook(book).trials[0].crosser()?.name == "B"
+}
+
+data Member { sides: Sides, is_away: Bool, has_left: Bool }
+
+// This checks a lineup against the squad list, without going through Crew.
+fn is_safe(lineup: Lineup, members: [Member]) -> Bool {
+  taken = all_seats.filter(seat => lineup.seats[seat] is not none)
+  taken.count(seat => seat % 2 == 0) * 2 == taken.size and taken.all(seat => {
+    member = members[Int(lineup.seats[seat] else panic("empty")) - 1]
+    wrong_side = if seat % 2 == 0 { Sides.right_only } else { Sides.left_only }
+    member.sides != wrong_side and not member.is_away and not member.has_left
+  })
+}
+
+fn book_with(members: [Member], rows: Rows) -> Book {
+  var book = book_of("", rows)
+  for at, member in members {
+    paddler = book.add_paddler("{at}", member.sides)
+    book.set_away(paddler, member.is_away)
+    if member.has_left {
+      log(edit book, [piece(letters([paddler]), "2:00")])
+      book.remove_paddler(paddler)
+    }
+  }
+
+  book
+}
+
+test "in any squad, a suggestion is balanced, and seats only those who can sit there" (
+  seed: u32,
+  rows: Rows,
+) {
+  var rng = random.new(seed)
+  members = List.filled_by(rng.below(31), _ => Member {
+    sides: Sides.all[rng.below(3)],
+    is_away: rng.chance(0.15),
+    has_left: rng.chance(0.1),
+  })
+
+  outlook = Outlook(book_with(members, rows))
+  for trial in outlook.trials {
+    expect is_safe(trial.lineup(false), members) and is_safe(trial.lineup(true), members)
+  }
+
+  if not members.any(it => it.is_away) {
+    expect outlook.trials.is_empty() == outlook.calls.is_empty()
+  }
+}
+
+// Paddles ten practices with made-up paddlers, and returns the true strength of the crew picked.
+fn crew_strength(seed: Int, follows_advice: Bool) -> F64 {
+  var rng = random.new(seed), book = book_of("E".repeat(12), 4)
+  effects = List.filled_by(12, _ => 0.6 * rng.normal())
+  for _ in 0..10 {
+    outlook = Outlook(book)
+    crew = outlook.crew else panic("no crew")
+    reserves = book.paddlers.filter(it => not crew.has(it.id))
+    by_lot = crew.swapped(rng.below(8), reserves[rng.below(4)]) else panic("no swap")
+    (before, after) = if follows_advice and outlook.trials.first() is some(trial) {
+      (trial.before, trial.after)
+    } else {
+      (crew, by_lot)
+    }
+
+    log(edit book, [before, after, after, before].map(each => {
+      seconds = 120.0 - each.seats.sum(it => effects[Int(it.id) - 1]) + 0.6 * rng.normal()
+      piece(letters(each.lineup().aboard()), seconds.to_fixed(2))
+    }))
+  }
+
+  (Outlook(book).crew else panic("no crew")).seats.sum(it => effects[Int(it.id) - 1])
+}
+
+test "following the suggestions finds a faster crew than swapping by lot" {
+  set_time_limit(120s)
+  seeds = List.filled_by(60, seed => seed)
+  expect seeds.sum(seed => crew_strength(seed, true) - crew_strength(seed, false)) / 60.0 > 0.1
+}

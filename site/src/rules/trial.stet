@@ -1,0 +1,98 @@
+// Works out which swap to try at the next practice.
+import ./belief { Belief }
+import ./crew { Crew }
+import ./lineup { Lineup }
+import ./paddler { Paddler }
+import ./seating { Habits, fill, seat }
+import ./selection { Call }
+import ./session { Direction, Meters, Session }
+
+// Each crew goes once in each direction, and the order lets a steady fade cancel out.
+pub table Leg | direction: Direction | is_swapped: Bool {
+  first       | :out                 | false
+  second      | :back                | true
+  third       | :out                 | true
+  fourth      | :back                | false
+}
+
+pub type Trial {
+  pub readonly call: Call,
+  // The crew with the holder in it, and then with the challenger in the holder's place.
+  pub readonly before: Crew,
+  pub readonly after: Crew,
+  // The standard deviation that will be left in the challenger's advantage.
+  deviation_after: F64,
+}
+  claim @after.seats.size == @before.seats.size
+  claim @before.has(@call.holder.id) and not @after.has(@call.holder.id)
+  claim @after.seats.has(@call.challenger) and not @before.has(@call.challenger.id)
+  claim every paddler in @before.seats {
+    paddler.id == @call.holder.id or @after.seats.has(paddler)
+  }
+
+// Gives a trial for each call that can be tried, with the most informative first. `present` has
+// those who are coming, from the strongest down.
+pub fn trials_for(
+  calls: [Call],
+  present: [Paddler],
+  rows: Int,
+  habits: Habits,
+  luck: F64,
+) -> List<Trial> {
+  calls
+    .filter(call => present.has(call.holder) and present.has(call.challenger))
+    .filter_map(call => trial_of(call, try starting_crew(call, present, rows, habits), luck))
+    .sorted_by(trial => -trial.worth().round_to(6))
+}
+
+fn trial_of(call: Call, before: Crew, luck: F64) -> Trial? {
+  after = try before.swapped(try before.seat_of(call.holder.id), call.challenger)
+
+  // The four legs make two comparisons, whose average has as much luck in it as one piece has.
+  precision = 1.0 / call.advantage.deviation.powi(2) + 1.0 / luck.powi(2)
+  Trial { call, before, after, deviation_after: (1.0 / precision).sqrt() }
+}
+
+// The strongest crew that has the holder, and has room for the challenger in the holder's place.
+fn starting_crew(call: Call, present: [Paddler], rows: Int, habits: Habits) -> Crew? {
+  for fewer in reverse 1..=rows {
+    others = fill(present, fewer, sharers: [call.holder, call.challenger]) else continue
+    if call.holder.sides != :either { return seat(others + [call.holder], habits) }
+
+    // The holder goes on the challenger's side, so that nobody has to cross over on the water.
+    crew = try seat(others + [call.challenger], habits)
+    return crew.swapped(try crew.seat_of(call.challenger.id), call.holder)
+  }
+
+  none
+}
+
+// The seconds that the race crew can expect to gain from this trial. The result only pays if it
+// overturns the choice, so a call is worth most when it's both close and little tested.
+pub fn Trial.worth(self) -> F64 {
+  swing = (@call.advantage.deviation.powi(2) - @deviation_after.powi(2)).sqrt()
+  Belief { mean: -@call.advantage.mean.abs(), deviation: swing }.expected_upside()
+}
+
+pub fn Trial.margin_after(self) -> F64 {
+  Belief { mean: 0.0, deviation: @deviation_after }.margin()
+}
+
+// Whoever changes sides to make room, if anyone does.
+pub fn Trial.crosser(self) -> Paddler? {
+  paddler = @after.seats[try @before.seat_of(@call.holder.id)]
+  if paddler.id == @call.challenger.id { none } else { paddler }
+}
+
+pub fn Trial.lineup(self, is_swapped: Bool) -> Lineup {
+  claim result.count_on(:left) == result.count_on(:right)
+
+  if is_swapped { @after.lineup() } else { @before.lineup() }
+}
+
+// Adds the legs to a session, as pieces that only need their times.
+pub fn Trial.plan_in(self, edit session: Session, meters: Meters) {
+  for leg in Leg.all {
+    session.add_piece(leg.direction, meters, @lineup(leg.is_swapped))
+  }
+}
