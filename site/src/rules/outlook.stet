@@ -9,12 +9,13 @@ import ./session { Session }
 import ./trial { Trial, trials_for }
 
 const max_trials = 5
+const max_trials_each = 2
 
 pub data Outlook {
   estimate: Estimate,
   crew: Crew? = none,
   calls: List<Call> = [],
-  // The best trial of each challenger, with the most informative first.
+  // A few of the best trials, with the most informative first.
   trials: List<Trial> = [],
 }
 
@@ -33,11 +34,13 @@ pub fn Outlook.new(book: Book) -> Outlook {
   Outlook { estimate, crew, calls, trials: shortlist(trials) }
 }
 
+// One untested paddler could otherwise fill the whole list.
 fn shortlist(trials: [Trial]) -> List<Trial> {
   var kept = List<Trial>()
   for trial in trials {
-    is_new = kept.all(other => other.call.challenger != trial.call.challenger)
-    if is_new and kept.size < max_trials { kept.push(trial) }
+    rivals = [trial.call.holder, trial.call.challenger]
+    has_room = rivals.all(rival => kept.count(it => it.call.involves(rival.id)) < max_trials_each)
+    if has_room and kept.size < max_trials { kept.push(trial) }
   }
 
   kept

@@ -31,6 +31,11 @@ test "a trial's worth, and the doubt that it leaves, match a sum done by hand" {
   expect trial.margin_after().is_near(1.645 * 0.490, 0.001)
 }
 
+test "the list has five trials at most, and two of any one paddler" {
+  expect suggestions(book_of("LRLLLL", 1)) == ["AB then CB", "AB then DB"]
+  expect suggestions(book_of("E".repeat(12), 3)).size == 5
+}
+
 test "nobody who is away is in a trial, though they keep their place in the race" {
   var book = book_of("LRLR", 1)
   book.set_away(id("B"), true)
@@ -41,7 +46,7 @@ test "nobody who is away is in a trial, though they keep their place in the race
 test "a row is dropped if that's the only way to have someone to swap" {
   var book = book_of("LRLRL", 2)
   book.set_away(id("D"), true)
-  expect suggestions(book) == ["AB then EB"]
+  expect suggestions(book) == ["AB then EB", "CB then EB"]
 }
 
 test "a paddler who can take either side starts on the challenger's" {
@@ -51,7 +56,7 @@ test "a paddler who can take either side starts on the challenger's" {
 
 test "someone crosses over when the two rivals paddle on opposite sides" {
   book = book_of("LER", 1)
-  expect suggestions(book) == ["AB then BC"]
+  expect suggestions(book) == ["AB then BC", "AB then AC"]
   expect Outlook(book).trials[0].crosser()?.name == "B"
 }
 

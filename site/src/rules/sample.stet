@@ -25,8 +25,8 @@ const roster: List<(Text, Sides, F64)> = [
   ("Ah Keung", :left_only, 0.4), ("Lok Yi", :right_only, -0.2),
   ("Tom", :left_only, -0.4), ("Sze Wai", :right_only, -0.3),
   ("Ivy", :either, -0.5), ("Desmond", :right_only, 0.1),
-  ("Priya", :left_only, 0.3), ("Siu Ming", :right_only, -0.1), ("Nok", :either, -0.4),
-  ("Hei", :left_only, -0.5), ("Yan", :right_only, -0.4),
+  ("Priya", :left_only, 0.3), ("Siu Ming", :right_only, -0.1), ("Nok", :either, -0.3),
+  ("Hei", :left_only, -1.1), ("Yan", :right_only, -1.0),
 ]
 
 // Each swap is one trial, written as "who gets in > who gets out".

@@ -2,7 +2,7 @@
 import ./belief { Belief }
 import ./crew { Crew }
 import ./estimate { Estimate }
-import ./paddler { Paddler }
+import ./paddler { Paddler, PaddlerId }
 import ./seating { Habits, fill, seat }
 
 // A reserve who might deserve a place more than the paddler who holds it.
@@ -12,6 +12,8 @@ pub data Call {
   // What the boat would gain with the challenger in.
   advantage: Belief,
 }
+
+pub fn Call.involves(self, id: PaddlerId) -> Bool { @holder.id == id or @challenger.id == id }
 
 // The strongest comes first. Rounding keeps paddlers whom nothing tells apart in the squad's order.
 pub fn ranked(paddlers: [Paddler], estimate: Estimate) -> List<Paddler> {

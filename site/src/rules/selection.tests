@@ -1,7 +1,7 @@
 import ./book { Book }
 import ./comparison { all_comparisons }
 import ./fixtures { id, letters, log, piece, squad_of }
-import ./paddler { PaddlerId, Sides }
+import ./paddler { Sides }
 import ./seating { habits_of }
 
 // The squad is ranked in alphabetical order.
