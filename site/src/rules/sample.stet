@@ -23,10 +23,10 @@ const roster: List<(Text, Sides, F64)> = [
   ("Jasmine", :left_only, 0.0), ("Wai Man", :right_only, -0.9),
   ("Kelvin", :left_only, -1.1), ("Grace", :either, 0.4),
   ("Ah Keung", :left_only, 0.4), ("Lok Yi", :right_only, -0.2),
-  ("Tom", :left_only, -0.4), ("Sze Wai", :right_only, -0.3),
+  ("Tom", :left_only, 0.3), ("Sze Wai", :right_only, 0.4),
   ("Ivy", :either, -0.5), ("Desmond", :right_only, 0.1),
   ("Priya", :left_only, 0.3), ("Siu Ming", :right_only, -0.1), ("Nok", :either, -0.3),
-  ("Hei", :left_only, -1.1), ("Yan", :right_only, -1.0),
+  ("Hei", :left_only, -1.3), ("Yan", :right_only, -1.2),
 ]
 
 // Each swap is one trial, written as "who gets in > who gets out".
@@ -101,12 +101,12 @@ const practices: List<Practice> = [
     meters: 500,
     pace: 134.0,
     tide: -6.0,
-    swaps: ["Nok>Fai", "Priya>Tsz Hin"],
+    swaps: ["Nok>Chun Kit", "Priya>Tsz Hin"],
   },
 ]
 
 pub fn sample_book() -> Book {
-  var book = Book(), rng = random.new(8)
+  var book = Book(), rng = random.new(4)
   book.is_sample = true
   for (name, sides, _) in roster {
     book.add_paddler(name, sides) catch _ { panic("the sample has a bad name") }

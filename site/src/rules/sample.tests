@@ -18,7 +18,7 @@ test "the sample has two pairs and some untested paddlers to show" {
   groups =
     groups_of(book.paddlers.map(it => it.id), book.sessions).filter(it => it.members.size > 1)
   expect groups.map(group => group.members.map(id => book.name_of(id)).join(", "))
-    == ["Ka Ho, Winnie, Chun Kit", "Tom, Sze Wai", "Hei, Yan"]
+    == ["Ka Ho, Winnie", "Tom, Sze Wai", "Hei, Yan"]
 }
 
 test "the estimate finds the sample's strongest and weakest paddlers" {

@@ -1,20 +1,24 @@
 // Chooses who fits in the boat, and where they sit. This only proposes: `Crew.of` has the last
 // word.
 import ./crew { Crew }
-import ./lineup { all_seats, row_count, row_of, side_of }
+import ./lineup { all_seats, row_of, side_of }
 import ./paddler { Paddler, PaddlerId }
 import ./session { Session }
 
-// The seat that each paddler last had.
-pub type Habits = Map<PaddlerId, Int>
+// The seat that a paddler last had, and how far through the log that was.
+pub data Habit { seat: Int, piece_number: Int }
+pub type Habits = Map<PaddlerId, Habit>
 
 // The sessions have to be in order of date.
 pub fn habits_of(sessions: [Session]) -> Habits {
-  var habits = Habits()
+  var habits = Habits(), piece_number = 0
   for session in sessions {
     for piece in session.pieces {
+      piece_number += 1
       for seat in all_seats {
-        if piece.lineup.seats[seat] is some(paddler) { habits[paddler] = seat }
+        if piece.lineup.seats[seat] is some(paddler) {
+          habits[paddler] = Habit { seat, piece_number }
+        }
       }
     }
   }
@@ -66,8 +70,8 @@ pub fn seat(paddlers: [Paddler], habits: Habits) -> Crew? {
   if paddlers.size % 2 != 0 { return none }
   rows = paddlers.size / 2
   left_to_right = paddlers.sorted_by(paddler => leaning(paddler, habits))
-  left = left_to_right[..rows].sorted_by(paddler => usual_row(paddler, habits))
-  right = left_to_right[rows..].sorted_by(paddler => usual_row(paddler, habits))
+  left = bow_to_stern(left_to_right[..rows], habits)
+  right = bow_to_stern(left_to_right[rows..], habits)
   Crew.of(List.filled_by(rows, row => row).flat_map(row => [left[row], right[row]]))
 }
 
@@ -75,10 +79,22 @@ fn leaning(paddler: Paddler, habits: Habits) -> Int {
   match paddler.sides {
     :left_only => -2
     :right_only => 2
-    :either => if side_of(habits.get(paddler.id) else return 0) == :left { -1 } else { 1 }
+    :either => if side_of(habits.get(paddler.id)?.seat else return 0) == :left { -1 } else { 1 }
   }
 }
 
-fn usual_row(paddler: Paddler, habits: Habits) -> Int {
-  row_of(habits.get(paddler.id) else return row_count + 1)
+// Whoever sat in a row most recently keeps it, and the rest fill the gaps.
+fn bow_to_stern(side: [Paddler], habits: Habits) -> List<Paddler> {
+  var rows: List<Paddler?> = List.filled(side.size, none), displaced = Deque<Paddler>()
+  for paddler in side.sorted_by(it => -(habits.get(it.id)?.piece_number else 0)) {
+    if habits.get(paddler.id) is some(habit)
+        and row_of(habit.seat) <= rows.size
+        and rows[row_of(habit.seat) - 1] is none {
+      rows[row_of(habit.seat) - 1] = paddler
+    } else {
+      displaced.push_back(paddler)
+    }
+  }
+
+  rows.filter_map(row => if row is none { displaced.pop_front() } else { row })
 }

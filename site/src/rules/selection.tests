@@ -28,6 +28,14 @@ test "paddlers are seated as they last sat" {
   expect letters(crew.lineup().aboard()) == "DCBA"
 }
 
+test "a reserve who is selected takes the seat that came free, and nobody else moves" {
+  var book = squad_of("ELRLRLR")
+  log(edit book, [piece("BCDEAG", "2:00"), piece("BCDEFG", "2:00")])
+  without_b = book.paddlers.filter(it => it.name != "B")
+  crew = best_crew(without_b, 3, habits_of(book.sessions)) else panic("no crew")
+  expect letters(crew.lineup().aboard()) == "ACDEFG"
+}
+
 data Entrant { sides: Sides, strength: u8 }
 type FewRows = Int where 1 <= it <= 4
 
