@@ -38,6 +38,20 @@ main.flow { max-width: 74rem }
 
 .seal svg { color: var(--gold) }
 
+.history { --gap: 0; flex-wrap: nowrap }
+
+.sample-notice {
+  display: flex;
+  flex-wrap: wrap;
+  align-items: center;
+  justify-content: space-between;
+  gap: 0.5rem 1rem;
+  padding: 0.5rem 0.6rem 0.5rem 1rem;
+  border-radius: var(--radius);
+  background: color-mix(in srgb, var(--gold) 22%, var(--background));
+  font-size: 0.93rem;
+}
+
 .eyebrow {
   margin-bottom: 0.4rem;
   font-size: 0.78rem;

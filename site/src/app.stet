@@ -1,15 +1,101 @@
-// The page's frame.
+// The page's frame, with the links to its screens.
 import icons { Icon }
+import router
+import site
+import widgets/shortcuts
+import widgets/toasts
+import widgets/tooltips
+import ./rules/book { Book }
+import ./screens { Screen }
+import ./store
 import ./views/next_swap { NextSwap }
+import ./views/squad { Squad }
+
+const config = site.Config { base: "./" }
+
+type Shortcut = undo | redo
+
+const commands: List<shortcuts.Command<Shortcut>> = [
+  shortcuts.Command { id: :undo, label: "Undo", keys: "mod+z" },
+  shortcuts.Command { id: :redo, label: "Redo", keys: "mod+shift+z" },
+]
 
 view Page() {
-  <div class="shell">
-    <header>
-      <a class="brand" href="?">
-        <span class="seal" aria-hidden="true"><Icon name={icons.drum}/></span>
-        "Dragon Boat Trial Book"
-      </a>
-    </header>
-    <main class="flow"><NextSwap/></main>
+  var listener = shortcuts.Listener()
+
+  <div
+    class="shell"
+    on.keydown={match @listener.press(event, commands) else return {
+      :undo => store.undo()
+      :redo => store.redo()
+    }}
+  >
+    <title>"{screens.current.label} · Dragon Boat Trial Book"</title>
+    <TopBar/>
+    <main class="flow">
+      if store.book.is_sample { <SampleNotice/> }
+      match screens.current {
+        :swap => <NextSwap/>
+        :squad => <Squad/>
+      }
+    </main>
+    <toasts.ToastList/>
+    <tooltips.Tooltips/>
+  </div>
+}
+
+view TopBar() {
+  <header>
+    <a class="brand" href={Screen.swap.address()}>
+      <span class="seal" aria-hidden="true"><Icon name={icons.drum}/></span>
+      "Dragon Boat Trial Book"
+    </a>
+    <nav>
+      for screen in Screen.all {
+        <a href={screen.address()} aria-current={if screen == screens.current { "page" }}>
+          match screen {
+            :swap => <Icon name={icons.arrow_left_right}/>
+            :squad => <Icon name={icons.users}/>
+          }
+          {screen.label}
+        </a>
+      }
+    </nav>
+    <div class="row history">
+      <button
+        class="ghost icon"
+        aria-label="Undo the last change"
+        data-tip="Undo"
+        disabled={not store.can_undo}
+        on.click={store.undo()}
+      >
+        <Icon name={icons.undo_2}/>
+      </button>
+      <button
+        class="ghost icon"
+        aria-label="Redo"
+        data-tip="Redo"
+        disabled={not store.can_redo}
+        on.click={store.redo()}
+      >
+        <Icon name={icons.redo_2}/>
+      </button>
+    </div>
+  </header>
+}
+
+view SampleNotice() {
+  fn start_afresh() {
+    store.change(book => book = Book())
+    store.offer_undo("Cleared the sample.")
+    router.push(Screen.squad.address())
+  }
+
+  <div class="sample-notice">
+    <p>
+      <strong>"This is a made-up season."</strong>
+      " Log timed pieces with changing crews, and the book works out who moves the boat."
+    </p>
+    <button class="small" on.click={start_afresh()}>"Start my own book"</button>
   </div>
 }

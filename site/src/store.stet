@@ -1,9 +1,53 @@
-// The book, which is saved in the browser, and what follows from it.
+// The book, which is saved in the browser, and what follows from it. Every change goes through
+// `change`, so every change can be undone.
 import storage
+import extra/undo
+import widgets/toasts
+import ./rules/book { Book }
 import ./rules/outlook { Outlook }
 import ./rules/sample { sample_book }
 
-live slot = storage.slot("book", sample_book(), area: :unsent)
+var history = undo.History<Book>.new(max_steps: 50)
+
+live slot = storage.slot("book", sample_book(), area: :unsent, on.outside_change: forget_history())
 
 pub live book = @slot.value
 pub live outlook = Outlook(@book)
+pub live can_undo = @history.can_undo()
+pub live can_redo = @history.can_redo()
+
+pub fn change<R: Owned, E>(make_change: pure fn(edit Book) -> R fails E) -> R fails E {
+  before = copy @book
+  answer = @slot.change(make_change)
+  if @book != before {
+    offer_undo.stop()
+    @history.record(before)
+  }
+
+  answer
+}
+
+pub fn undo() {
+  offer_undo.stop()
+  var restored = copy @book
+  if @history.undo(edit restored) { @slot.set(restored) }
+}
+
+pub fn redo() {
+  offer_undo.stop()
+  var restored = copy @book
+  if @history.redo(edit restored) { @slot.set(restored) }
+}
+
+// Call this just after a change. The offer ends with the next one, which it would otherwise undo.
+pub action offer_undo(message: Text) {
+  restart if running
+
+  if await toasts.show_with_button(message, "Undo") { undo() }
+}
+
+// Undo would erase what another tab has just saved.
+fn forget_history() {
+  offer_undo.stop()
+  @history.clear()
+}

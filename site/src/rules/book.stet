@@ -7,7 +7,7 @@ import ./paddler { Paddler, PaddlerId, Sides }
 import ./session { Session, SessionId }
 
 pub type Rows = Int where 1 <= it <= row_count
-pub type NameProblem = blank | taken
+pub type NameProblem = blank | taken(name: Text)
 
 pub type Book {
   pub readonly paddlers: List<Paddler> = [],
@@ -40,6 +40,19 @@ pub fn Book.add_paddler(edit self, name: Str, sides: Sides) -> ignorable Paddler
   id
 }
 
+// Adds every name in a list that was typed or pasted, or none of them if one is taken.
+pub fn Book.add_paddlers(edit self, list: Str, sides: Sides) {
+  claim if fails { identical(self, old self) }
+
+  commas_only = list.replace("\n", ",").replace("，", ",").replace("、", ",")
+  names = commas_only.split(',').list().filter(name => not unicode.trim(name).is_empty())
+  if names.is_empty() { fail NameProblem.blank }
+
+  var grown = self
+  for name in names { grown.add_paddler(name, sides) }
+  self = grown
+}
+
 pub fn Book.rename(edit self, id: PaddlerId, name: Str) {
   checked = @checked_name(name, id)
   if @position_of(id) is some(at) { @paddlers[at].name = checked }
@@ -66,6 +79,10 @@ pub fn Book.bring_back(edit self, id: PaddlerId) {
   if @position_of(id) is some(at) { @paddlers[at].has_left = false }
 }
 
+pub fn Book.timed_pieces_of(self, id: PaddlerId) -> Int {
+  @sessions.sum(session => session.pieces.count(piece => piece.counts() and piece.lineup.has(id)))
+}
+
 fn Book.has_seated(self, id: PaddlerId) -> Bool {
   @sessions.any(session => session.pieces.any(piece => piece.lineup.has(id)))
 }
@@ -78,7 +95,7 @@ fn Book.checked_name(self, typed: Str, owner: PaddlerId) -> Text {
   if name.is_empty() { fail NameProblem.blank }
   key = unicode.name_key(name)
   if @paddlers.any(it => it.id != owner and unicode.name_key(it.name) == key) {
-    fail NameProblem.taken
+    fail NameProblem.taken(name)
   }
 
   name

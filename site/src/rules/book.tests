@@ -6,11 +6,18 @@ test "a name is trimmed, and can't be blank or someone else's" {
   other = book.add_paddler("Ka Ho", :either)
   expect book.name_of(mei) == "Mei"
   expect book.add_paddler("  ", :either) fails :blank
-  expect book.add_paddler("MEI", :either) fails :taken
-  expect book.rename(other, "mei") fails :taken
+  expect book.add_paddler("MEI", :either) fails :taken("MEI")
+  expect book.rename(other, "mei") fails :taken("mei")
 
   book.rename(mei, "MEI")
   expect book.paddlers.map(it => it.name) == ["MEI", "Ka Ho"]
+}
+
+test "a list of names can be split by lines or by any kind of comma" {
+  var book = Book()
+  book.add_paddlers("Mei, Ka Ho\r\n\n嘉欣，志明、Tom,", :either)
+  expect book.paddlers.map(it => it.name) == ["Mei", "Ka Ho", "嘉欣", "志明", "Tom"]
+  expect book.add_paddlers("Ivy, ivy", :either) fails :taken("ivy")
 }
 
 test "a paddler who has been in the boat is kept when they leave, and can come back" {

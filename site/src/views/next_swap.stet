@@ -6,7 +6,6 @@ import ../wording { percent, seat_name, signed }
 import ./boat { Boat }
 
 pub view NextSwap() {
-  <title>"Next swap · Dragon Boat Trial Book"</title>
   if store.outlook.trials.first() is some(trial) { <TrialPlan trial={trial}/> }
 }
 

@@ -1,0 +1,190 @@
+// The squad list, where paddlers are added and their sides are set.
+import fields
+import icons { Icon }
+import extra/data_table
+import widgets/toasts
+import ../rules/book { NameProblem, Rows }
+import ../rules/lineup { row_count }
+import ../rules/paddler { PaddlerId, Sides }
+import ../store
+
+pub data Member { id: Int, name: Text, sides: Sides, pieces: Int }
+pub Member is fields.Fields
+
+pub view Squad() {
+  live squad = store.book.squad()
+  live tally =
+    Sides.all.map(sides => "{@squad.count(it => it.sides == sides)} {sides.label.lower_ascii()}")
+
+  <header>
+    <hgroup>
+      <h1>"Squad"</h1>
+      <p class="tally">"{@squad.size.with_noun("paddler", "paddlers")}: {@tally.join(", ")}"</p>
+    </hgroup>
+  </header>
+  <div class="squad">
+    <div class="stack">
+      <AddPaddlers/>
+      <RaceSeats/>
+    </div>
+    <div class="stack">
+      <SquadTable/>
+      <FormerPaddlers/>
+    </div>
+  </div>
+}
+
+view AddPaddlers() {
+  var names = ""
+  var sides = Sides.either
+  var problem: Text? = none
+
+  fn add() {
+    (list, chosen) = (copy @names, @sides)
+    store.change(book => book.add_paddlers(list, chosen)) catch refusal {
+      @problem = explain(refusal)
+      return
+    }
+
+    (@names, @problem) = ("", none)
+    Window.focus("new-names")
+  }
+
+  <form class="card" on.submit={add()}>
+    <h2>"Add paddlers"</h2>
+    <label>
+      "Names"
+      <textarea
+        id="new-names"
+        placeholder="One on each line, or with commas between"
+        value={edit @names}
+        on.input={@problem = none}
+      ></textarea>
+    </label>
+    <label>
+      "Side they can paddle"
+      <select value={edit @sides}>
+        for choice in Sides.all { <option value={choice.name}>{choice.label}</option> }
+      </select>
+    </label>
+    if @problem is some(message) { <p class="danger" role="alert">{message}</p> }
+    <footer><button class="primary">"Add to the squad"</button></footer>
+  </form>
+}
+
+fn explain(problem: NameProblem) -> Text {
+  match problem {
+    :blank => "A paddler needs a name."
+    :taken(name) => "“{name}” would be in the book twice. Add an initial to tell them apart."
+  }
+}
+
+view RaceSeats() {
+  fn set_rows(rows: Rows) { store.change(book => book.race_rows = rows) }
+
+  <div class="card stack">
+    <h2>"The race"</h2>
+    <label>
+      "Seats to fill"
+      <select value={store.book.race_rows} on.change={set_rows(value)}>
+        for rows in reverse 1..=row_count { <option value="{rows}">"{2 * rows} seats"</option> }
+      </select>
+    </label>
+    <small class="muted">"A standard boat has 20, and a small boat has 10."</small>
+  </div>
+}
+
+view SquadTable() {
+  live members = store.book.squad().map(paddler => Member {
+    id: Int(paddler.id),
+    name: paddler.name,
+    sides: paddler.sides,
+    pieces: store.book.timed_pieces_of(paddler.id),
+  })
+
+  live columns = [
+    data_table.column("name", "Name"),
+    data_table.column("sides", "Side"),
+    data_table.column("pieces", "Pieces"),
+    data_table.actions_column("Remove"),
+  ]
+  live table = data_table.table(@members, member => "{member.id}", @columns, is_paged: false)
+
+  <data_table.Table
+    table={@table}
+    label="Squad list"
+    empty="Nobody yet. Add your paddlers to begin."
+    cards={false}
+    class="members"
+  >
+    view cell(member, field) {
+      id = PaddlerId(member.id)
+      match field {
+        "name" => <input
+          class="name"
+          aria-label="Name of {member.name}"
+          value={member.name}
+          on.change={rename(id, value)}
+        />
+        "sides" => <SideChoice member={member}/>
+        "pieces" => <span class="piece-count">"{member.pieces}"</span>
+        else => <button class="ghost icon" aria-label="Remove {member.name}" on.click={remove(id)}>
+          <Icon name={icons.user_minus}/>
+        </button>
+      }
+    }
+  </data_table.Table>
+}
+
+view SideChoice(member: Member) {
+  fn choose(sides: Sides) {
+    id = PaddlerId(member.id)
+    store.change(book => book.set_sides(id, sides))
+  }
+
+  <div class="segmented" role="group" aria-label="Side of {member.name}">
+    for sides in Sides.all {
+      <button
+        class="small"
+        aria-label="{member.name}: {sides.label}"
+        aria-pressed={member.sides == sides}
+        on.click={choose(sides)}
+      >
+        <span class="wide-only">{sides.label}</span>
+        <span class="narrow-only">{sides.label.first_bytes(1)}</span>
+      </button>
+    }
+  </div>
+}
+
+fn rename(id: PaddlerId, name: Str) {
+  store.change(book => book.rename(id, name)) catch refusal {
+    toasts.show(explain(refusal), kind: :error)
+  }
+}
+
+fn remove(id: PaddlerId) {
+  name = store.book.name_of(id)
+  store.change(book => book.remove_paddler(id))
+  store.offer_undo("Removed {name} from the squad.")
+}
+
+view FormerPaddlers() {
+  live former = store.book.paddlers.filter(paddler => paddler.has_left)
+
+  fn bring_back(id: PaddlerId) { store.change(book => book.bring_back(id)) }
+
+  if not @former.is_empty() {
+    <section class="stack">
+      <h2>"No longer in the squad"</h2>
+      <p class="muted">"They're never selected, but their pieces still count."</p>
+      <div class="row">
+        for paddler in @former {
+          <button class="small" on.click={bring_back(paddler.id)}>
+            "Bring back {paddler.name}"
+          </button>
+        }
+      </div>
+    </section>
+  }
+}
