@@ -9,6 +9,8 @@ import ./rules/book { Book }
 import ./screens { Screen }
 import ./store
 import ./views/next_swap { NextSwap }
+import ./views/session_list { SessionList }
+import ./views/session_screen { SessionScreen }
 import ./views/squad { Squad }
 
 const config = site.Config { base: "./" }
@@ -36,6 +38,11 @@ view Page() {
       if store.book.is_sample { <SampleNotice/> }
       match screens.current {
         :swap => <NextSwap/>
+        :log => if screens.open_session is some(id) {
+          <SessionScreen id={id} key={id}/>
+        } else {
+          <SessionList/>
+        }
         :squad => <Squad/>
       }
     </main>
@@ -55,6 +62,7 @@ view TopBar() {
         <a href={screen.address()} aria-current={if screen == screens.current { "page" }}>
           match screen {
             :swap => <Icon name={icons.arrow_left_right}/>
+            :log => <Icon name={icons.timer}/>
             :squad => <Icon name={icons.users}/>
           }
           {screen.label}

@@ -1,8 +1,12 @@
 // The book, which is saved in the browser, and what follows from it. Every change goes through
 // `change`, so every change can be undone.
+import locale
 import storage
+import time { Date }
 import extra/undo
 import widgets/toasts
+import ./rules/lineup { Lineup }
+import ./rules/session { Piece, PieceId, Session, SessionId }
 import ./rules/book { Book }
 import ./rules/outlook { Outlook }
 import ./rules/sample { sample_book }
@@ -26,6 +30,21 @@ pub fn change<R: Owned, E>(make_change: pure fn(edit Book) -> R fails E) -> R fa
 
   answer
 }
+
+pub fn change_session(id: SessionId, make_change: pure fn(edit Session)) {
+  change(book => book.change_session(id, make_change))
+}
+
+pub fn change_piece(session_id: SessionId, id: PieceId, make_change: pure fn(edit Piece)) {
+  change_session(session_id, session => session.change_piece(id, make_change))
+}
+
+// The lineup that a session's first piece starts out with.
+pub fn starting_lineup() -> Lineup {
+  @book.usual_lineup() else @outlook.crew?.lineup() else Lineup.empty()
+}
+
+pub fn today() -> Date { locale.local_date(Clock.now()) else time.date(Clock.now()) }
 
 pub fn undo() {
   offer_undo.stop()

@@ -2,9 +2,9 @@
 import json { Json }
 import time { Date }
 import unicode
-import ./lineup { row_count }
+import ./lineup { Lineup, row_count }
 import ./paddler { Paddler, PaddlerId, Sides }
-import ./session { Session, SessionId }
+import ./session { Meters, Piece, Session, SessionId }
 
 pub type Rows = Int where 1 <= it <= row_count
 pub type NameProblem = blank | taken(name: Text)
@@ -105,6 +105,23 @@ pub fn Book.session(self, id: SessionId) -> Session? { @sessions.first_where(it 
 
 // The oldest comes first, and those of one day are in the order that they were added.
 pub fn Book.sessions_by_date(self) -> List<Session> { @sessions.sorted_by(session => session.date) }
+
+fn Book.latest_piece(self) -> Piece? {
+  @sessions_by_date().last_where(session => not session.pieces.is_empty())?.pieces.last()
+}
+
+// A new piece is most likely over the same stretch as the latest one.
+pub fn Book.usual_meters(self) -> Meters { @latest_piece()?.meters else 500 }
+
+// The latest lineup, without anyone who has left since.
+pub fn Book.usual_lineup(self) -> Lineup? {
+  var lineup = (try @latest_piece()).lineup
+  for paddler in @paddlers {
+    if paddler.has_left and lineup.seat_of(paddler.id) is some(seat) { lineup.vacate(seat) }
+  }
+
+  lineup
+}
 
 pub fn Book.add_session(edit self, date: Date) -> SessionId {
   id = SessionId((@sessions.map(session => Int(session.id)).max() else 0) + 1)

@@ -70,13 +70,9 @@ pub fn Comparison.shift(self, paddler: PaddlerId) -> Int {
   Int(@later.lineup.has(paddler)) - Int(@earlier.lineup.has(paddler))
 }
 
-pub fn Comparison.came_in(self) -> List<PaddlerId> {
-  @later.lineup.aboard().filter(paddler => @shift(paddler) == 1)
-}
+pub fn Comparison.came_in(self) -> List<PaddlerId> { @later.lineup.absent_from(@earlier.lineup) }
 
-pub fn Comparison.went_out(self) -> List<PaddlerId> {
-  @earlier.lineup.aboard().filter(paddler => @shift(paddler) == -1)
-}
+pub fn Comparison.went_out(self) -> List<PaddlerId> { @earlier.lineup.absent_from(@later.lineup) }
 
 // How much quicker the later piece was, by the stopwatch.
 pub fn Comparison.seconds_saved(self) -> F64 { seconds(@earlier) - seconds(@later) }

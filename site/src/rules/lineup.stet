@@ -35,6 +35,11 @@ pub fn Lineup.seat_of(self, paddler: PaddlerId) -> Seat? { Seat.of(try @seats.fi
 // Everyone aboard, from the bow to the stern.
 pub fn Lineup.aboard(self) -> List<PaddlerId> { @seats.filter_map(paddler => paddler) }
 
+// Everyone who's aboard here but not in the other lineup.
+pub fn Lineup.absent_from(self, other: Lineup) -> List<PaddlerId> {
+  @aboard().filter(paddler => not other.has(paddler))
+}
+
 pub fn Lineup.head_count(self) -> Int { @seats.count(paddler => paddler is not none) }
 
 pub fn Lineup.count_on(self, side: Side) -> Int {

@@ -1,0 +1,39 @@
+// What the log has to say about each piece of a session.
+import ./comparison { Comparison, comparisons_in, race_seconds }
+import ./paddler { PaddlerId }
+import ./session { Exclusion, Session }
+
+// No change of crew explains a gap of more than this share of the time.
+const suspicious_share = 0.06
+
+pub type Verdict =
+  | excluded(Exclusion)
+  | alone
+  // It's the first of its kind, and the piece at this position is the next.
+  | baseline_for(Int)
+  // It's set beside the latest piece like it. The estimate also uses the earlier ones.
+  | compared(Comparison)
+
+pub fn verdict_on(session: Session, position: Int) -> Verdict {
+  if session.pieces[position].exclusion() is some(reason) { return :excluded(reason) }
+  comparisons = comparisons_in(session)
+  if comparisons.last_where(it => it.second == position) is some(latest) {
+    return :compared(latest)
+  }
+
+  :baseline_for(comparisons.first_where(it => it.first == position)?.second else return :alone)
+}
+
+pub fn looks_mistyped(comparison: Comparison) -> Bool {
+  comparison.gain().abs() > suspicious_share * race_seconds
+}
+
+// Everyone whom a comparison in this session moved in or out.
+pub fn tested_in(session: Session) -> List<PaddlerId> {
+  var tested = List<PaddlerId>()
+  for comparison in comparisons_in(session) {
+    for paddler in comparison.came_in() + comparison.went_out() { tested.push_unique(paddler) }
+  }
+
+  tested
+}

@@ -1,0 +1,27 @@
+.piece {
+  flex: 1;
+  display: grid;
+  grid-template-columns: 1.9rem minmax(0, 1fr) auto;
+  gap: 0.3rem 0.6rem;
+  align-items: center;
+  min-width: 0;
+}
+
+.position {
+  display: grid;
+  place-items: center;
+  height: 1.9rem;
+  border-radius: 50%;
+  background: var(--secondary);
+  font-family: var(--font-heading);
+}
+
+.fields { display: flex; flex-wrap: wrap; align-items: center; gap: 0.4rem }
+select { width: 5.4rem }
+.meters { width: 5.4rem }
+.meters input { min-width: 0; text-align: end }
+.time { width: 5.6rem; font-weight: 600; font-variant-numeric: tabular-nums; text-align: end }
+.time::placeholder { font-weight: 400 }
+.problem { flex-basis: 100%; order: 1 }
+.verdict { grid-column: 2 / -1; margin: 0; color: var(--muted-foreground); font-size: 0.88rem }
+.verdict strong { color: var(--foreground) }

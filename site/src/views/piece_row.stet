@@ -1,0 +1,131 @@
+// One piece in a session's list: its direction, distance and time, and how it compares.
+import icons { Icon }
+import widgets/menus
+import ../rules/session { Direction, Exclusion, Meters, Piece, PieceId, Session }
+import ../rules/stopwatch { Time, read_time, show_time }
+import ../rules/verdict { Verdict, looks_mistyped, verdict_on }
+import ../store
+import ../wording { faster_or_slower }
+
+pub fn focus_time(id: PieceId) { Window.focus("time-{Int(id)}") }
+
+pub view PieceRow(session: Session, position: Int, piece: Piece) {
+  live name = "piece {position + 1}"
+
+  fn set_direction(direction: Direction) {
+    store.change_piece(session.id, piece.id, it => it.direction = direction)
+  }
+
+  fn set_meters(meters: Meters) {
+    store.change_piece(session.id, piece.id, it => it.meters = meters)
+  }
+
+  fn set_time(time: Time?) {
+    store.change_piece(session.id, piece.id, it => it.time = time)
+  }
+
+  <div class="piece">
+    <b class="position">"{position + 1}"</b>
+    <div class="fields">
+      <select
+        aria-label="Direction of {@name}"
+        value={piece.direction}
+        on.change={set_direction(value)}
+      >
+        for direction in Direction.all {
+          <option value={direction.name}>{direction.label}</option>
+        }
+      </select>
+      <span class="input meters">
+        <input
+          aria-label="Meters in {@name}"
+          inputmode="numeric"
+          value={piece.meters}
+          on.change={set_meters(value)}
+        />
+        <span>"m"</span>
+      </span>
+      <TimeField
+        piece={piece}
+        label="Time of {@name}"
+        on.set={set_time(value)}
+        on.done={if session.pieces.get(position + 1) is some(next) { focus_time(next.id) }}
+      />
+    </div>
+    <PieceMenu session={session} piece={piece} name={@name}/>
+    <VerdictLine verdict={verdict_on(session, position)} piece={piece}/>
+  </div>
+}
+
+view TimeField(piece: Piece, label: Str, on.set: Time?, on.done) {
+  // Text that isn't a time stays in the field, so that it can be mended.
+  var unreadable: Text? = none
+
+  fn enter(typed: Str) {
+    time = read_time(typed)
+    @unreadable = if time is none and not typed.is_blank() { typed } else { none }
+    on.set(time)
+  }
+
+  <input
+    id="time-{Int(piece.id)}"
+    class="time"
+    aria-label={label}
+    aria-invalid={piece.time is none and @unreadable is not none}
+    inputmode="decimal"
+    autocomplete="off"
+    placeholder="m:ss.t"
+    value={if piece.time is some(time) { show_time(time) } else { @unreadable else "" }}
+    on.change={enter(value)}
+    on.keydown.enter={on.done()}
+  />
+  if piece.time is none and @unreadable is not none {
+    <small class="danger problem" role="alert">"Write the time as 2:03.4, 2.03.4 or 123.4."</small>
+  }
+}
+
+view PieceMenu(session: Session, piece: Piece, name: Str) {
+  fn toggle_left_out() {
+    store.change_piece(session.id, piece.id, it => it.is_left_out = not it.is_left_out)
+  }
+
+  fn delete() {
+    id = piece.id
+    store.change_session(session.id, it => it.pieces.retain(other => other.id != id))
+    store.offer_undo("Deleted {name}.")
+  }
+
+  <menus.Menu class="ghost icon more" aria-label="More for {name}">
+    view label() { <Icon name={icons.ellipsis}/> }
+    <menus.MenuItem on.click={toggle_left_out()}>
+      if piece.is_left_out { "Count it again" } else { "Leave it out of the reckoning" }
+    </menus.MenuItem>
+    <menus.MenuItem on.click={delete()}>"Delete it"</menus.MenuItem>
+  </menus.Menu>
+}
+
+view VerdictLine(verdict: Verdict, piece: Piece) {
+  <p class="verdict">
+    match verdict {
+      :excluded(reason) => <span class.warning={reason != :untimed}>{explain(reason, piece)}</span>
+      :alone => "Needs another piece {piece.direction.name}, over {piece.meters} m with {piece.lineup.head_count()} aboard"
+      :baseline_for(position) => "Sets the mark for piece {position + 1}"
+      :compared(comparison) => {
+        <strong>{faster_or_slower(comparison.seconds_saved())}</strong>
+        " than piece {comparison.first + 1}"
+        if looks_mistyped(comparison) {
+          <span class="warning">". That's a lot, so check both times."</span>
+        }
+      }
+    }
+  </p>
+}
+
+fn explain(reason: Exclusion, piece: Piece) -> Text {
+  match reason {
+    :left_out => "Left out of the reckoning"
+    :untimed => "Waiting for a time"
+    :empty_boat => "Not counted, as nobody is aboard"
+    :impossible_time => "Not counted, as no boat takes that time over {piece.meters} m"
+  }
+}

@@ -1,0 +1,2 @@
+.details { display: grid; grid-template-columns: 10rem minmax(0, 1fr); gap: 1rem }
+.details input { width: 100% }

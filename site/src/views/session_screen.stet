@@ -1,0 +1,100 @@
+// One session, whose changes are saved as they're made.
+import icons { Icon }
+import router
+import time { Date }
+import extra/sortable { Sortable }
+import ../rules/session { PieceId, Session, SessionId }
+import ../screens { Screen }
+import ../store
+import ./piece_row { PieceRow, focus_time }
+
+pub view SessionScreen(id: SessionId) {
+  if store.book.session(id) is some(session) {
+    <SessionEditor session={session}/>
+  } else {
+    <div class="empty">
+      <h1>"That session isn't in the book"</h1>
+      <a href={Screen.log.address()}>"See all sessions"</a>
+    </div>
+  }
+}
+
+view SessionEditor(session: Session) {
+  fn add_piece() {
+    (meters, lineup) = (store.book.usual_meters(), store.starting_lineup())
+    store.change_session(session.id, it => {
+      if it.add_return_piece() is none { it.add_piece(:out, meters, lineup) }
+    })
+
+    focus_time(store.book.session(session.id)?.pieces.last()?.id else return)
+  }
+
+  fn move_piece(move: sortable.Move<PieceId>) {
+    store.change_session(session.id, it => move.apply(edit it.pieces, piece => piece.id))
+  }
+
+  <div class="beside-water">
+    <div class="stack">
+      <SessionDetails session={session}/>
+      <section class="stack pieces">
+        <h2>"Pieces, in the order paddled"</h2>
+        <Sortable
+          items={session.pieces}
+          id={piece => piece.id}
+          name={piece => "{piece.meters} m {piece.direction.name}"}
+          label="Pieces"
+          by_handle_only
+          on.move={move_piece(value)}
+        >
+          view row(piece) {
+            if session.pieces.find_where(it => it.id == piece.id) is some(position) {
+              <PieceRow session={session} position={position} piece={piece}/>
+            }
+          }
+        </Sortable>
+        <div class="row">
+          <button class="primary" on.click={add_piece()}>
+            <Icon name={icons.plus}/>"Add a piece"
+          </button>
+          <small class="muted">"Everything is saved as you go."</small>
+        </div>
+      </section>
+    </div>
+  </div>
+}
+
+view SessionDetails(session: Session) {
+  fn set_date(date: Date) { store.change_session(session.id, it => it.date = date) }
+  fn set_note(note: Str) {
+    store.change_session(session.id, it => it.note = note.trim())
+  }
+
+  fn delete() {
+    id = session.id
+    store.change(book => book.remove_session(id))
+    store.offer_undo("Deleted the session.")
+    router.push(Screen.log.address())
+  }
+
+  <div class="row">
+    <h1>"Session"</h1>
+    <a class="button ghost end" href={Screen.log.address()}>
+      <Icon name={icons.arrow_left}/>"All sessions"
+    </a>
+    <button
+      class="ghost icon"
+      aria-label="Delete the session"
+      data-tip="Delete the session"
+      on.click={delete()}
+    >
+      <Icon name={icons.trash_2}/>
+    </button>
+  </div>
+  <div class="details">
+    <label>"Date" <input type="date" value={session.date} on.change={set_date(value)}/></label>
+    <label>
+      "Note"
+      <input placeholder="Place, tide, wind" value={session.note} on.change={set_note(value)}/>
+    </label>
+  </div>
+}

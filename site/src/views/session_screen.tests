@@ -1,0 +1,114 @@
+import test_tabs { BrowserTab, css, open_tab, role }
+import ../rules/fixtures { log, piece, squad_of }
+import ../rules/session { Piece }
+import ../visits { open_book }
+
+with test_tabs
+
+fn open_session(pieces: [Piece]) -> BrowserTab {
+  var book = squad_of("LRLR")
+  log(edit book, pieces)
+  tab = open_book(book, "log")
+  tab.click(css(".session"))
+  tab
+}
+
+fn enter(tab: BrowserTab, field: Str, text: Str) {
+  tab.type(field, text)
+  tab.press("enter")
+}
+
+fn verdicts(tab: BrowserTab) -> List<Text> { tab.texts(css(".verdict")) }
+
+test "a coach logs a session, and each piece is set beside the last one in its direction" {
+  tab = open_book(squad_of("LRLR"), "log")
+  tab.click("Log a session")
+  enter(tab, "Note", "Ebb tide")
+  enter(tab, "Date", "2026-05-03")
+  enter(tab, "Meters in piece 1", "250")
+  enter(tab, "Time of piece 1", "1:01")
+  for number, time in ["1:10", "60.2", "1.10.25", "1:00.2"] {
+    tab.click("Add a piece")
+    expect tab.is_focused("Time of piece {number + 2}")
+    enter(tab, "Time of piece {number + 2}", time)
+  }
+
+  tab.reload()
+  expect tab.value("Time of piece 3") == "1:00.2" and tab.value("Meters in piece 5") == "250"
+  expect verdicts(tab) == [
+    "Sets the mark for piece 3",
+    "Sets the mark for piece 4",
+    "0.8 s faster than piece 1",
+    "0.25 s slower than piece 2",
+    "No faster than piece 3",
+  ]
+
+  tab.click("All sessions")
+  expect tab.texts(css(".session h2, .session p"))
+    == ["Ebb tide", "May 3, 2026 · 5 pieces", "No swap was tested"]
+}
+
+test "the list has the newest session first, with who was tested and what's left to enter" {
+  var book = squad_of("LRLR")
+  log(edit book, [piece("AB", "2:00"), piece("CB", "2:01"), piece("AD", "2:09", direction: :back)])
+  log(edit book, [piece("AB", "")])
+  tab = open_book(book, "log")
+  expect tab.texts(css(".when")) == ["Mar 2, 2026 · 1 piece", "Mar 1, 2026 · 3 pieces"]
+  expect tab.texts(css(".tested")) == ["No swap was tested", "Tested C & A"]
+  expect tab.texts(css(".session .badge")) == ["1 time to enter"]
+}
+
+test "text that isn't a time stays to be mended, and the piece doesn't count meanwhile" {
+  tab = open_session([piece("AB", "2:00"), piece("CB", "2:01")])
+  enter(tab, "Time of piece 2", "2:7")
+  expect tab.value("Time of piece 2") == "2:7"
+  expect tab.is_visible("Write the time as 2:03.4, 2.03.4 or 123.4.")
+  expect verdicts(tab)
+    == ["Needs another piece out, over 500 m with 2 aboard", "Waiting for a time"]
+
+  tab.click("Undo the last change")
+  expect tab.value("Time of piece 2") == "2:01.0"
+  expect not tab.is_visible("Write the time as 2:03.4, 2.03.4 or 123.4.")
+}
+
+test "a slip of the finger is pointed out" {
+  tab = open_session([piece("AB", "2:00"), piece("CB", "")])
+  enter(tab, "Time of piece 2", "2.01")
+  expect verdicts(tab)[1] == "Not counted, as no boat takes that time over 500 m"
+  enter(tab, "Time of piece 2", "2:10")
+  expect verdicts(tab)[1] == "10.0 s slower than piece 1. That's a lot, so check both times."
+  enter(tab, "Meters in piece 2", "0")
+  tab.reload()
+  expect tab.value("Meters in piece 2") == "500"
+}
+
+test "a piece can be turned round, left out or deleted" {
+  tab = open_session([piece("AB", "2:00"), piece("CB", "2:01"), piece("CB", "2:03")])
+  tab.click("More for piece 2")
+  tab.click("Leave it out of the reckoning")
+  expect verdicts(tab)[1..] == ["Left out of the reckoning", "3.0 s slower than piece 1"]
+
+  tab.type("Direction of piece 3", "Back")
+  expect verdicts(tab)[2] == "Needs another piece back, over 500 m with 2 aboard"
+
+  tab.click("More for piece 1")
+  tab.click("Delete it")
+  expect tab.value("Time of piece 1") == "2:01.0" and tab.is_visible("Deleted piece 1.")
+}
+
+test "pieces can be put in the order that they were paddled" {
+  tab = open_session([piece("AB", "2:00"), piece("CB", "2:01")])
+  tab.focus(css(".pieces li:first-child > button"))
+  for key in ["space", "down", "space"] { tab.press(key) }
+  expect verdicts(tab)[1] == "1.0 s faster than piece 1"
+}
+
+test "a session that one tab deletes goes from the other too, and can be brought back" {
+  tab = open_session([piece("AB", "2:00")])
+  other = open_tab("/?screen=log&session=1")
+  tab.click("Delete the session")
+  expect tab.count(css(".session")) == 0
+  expect other.is_visible("That session isn't in the book")
+  tab.click("Undo")
+  expect other.value("Time of piece 1") == "2:00.0"
+}
