@@ -92,6 +92,10 @@ main.flow { max-width: 74rem }
   print-color-adjust: exact;
 }
 
+.water h2 { color: inherit }
+.water .caption { margin: 0; font-size: 0.85rem; text-align: center }
+.seat-menu { max-height: min(20rem, 60vh); overflow-y: auto }
+
 @media (max-width: 58rem) {
   .beside-water { grid-template: none / minmax(0, 1fr) }
   .water { position: static; grid-area: auto }

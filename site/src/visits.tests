@@ -1,11 +1,26 @@
 // Opens the page on a book that a test has written.
 import json
-import test_tabs { BrowserTab, open_tab }
+import test_tabs { BrowserTab, css, open_tab }
 import ./rules/book { Book }
+import ./rules/fixtures { log, squad_of }
+import ./rules/session { Piece }
 
 pub fn open_book(book: Book, screen: Str) -> BrowserTab {
   tab = open_tab("/?screen={screen}")
   tab.store(:unsent, "book", json.encode(book))
   tab.reload()
   tab
+}
+
+pub fn open_session(pieces: [Piece]) -> BrowserTab {
+  var book = squad_of("LRLR")
+  log(edit book, pieces)
+  tab = open_book(book, "log")
+  tab.click(css(".session"))
+  tab
+}
+
+pub fn enter(tab: BrowserTab, field: Str, text: Str) {
+  tab.type(field, text)
+  tab.press("enter")
 }

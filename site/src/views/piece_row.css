@@ -25,3 +25,8 @@ select { width: 5.4rem }
 .problem { flex-basis: 100%; order: 1 }
 .verdict { grid-column: 2 / -1; margin: 0; color: var(--muted-foreground); font-size: 0.88rem }
 .verdict strong { color: var(--foreground) }
+
+.shown .position { background: var(--challenger); color: var(--background) }
+.crew { flex: 1 1 9rem; min-width: 0; justify-content: start }
+.crew span { overflow: hidden; text-overflow: ellipsis; white-space: nowrap }
+.shown .crew { border-color: var(--challenger); background: color-mix(in srgb, var(--challenger) 12%, var(--card)); color: inherit }

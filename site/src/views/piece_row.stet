@@ -1,16 +1,18 @@
 // One piece in a session's list: its direction, distance and time, and how it compares.
 import icons { Icon }
 import widgets/menus
+import ../rules/lineup { Lineup }
 import ../rules/session { Direction, Exclusion, Meters, Piece, PieceId, Session }
 import ../rules/stopwatch { Time, read_time, show_time }
 import ../rules/verdict { Verdict, looks_mistyped, verdict_on }
 import ../store
-import ../wording { faster_or_slower }
+import ../wording { crew_change, faster_or_slower }
 
 pub fn focus_time(id: PieceId) { Window.focus("time-{Int(id)}") }
 
-pub view PieceRow(session: Session, position: Int, piece: Piece) {
+pub view PieceRow(session: Session, position: Int, piece: Piece, is_shown: Bool, on.touch) {
   live name = "piece {position + 1}"
+  live crew = describe_crew(piece.lineup, session.pieces.first()?.lineup else piece.lineup)
 
   fn set_direction(direction: Direction) {
     store.change_piece(session.id, piece.id, it => it.direction = direction)
@@ -24,7 +26,7 @@ pub view PieceRow(session: Session, position: Int, piece: Piece) {
     store.change_piece(session.id, piece.id, it => it.time = time)
   }
 
-  <div class="piece">
+  <div class="piece" class.shown={is_shown} on.focusin={on.touch()} on.click={on.touch()}>
     <b class="position">"{position + 1}"</b>
     <div class="fields">
       <select
@@ -51,10 +53,25 @@ pub view PieceRow(session: Session, position: Int, piece: Piece) {
         on.set={set_time(value)}
         on.done={if session.pieces.get(position + 1) is some(next) { focus_time(next.id) }}
       />
+      <button
+        class="crew"
+        aria-label="Crew of {@name}: {@crew}"
+        aria-pressed={is_shown}
+        on.click={Window.scroll_into_view("lineup")}
+      >
+        <Icon name={icons.users}/>
+        <span>{@crew}</span>
+      </button>
     </div>
     <PieceMenu session={session} piece={piece} name={@name}/>
     <VerdictLine verdict={verdict_on(session, position)} piece={piece}/>
   </div>
+}
+
+fn describe_crew(lineup: Lineup, first: Lineup) -> Text {
+  (came_in, went_out) = (lineup.absent_from(first), first.absent_from(lineup))
+  if came_in.is_empty() and went_out.is_empty() { return "Starting crew" }
+  crew_change(store.book, came_in, went_out)
 }
 
 view TimeField(piece: Piece, label: Str, on.set: Time?, on.done) {

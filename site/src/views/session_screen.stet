@@ -6,6 +6,7 @@ import extra/sortable { Sortable }
 import ../rules/session { PieceId, Session, SessionId }
 import ../screens { Screen }
 import ../store
+import ./lineup_editor { LineupEditor }
 import ./piece_row { PieceRow, focus_time }
 
 pub view SessionScreen(id: SessionId) {
@@ -20,6 +21,10 @@ pub view SessionScreen(id: SessionId) {
 }
 
 view SessionEditor(session: Session) {
+  // The boat shows the piece that the coach last touched, or else the first.
+  var touched: PieceId? = none
+  live shown = session.pieces.find_where(piece => piece.id == @touched) else 0
+
   fn add_piece() {
     (meters, lineup) = (store.book.usual_meters(), store.starting_lineup())
     store.change_session(session.id, it => {
@@ -48,7 +53,13 @@ view SessionEditor(session: Session) {
         >
           view row(piece) {
             if session.pieces.find_where(it => it.id == piece.id) is some(position) {
-              <PieceRow session={session} position={position} piece={piece}/>
+              <PieceRow
+                session={session}
+                position={position}
+                piece={piece}
+                is_shown={position == @shown}
+                on.touch={@touched = piece.id}
+              />
             }
           }
         </Sortable>
@@ -60,6 +71,9 @@ view SessionEditor(session: Session) {
         </div>
       </section>
     </div>
+    if session.pieces.get(@shown) is some(piece) {
+      <LineupEditor session={session} position={@shown} piece={piece}/>
+    }
   </div>
 }
 

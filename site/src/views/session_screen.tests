@@ -1,22 +1,8 @@
-import test_tabs { BrowserTab, css, open_tab, role }
+import test_tabs { BrowserTab, css, open_tab }
 import ../rules/fixtures { log, piece, squad_of }
-import ../rules/session { Piece }
-import ../visits { open_book }
+import ../visits { enter, open_book, open_session }
 
 with test_tabs
-
-fn open_session(pieces: [Piece]) -> BrowserTab {
-  var book = squad_of("LRLR")
-  log(edit book, pieces)
-  tab = open_book(book, "log")
-  tab.click(css(".session"))
-  tab
-}
-
-fn enter(tab: BrowserTab, field: Str, text: Str) {
-  tab.type(field, text)
-  tab.press("enter")
-}
 
 fn verdicts(tab: BrowserTab) -> List<Text> { tab.texts(css(".verdict")) }
 

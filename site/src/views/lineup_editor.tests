@@ -1,0 +1,67 @@
+import test_tabs { BrowserTab, css, role }
+import ../rules/fixtures { log, piece, squad_of }
+import ../visits { open_book, open_session }
+
+with test_tabs
+
+fn seated(tab: BrowserTab) -> Text { tab.texts(css(".seat.taken")).join("") }
+
+test "a swap changes only the piece that's shown, and is named in its row" {
+  tab = open_session([piece("AB", "2:00"), piece("AB", "2:01")])
+  tab.click("Crew of piece 2: Starting crew")
+  tab.click("row 1 right: B")
+  expect tab.texts(role(:menuitem))
+    == ["Leave it empty", "D ashore", "C ashore, other side", "A from row 1 left"]
+  tab.click("D ashore")
+  expect seated(tab) == "AD" and tab.texts(css(".seat.marked")) == ["D"]
+  expect tab.texts(css(".ashore")) == ["Ashore: B & C"]
+  expect tab.texts(css(".crew")) == ["Starting crew", "D for B"]
+
+  tab.focus("Time of piece 1")
+  expect tab.is_visible("Crew for piece 1") and seated(tab) == "AB"
+}
+
+test "uneven sides and a wrong side are logged, and pointed out" {
+  tab = open_session([piece("ABCD", "2:00")])
+  expect tab.count(css(".oddity")) == 0
+  tab.click("row 2 left: C")
+  tab.click("Leave it empty")
+  tab.click("row 3 right: empty")
+  tab.click("A from row 1 left")
+  expect seated(tab) == "BDA"
+  expect tab.texts(css(".oddity"))
+    == ["The sides are uneven, with 0 left and 3 right.", "A doesn't usually paddle on the right."]
+}
+
+test "a whole crew can be taken from another piece" {
+  tab = open_session([piece("AB", "2:00"), piece("CD", "2:01")])
+  tab.click("Change the whole crew")
+  tab.click("The crew of piece 2")
+  expect seated(tab) == "CD"
+  tab.click("Change the whole crew")
+  tab.click("An empty boat")
+  expect tab.texts(css(".verdict"))[0] == "Not counted, as nobody is aboard"
+}
+
+test "the boat goes back to the first piece when its own is deleted, and goes with the last" {
+  tab = open_session([piece("AB", "2:00"), piece("CD", "2:01")])
+  tab.click("More for piece 2")
+  expect seated(tab) == "CD"
+  tab.click("Delete it")
+  expect seated(tab) == "AB"
+  tab.click("More for piece 1")
+  tab.click("Delete it")
+  expect tab.count(css(".boat")) == 0
+  tab.click("Add a piece")
+  expect seated(tab) == "ABCD"
+}
+
+test "a new session starts with the latest crew, less anyone who has left" {
+  var book = squad_of("LRLR")
+  log(edit book, [piece("AB", "2:00"), piece("CDAB", "2:01")])
+  tab = open_book(book, "squad")
+  tab.click("Remove D")
+  tab.click("Log")
+  tab.click("Log a session")
+  expect seated(tab) == "CAB"
+}
