@@ -22,6 +22,8 @@
 h1, h2 { font-family: var(--font-heading); letter-spacing: -0.01em }
 h1 { font-size: 2rem; font-weight: 700 }
 h2 { font-size: 1.25rem; font-weight: 700 }
+
+:where(main) :where(p, h1, h2) { margin-block: 0 }
 main { overflow-wrap: anywhere }
 main.flow { max-width: 74rem }
 
@@ -51,6 +53,8 @@ main.flow { max-width: 74rem }
   background: color-mix(in srgb, var(--gold) 22%, var(--background));
   font-size: 0.93rem;
 }
+
+.sample-notice p { flex: 1 1 20rem; max-width: none }
 
 .eyebrow {
   margin-bottom: 0.4rem;

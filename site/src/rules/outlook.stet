@@ -4,7 +4,7 @@ import ./comparison { all_comparisons }
 import ./crew { Crew }
 import ./estimate { Estimate }
 import ./seating { habits_of }
-import ./selection { Call, best_crew, close_calls, ranked }
+import ./selection { Call, all_calls, best_crew, ranked }
 import ./session { Session }
 import ./trial { Trial, trials_for }
 
@@ -14,6 +14,9 @@ const max_trials_each = 2
 pub data Outlook {
   estimate: Estimate,
   crew: Crew? = none,
+  // Whether any reserve could take a place, however unlikely that is.
+  has_rivals: Bool = false,
+  // These are only the close ones.
   calls: List<Call> = [],
   // A few of the best trials, with the most informative first.
   trials: List<Trial> = [],
@@ -28,10 +31,11 @@ pub fn Outlook.new(book: Book) -> Outlook {
   ranking = ranked(book.squad(), estimate)
   habits = habits_of(book.sessions_by_date())
   crew = best_crew(ranking, book.race_rows, habits) else return Outlook { estimate }
-  calls = close_calls(crew, ranking, estimate)
+  rivalries = all_calls(crew, ranking, estimate)
+  calls = rivalries.filter(call => call.is_close())
   present = ranking.filter(paddler => not paddler.is_away)
   trials = trials_for(calls, present, book.race_rows, habits, estimate.luck)
-  Outlook { estimate, crew, calls, trials: shortlist(trials) }
+  Outlook { estimate, crew, has_rivals: not rivalries.is_empty(), calls, trials: shortlist(trials) }
 }
 
 // One untested paddler could otherwise fill the whole list.

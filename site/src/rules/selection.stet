@@ -15,6 +15,9 @@ pub data Call {
 
 pub fn Call.involves(self, id: PaddlerId) -> Bool { @holder.id == id or @challenger.id == id }
 
+// A call is close if the range of doubt leaves it open who is the faster.
+pub fn Call.is_close(self) -> Bool { @advantage.could_be_zero() }
+
 // The strongest comes first. Rounding keeps paddlers whom nothing tells apart in the squad's order.
 pub fn ranked(paddlers: [Paddler], estimate: Estimate) -> List<Paddler> {
   paddlers.sorted_by(paddler => -estimate.effect(paddler.id).mean.round_to(6))
@@ -29,15 +32,17 @@ pub fn best_crew(ranking: [Paddler], rows: Int, habits: Habits) -> Crew? {
   none
 }
 
-// A call is close if the range of doubt leaves it open who is the faster. Two paddlers are only
-// rivals if one could take the other's place.
-pub fn close_calls(crew: Crew, squad: [Paddler], estimate: Estimate) -> List<Call> {
+// Two paddlers are only rivals if one could take the other's place.
+pub fn all_calls(crew: Crew, squad: [Paddler], estimate: Estimate) -> List<Call> {
   var calls = List<Call>()
   for challenger in squad {
     for at, holder in crew.seats {
       if crew.swapped(at, challenger) is none { continue }
-      advantage = estimate.advantage(challenger.id, holder.id)
-      if advantage.could_be_zero() { calls.push(Call { holder, challenger, advantage }) }
+      calls.push(Call {
+        holder,
+        challenger,
+        advantage: estimate.advantage(challenger.id, holder.id),
+      })
     }
   }
 

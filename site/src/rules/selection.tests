@@ -72,7 +72,8 @@ test "no set of paddlers that fits the boat is larger or stronger" (
 fn calls_in(book: Book, rows: Int) -> List<Text> {
   estimate = Estimate(book.paddlers.map(it => it.id), all_comparisons(book.sessions))
   crew = best_crew(ranked(book.squad(), estimate), rows, Habits()) else panic("no crew")
-  close_calls(crew, book.squad(), estimate)
+  all_calls(crew, book.squad(), estimate)
+    .filter(call => call.is_close())
     .map(call => "{call.challenger.name} for {call.holder.name}")
 }
 

@@ -96,3 +96,11 @@ pub fn Trial.plan_in(self, edit session: Session, meters: Meters) {
     session.add_piece(leg.direction, meters, @lineup(leg.is_swapped))
   }
 }
+
+// Whether the session has a piece for each of the two rivals that's still waiting for its time.
+pub fn Trial.is_planned_in(self, session: Session) -> Bool {
+  (holder, challenger) = (@call.holder.id, @call.challenger.id)
+  waiting = session.pieces.filter(piece => piece.exclusion() == :untimed)
+  waiting.any(piece => piece.lineup.has(holder) and not piece.lineup.has(challenger))
+    and waiting.any(piece => piece.lineup.has(challenger) and not piece.lineup.has(holder))
+}

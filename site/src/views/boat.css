@@ -54,6 +54,7 @@ svg { display: block; width: 100%; overflow: visible }
 
 .hull :global(.seat > span) { overflow: hidden; text-overflow: ellipsis; white-space: nowrap }
 .hull :global(.seat.taken) { border: 0; background: var(--ivory); color: var(--soot) }
+.hull :global(.seat.safe) { background: #12774f; color: var(--ivory) }
 .hull :global(.seat.marked) { background: var(--gold); box-shadow: 0 0 0 2px var(--teak), 0 0 0 4px var(--gold) }
 
 /* Each seat that's taken has a paddle over the side. */

@@ -1,35 +1,24 @@
-h1 { font-size: clamp(1.9rem, 4.4vw, 2.9rem); line-height: 1.1 }
-h1 em { color: var(--primary-text); font-style: normal }
-h1 em:first-child { color: var(--challenger) }
-.how { margin-top: 0.6rem; font-size: 1.05rem }
+.why { margin-top: 0.6rem; font-size: 1.05rem }
+.calls { display: grid; gap: 0.15rem; margin: 0; padding: 0; list-style: none }
+.calls li { margin: 0 }
 
-.odds { --gap: 0.6rem }
-.sides { display: flex; justify-content: space-between; gap: 1rem }
-.sides strong { color: var(--primary-text); font: 700 1.6rem var(--font-heading) }
-.sides p:last-child { text-align: end }
-.sides p:last-child strong { color: var(--challenger) }
-.tug { height: 0.7rem; overflow: hidden; border-radius: 1rem; background: var(--challenger) }
-.tug div { height: 100%; border-right: 3px solid var(--card); background: var(--primary); transition: width 0.4s }
-
-.legs {
+.call {
   display: grid;
-  grid-template-columns: repeat(4, minmax(0, 1fr));
-  gap: 0.5rem;
-  margin: 0;
-  padding: 0;
-  list-style: none;
+  grid-template-columns: minmax(0, 1fr) auto 6rem;
+  gap: 0 1rem;
+  align-items: center;
+  width: 100%;
+  padding: 0.45rem 0.75rem;
+  border-radius: var(--radius);
+  text-align: start;
 }
 
-.legs li {
-  --tone: var(--primary);
-  display: grid;
-  align-content: start;
-  margin: 0;
-  padding: 0.55rem 0.6rem;
-  border-top: 3px solid var(--tone);
-  border-radius: 0 0 var(--radius) var(--radius);
-  background: color-mix(in srgb, var(--tone) 10%, var(--card));
-}
+.call:hover { background: var(--secondary) }
+.call[aria-pressed="true"] { background: color-mix(in srgb, var(--gold) 22%, var(--background)); color: inherit }
+.call small { color: var(--muted-foreground) }
+.worth span { display: block; min-width: 0.4rem; height: 0.4rem; border-radius: 1rem; background: var(--challenger) }
 
-.legs .swapped { --tone: var(--challenger) }
-.legs small { display: flex; align-items: center; gap: 0.25rem; color: var(--muted-foreground) }
+@media (max-width: 34rem) {
+  .call { grid-template-columns: minmax(0, 1fr) 5rem }
+  .worth { grid-area: 1 / 2 / 3 }
+}

@@ -1,104 +1,124 @@
 // The first screen, which says what to try at the next practice and why.
-import icons { Icon }
-import ../rules/trial { Leg, Trial }
+import text_search
+import widgets/combobox
+import ../rules/paddler { Paddler, PaddlerId }
+import ../rules/trial { Trial }
+import ../screens { Screen }
 import ../store
-import ../wording { percent, seat_name, signed }
-import ./boat { Boat }
+import ../wording { percent }
+import ./race_boat { RaceBoat }
+import ./trial_plan { TrialBoat, TrialPlan }
 
 pub view NextSwap() {
-  if store.outlook.trials.first() is some(trial) { <TrialPlan trial={trial}/> }
-}
+  // A trial is remembered by its rivals, since its crews are worked out afresh after each change.
+  var picked: (PaddlerId, PaddlerId)? = none
+  live trials = store.outlook.trials
+  live shown = @trials.find_where(trial => rivals(trial) == @picked) else 0
 
-view TrialPlan(trial: Trial) {
-  live holder = trial.call.holder.name
-  live challenger = trial.call.challenger.name
-  live seat = trial.before.seat_of(trial.call.holder.id) else panic("the holder isn't aboard")
+  fn pick(trial: Trial) {
+    @picked = rivals(trial)
+    Window.focus("suggestion")
+  }
 
   <div class="beside-water">
-    <div class="lead stack">
-      <hgroup>
-        <p class="eyebrow">"The swap to try at the next practice"</p>
-        <h1>"Try " <em>{@challenger}</em> " in place of " <em>{@holder}</em></h1>
-        <p class="how">
-          if trial.crosser() is some(crosser) {
-            new_seat = trial.after.seat_of(trial.call.challenger.id) else return
-            "{crosser.name} crosses to {seat_name(@seat)}, and {@challenger} takes {seat_name(new_seat)}."
-          } else {
-            "They share {seat_name(@seat)}, and everyone else stays put."
-          }
-        </p>
-      </hgroup>
-      <Odds trial={trial}/>
-      <section class="stack">
-        <h2>"Paddle four pieces"</h2>
-        <ol class="legs">
-          for leg in Leg.all {
-            <li class.swapped={leg.is_swapped}>
-              <small>
-                <Icon
-                  name={if leg.direction == :out { icons.arrow_right } else { icons.arrow_left }}
-                />
-                {leg.direction.label}
-              </small>
-              <strong>
-                if leg.is_swapped { {@challenger} } else { {@holder} }
-              </strong>
-            </li>
-          }
-        </ol>
-        <p class="muted">
-          "In this order each goes once with the tide and once against it, and neither gets the fresher crew."
-        </p>
-      </section>
+    if @trials.get(@shown) is some(trial) {
+      <TrialPlan trial={trial} is_best={@shown == 0}/>
+      <TrialBoat trial={trial} key={rivals(trial)}/>
+    } else {
+      <NothingToTry/>
+      <RaceBoat outlook={store.outlook}/>
+    }
+    <div class="stack">
+      if not store.outlook.calls.is_empty() { <WhoIsAway/> }
+      if @trials.size > 1 {
+        <CloseCalls trials={@trials} shown={@shown} on.pick={pick(value)}/>
+      }
     </div>
-    <TrialBoat trial={trial}/>
   </div>
 }
 
-view Odds(trial: Trial) {
-  live advantage = trial.call.advantage
-  live chance = (100.0 * @advantage.chance_above_zero()).round() / 100.0
+fn rivals(trial: Trial) -> (PaddlerId, PaddlerId) {
+  (trial.call.holder.id, trial.call.challenger.id)
+}
 
-  <section class="card stack odds">
-    <h2>"Who is faster?"</h2>
-    <div class="sides">
-      <p><strong>{percent(1.0 - @chance)}</strong> " {trial.call.holder.name}"</p>
-      <p>"{trial.call.challenger.name} " <strong>{percent(@chance)}</strong></p>
-    </div>
-    <div class="tug" aria-hidden="true"><div style.width="{100.0 * (1.0 - @chance)}%"></div></div>
-    <p class="muted doubt">
-      "So far this swap looks worth {signed(@advantage.mean)} s in a two-minute race, give or take "
-      "{@advantage.margin().to_fixed(1)}. The trial should narrow that to {trial.margin_after().to_fixed(1)}."
-    </p>
+view CloseCalls(trials: List<Trial>, shown: Int, on.pick: Trial) {
+  <section class="stack">
+    <h2>"Close calls, by how much a trial would tell you"</h2>
+    <ol class="calls">
+      for at, trial in trials key rivals(trial) {
+        <li>
+          <button class="plain call" aria-pressed={at == shown} on.click={on.pick(trial)}>
+            <strong>"{trial.call.challenger.name} for {trial.call.holder.name}"</strong>
+            <small>
+              " {percent(trial.call.advantage.chance_above_zero())} likely to be faster"
+            </small>
+            <span class="worth" aria-hidden="true">
+              <span style.width="{100.0 * trial.worth() / trials[0].worth()}%"></span>
+            </span>
+          </button>
+        </li>
+      }
+    </ol>
   </section>
 }
 
-view TrialBoat(trial: Trial) {
-  var is_swapped = false
-  live crew = if @is_swapped { trial.after } else { trial.before }
+view WhoIsAway() {
+  var search = ""
+  live squad = store.book.squad()
 
-  <aside class="water">
-    <div class="segmented" role="group" aria-label="Crew to show">
-      <button aria-pressed={not @is_swapped} on.click={@is_swapped = false}>
-        "With {trial.call.holder.name}"
-      </button>
-      <button aria-pressed={@is_swapped} on.click={@is_swapped = true}>
-        "With {trial.call.challenger.name}"
-      </button>
-    </div>
-    <Boat label="The crew for the trial">
-      view seat(number) {
-        if @crew.seats.get(number) is some(paddler) {
-          <div
-            class="seat taken"
-            class.marked={trial.before.seats[number] != trial.after.seats[number]}
-          >
-            <span>{paddler.name}</span>
-          </div>
-        } else {
-          <div class="seat"></div>
-        }
+  fn set_away(chosen: [combobox.Option]) {
+    store.change(
+      book => for paddler in book.squad() {
+        book.set_away(paddler.id, chosen.has(option_for(paddler)))
       }
-    </Boat>
-  </aside>
+    )
+  }
+
+  <section class="stack">
+    <h2>"Who can't come?"</h2>
+    <combobox.MultiSelect
+      aria-label="Away next practice"
+      placeholder="Type a name, and the swap will do without them"
+      chosen={@squad.filter(it => it.is_away).map(option_for)}
+      options={@squad.filter(it => text_search.contains(it.name, @search)).map(option_for)}
+      on.search={@search = value}
+      on.change={set_away(value)}
+    />
+  </section>
+}
+
+fn option_for(paddler: Paddler) -> combobox.Option {
+  combobox.Option { value: "{Int(paddler.id)}", label: paddler.name }
+}
+
+view NothingToTry() {
+  <div class="stack">
+    <hgroup>
+      <p class="eyebrow">"No swap to suggest"</p>
+      if store.outlook.crew is none {
+        <h1>"Start with your squad"</h1>
+        <p class="why">
+          "Add your paddlers, and the side that each can paddle. A boat needs someone for each side."
+        </p>
+      } else if not store.outlook.has_rivals {
+        <h1>"No seat is contested"</h1>
+        <p class="why">
+          "There's no reserve who could take anyone's place. Add more paddlers, or fill fewer seats."
+        </p>
+      } else if store.outlook.calls.is_empty() {
+        <h1>"The crew is settled"</h1>
+        <p class="why">
+          "Every reserve is very likely slower than everyone whose place they could take."
+        </p>
+      } else {
+        <h1>"Too many are away"</h1>
+        <p class="why">
+          "There are close calls, but none can be tried with the paddlers who are coming."
+        </p>
+      }
+    </hgroup>
+    if not store.outlook.has_rivals {
+      <p><a class="button primary" href={Screen.squad.address()}>"Go to the squad"</a></p>
+    }
+  </div>
 }

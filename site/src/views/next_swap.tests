@@ -1,0 +1,108 @@
+import test_tabs { BrowserTab, css, role }
+import ../rules/book { Book }
+import ../rules/fixtures { id, log, piece, squad_of }
+import ../visits { enter, open_book }
+
+with test_tabs
+
+fn one_row(sides: Str) -> Book {
+  var book = squad_of(sides)
+  book.race_rows = 1
+  book
+}
+
+fn heading(tab: BrowserTab) -> Text { tab.texts(css("h1")).join("") }
+
+fn seated(tab: BrowserTab) -> Text { tab.texts(css(".seat.taken > span")).join("") }
+
+test "the suggestion shows its odds, its four pieces and both crews" {
+  tab = open_book(one_row("LRL"), "swap")
+  expect heading(tab) == "Try C in place of A"
+  expect tab.texts(css(".how")) == ["They share row 1 left, and everyone else stays put."]
+  expect tab.texts(css(".odds .sides p")) == ["50% A", "C 50%"]
+  expect tab.has_text(css(".doubt"), "0.0 s in a two-minute race, give or take 1.4.")
+  expect tab.has_text(css(".doubt"), "narrow that to 0.8.")
+  expect tab.texts(css(".legs li")) == ["Out A", "Back C", "Out C", "Back A"]
+  expect seated(tab) == "AB" and tab.texts(css(".seat.marked")) == ["A"]
+  tab.click("With C")
+  expect seated(tab) == "CB"
+}
+
+test "a swap across the boat says who crosses over" {
+  tab = open_book(one_row("LER"), "swap")
+  expect tab.texts(css(".how")) == ["B crosses to row 1 left, and C takes row 1 right."]
+  tab.click("With C")
+  expect tab.texts(css(".seat.marked")) == ["B", "C"]
+}
+
+// estimate.tests works these times out by hand, as 0.681 with a deviation of 0.477. That's 1.43
+// deviations, which a table gives as 92%.
+test "a coach logs the trial, and its times overturn the selection" {
+  tab = open_book(one_row("LRL"), "swap")
+  tab.click("Log this trial")
+  expect tab.texts(css(".crew")) == ["Starting crew", "C for A", "C for A", "Starting crew"]
+  expect tab.value("Direction of piece 2") == "back" and tab.value("Direction of piece 3") == "out"
+  enter(tab, "Time of piece 1", "2:01")
+  expect tab.is_focused("Time of piece 2")
+  for at, time in ["2:00", "2:00", "2:01"] { enter(tab, "Time of piece {at + 2}", time) }
+
+  tab.click("Next swap")
+  expect heading(tab) == "Try A in place of C"
+  expect tab.texts(css(".odds .sides p")) == ["92% C", "A 8%"]
+  expect tab.attribute(css(".tug div"), "style") == "width: 92%;"
+  expect tab.has_text(css(".doubt"), "−0.7 s in a two-minute race, give or take 0.8.")
+}
+
+test "a trial that's waiting for its times isn't logged twice" {
+  tab = open_book(one_row("LRL"), "swap")
+  tab.click("Log this trial")
+  tab.back()
+  expect not tab.is_visible("Log this trial")
+  tab.click("Enter the times")
+  expect tab.value("Note") == "C or A?"
+}
+
+test "another close call can be picked" {
+  var book = one_row("LRLR")
+  log(edit book, [
+    piece("AB", "2:00"), piece("CB", "2:01"), piece("CB", "2:01"), piece("AB", "2:00"),
+  ])
+  tab = open_book(book, "swap")
+  expect tab.texts(css(".call strong")) == ["D for B", "C for A"]
+  expect tab.texts(css(".call small")) == ["50% likely to be faster", "6% likely to be faster"]
+  tab.click(css(".call strong", text: "C for A"))
+  expect heading(tab) == "Try C in place of A" and tab.is_visible("Another swap worth trying")
+}
+
+test "the suggestion does without whoever is away" {
+  tab = open_book(one_row("LRLR"), "swap")
+  tab.type("Away next practice", "a")
+  tab.click(role(:option, "A"))
+  expect heading(tab) == "Try D in place of B" and seated(tab) == "CB"
+
+  tab.type("Away next practice", "d")
+  tab.click(role(:option, "D"))
+  expect heading(tab) == "Too many are away"
+  tab.click(css(".chip:first-of-type .chip-remove"))
+  expect heading(tab) == "Try C in place of A"
+}
+
+test "with nothing to suggest, the page says why" {
+  expect heading(open_book(Book(), "swap")) == "Start with your squad"
+
+  tab = open_book(squad_of("LRLR"), "swap")
+  expect heading(tab) == "No seat is contested"
+  tab.click("Go to the squad")
+  tab.type("Seats to fill", "2 seats")
+  tab.click("Next swap")
+  expect heading(tab) == "Try C in place of A"
+}
+
+test "a crew whose reserves are clearly slower is settled" {
+  var book = one_row("LRL")
+  pieces = [piece("AB", "2:02"), piece("CB", "2:00"), piece("CB", "2:00"), piece("AB", "2:02")]
+  for _ in 0..2 { log(edit book, pieces) }
+  tab = open_book(book, "swap")
+  expect heading(tab) == "The crew is settled" and seated(tab) == "CB"
+  expect tab.is_visible("A place turns green once it's safe: 2 of 2.")
+}

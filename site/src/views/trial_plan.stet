@@ -1,0 +1,137 @@
+// One trial: the swap, the doubt that it would settle, and the pieces to paddle.
+import icons { Icon }
+import router
+import ../rules/trial { Leg, Trial }
+import ../screens
+import ../store
+import ../wording { percent, seat_name, signed }
+import ./boat { Boat }
+
+pub view TrialPlan(trial: Trial, is_best: Bool) {
+  <div class="stack">
+    <hgroup>
+      <p class="eyebrow">
+        if is_best {
+          "The most informative swap for next practice"
+        } else {
+          "Another swap worth trying"
+        }
+      </p>
+      <h1 id="suggestion" tabindex="-1">
+        "Try "
+        <em>{trial.call.challenger.name}</em>
+        " in place of "
+        <em>{trial.call.holder.name}</em>
+      </h1>
+      <p class="how">{how_to_swap(trial)}</p>
+    </hgroup>
+    <Odds trial={trial}/>
+    <Legs trial={trial}/>
+  </div>
+}
+
+fn how_to_swap(trial: Trial) -> Text {
+  seat = trial.before.seat_of(trial.call.holder.id) else panic("the holder isn't aboard")
+  crosser = trial.crosser() else return "They share {seat_name(seat)}, and everyone else stays put."
+  new_seat = trial.after.seat_of(trial.call.challenger.id) else panic("the challenger isn't aboard")
+  "{crosser.name} crosses to {seat_name(seat)}, and {trial.call.challenger.name} takes {seat_name(new_seat)}."
+}
+
+view Legs(trial: Trial) {
+  live planned = store.book.sessions.last_where(session => trial.is_planned_in(session))?.id
+
+  <section class="stack">
+    <h2>"Paddle four pieces"</h2>
+    <ol class="legs">
+      for leg in Leg.all {
+        <li class.swapped={leg.is_swapped}>
+          <small>
+            <Icon name={if leg.direction == :out { icons.arrow_right } else { icons.arrow_left }}/>
+            "{leg.direction.label} "
+          </small>
+          <strong>
+            if leg.is_swapped { {trial.call.challenger.name} } else { {trial.call.holder.name} }
+          </strong>
+        </li>
+      }
+    </ol>
+    <div class="follow-up">
+      <p class="muted">
+        "In this order each goes once each way, and neither gets the fresher crew."
+      </p>
+      if @planned is some(id) {
+        <a class="button primary" href={screens.address_of(id)}>
+          <Icon name={icons.timer}/>"Enter the times"
+        </a>
+      } else {
+        <button class="primary" on.click={plan(trial)}>
+          <Icon name={icons.timer}/>"Log this trial"
+        </button>
+      }
+    </div>
+  </section>
+}
+
+fn plan(trial: Trial) {
+  today = store.today()
+  id = store.change(book => {
+    meters = book.usual_meters()
+    added = book.add_session(today)
+    book.change_session(added, session => {
+      session.note = "{trial.call.challenger.name} or {trial.call.holder.name}?"
+      trial.plan_in(edit session, meters)
+    })
+
+    added
+  })
+
+  router.push(screens.address_of(id))
+}
+
+view Odds(trial: Trial) {
+  live advantage = trial.call.advantage
+  live chance = (100.0 * @advantage.chance_above_zero()).round() / 100.0
+
+  <section class="card stack odds">
+    <h2>"Who is faster?"</h2>
+    <div class="sides">
+      <p><strong>{percent(1.0 - @chance)}</strong> " {trial.call.holder.name}"</p>
+      <p>"{trial.call.challenger.name} " <strong>{percent(@chance)}</strong></p>
+    </div>
+    <div class="tug" aria-hidden="true"><div style.width="{100.0 * (1.0 - @chance)}%"></div></div>
+    <p class="muted doubt">
+      "So far this swap looks worth {signed(@advantage.mean)} s in a two-minute race, give or take "
+      "{@advantage.margin().to_fixed(1)}. The trial should narrow that to {trial.margin_after().to_fixed(1)}."
+    </p>
+  </section>
+}
+
+pub view TrialBoat(trial: Trial) {
+  var is_swapped = false
+  live crew = if @is_swapped { trial.after } else { trial.before }
+
+  <aside class="water">
+    <div class="segmented" role="group" aria-label="Crew to show">
+      <button aria-pressed={not @is_swapped} on.click={@is_swapped = false}>
+        "With {trial.call.holder.name}"
+      </button>
+      <button aria-pressed={@is_swapped} on.click={@is_swapped = true}>
+        "With {trial.call.challenger.name}"
+      </button>
+    </div>
+    <Boat label="The crew for the trial">
+      view seat(number) {
+        if @crew.seats.get(number) is some(paddler) {
+          <div
+            class="seat taken"
+            class.marked={trial.before.seats[number] != trial.after.seats[number]}
+          >
+            <span>{paddler.name}</span>
+          </div>
+        } else {
+          <div class="seat"></div>
+        }
+      }
+    </Boat>
+  </aside>
+}
