@@ -57,7 +57,7 @@ main.flow { max-width: 74rem }
 .sample-notice p { flex: 1 1 20rem; max-width: none }
 
 .eyebrow {
-  margin-bottom: 0.4rem;
+  margin-block: 0.6rem 0.4rem;
   font-size: 0.78rem;
   font-weight: 600;
   letter-spacing: 0.08em;

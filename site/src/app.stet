@@ -8,6 +8,7 @@ import widgets/tooltips
 import ./rules/book { Book }
 import ./screens { Screen }
 import ./store
+import ./views/effects { Effects }
 import ./views/next_swap { NextSwap }
 import ./views/session_list { SessionList }
 import ./views/session_screen { SessionScreen }
@@ -38,6 +39,7 @@ view Page() {
       if store.book.is_sample { <SampleNotice/> }
       match screens.current {
         :swap => <NextSwap/>
+        :effects => <Effects/>
         :log => if screens.open_session is some(id) {
           <SessionScreen id={id} key={id}/>
         } else {
@@ -62,6 +64,7 @@ view TopBar() {
         <a href={screen.address()} aria-current={if screen == screens.current { "page" }}>
           match screen {
             :swap => <Icon name={icons.arrow_left_right}/>
+            :effects => <Icon name={icons.chart_no_axes_gantt}/>
             :log => <Icon name={icons.timer}/>
             :squad => <Icon name={icons.users}/>
           }

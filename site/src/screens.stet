@@ -4,6 +4,7 @@ import ./rules/session { SessionId }
 
 pub table Screen | label: Str {
   swap           | "Next swap"
+  effects | "Effects"
   log            | "Log"
   squad          | "Squad"
 }

@@ -32,6 +32,10 @@ pub fn Book.name_of(self, id: PaddlerId) -> Text { @paddler(id)?.name else "Unkn
 // Those who can be selected.
 pub fn Book.squad(self) -> List<Paddler> { @paddlers.filter(paddler => not paddler.has_left) }
 
+pub fn Book.is_in_squad(self, id: PaddlerId) -> Bool {
+  @paddlers.any(paddler => paddler.id == id and not paddler.has_left)
+}
+
 pub fn Book.add_paddler(edit self, name: Str, sides: Sides) -> ignorable PaddlerId {
   claim if fails { identical(self, old self) }
 
@@ -105,6 +109,11 @@ pub fn Book.session(self, id: SessionId) -> Session? { @sessions.first_where(it 
 
 // The oldest comes first, and those of one day are in the order that they were added.
 pub fn Book.sessions_by_date(self) -> List<Session> { @sessions.sorted_by(session => session.date) }
+
+// The book with only its earliest sessions.
+pub fn Book.after_sessions(self, count: Int) -> Book {
+  Book { ..self, sessions: @sessions_by_date().first_items(count).list() }
+}
 
 fn Book.latest_piece(self) -> Piece? {
   @sessions_by_date().last_where(session => not session.pieces.is_empty())?.pieces.last()

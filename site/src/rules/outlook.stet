@@ -3,6 +3,7 @@ import ./book { Book }
 import ./comparison { all_comparisons }
 import ./crew { Crew }
 import ./estimate { Estimate }
+import ./groups { Group, groups_of }
 import ./seating { habits_of }
 import ./selection { Call, all_calls, best_crew, ranked }
 import ./session { Session }
@@ -13,6 +14,7 @@ const max_trials_each = 2
 
 pub data Outlook {
   estimate: Estimate,
+  groups: List<Group>,
   crew: Crew? = none,
   // Whether any reserve could take a place, however unlikely that is.
   has_rivals: Bool = false,
@@ -28,14 +30,15 @@ pub fn estimate_from(book: Book, sessions: [Session]) -> Estimate {
 
 pub fn Outlook.new(book: Book) -> Outlook {
   estimate = estimate_from(book, book.sessions)
+  groups = groups_of(book.paddlers.map(paddler => paddler.id), book.sessions)
   ranking = ranked(book.squad(), estimate)
   habits = habits_of(book.sessions_by_date())
-  crew = best_crew(ranking, book.race_rows, habits) else return Outlook { estimate }
+  crew = best_crew(ranking, book.race_rows, habits) else return Outlook { estimate, groups }
   rivalries = all_calls(crew, ranking, estimate)
   calls = rivalries.filter(call => call.is_close())
   present = ranking.filter(paddler => not paddler.is_away)
   trials = trials_for(calls, present, book.race_rows, habits, estimate.luck)
-  Outlook { estimate, crew, has_rivals: not rivalries.is_empty(), calls, trials: shortlist(trials) }
+  Outlook { estimate, groups, crew, has_rivals: not rivalries.is_empty(), calls, trials: shortlist(trials) }
 }
 
 // One untested paddler could otherwise fill the whole list.

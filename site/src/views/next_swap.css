@@ -1,10 +1,11 @@
 .why { margin-top: 0.6rem; font-size: 1.05rem }
+.calls-heading { display: flex; align-items: baseline; justify-content: space-between; padding-inline-end: 0.75rem }
 .calls { display: grid; gap: 0.15rem; margin: 0; padding: 0; list-style: none }
 .calls li { margin: 0 }
 
 .call {
   display: grid;
-  grid-template-columns: minmax(0, 1fr) auto 6rem;
+  grid-template-columns: minmax(0, 1fr) minmax(0, 1fr) 6rem;
   gap: 0 1rem;
   align-items: center;
   width: 100%;

@@ -35,5 +35,5 @@ h1 em:first-child { color: var(--challenger) }
 .legs small { display: flex; align-items: center; gap: 0.25rem; color: var(--muted-foreground) }
 
 .follow-up { display: flex; flex-wrap: wrap; align-items: center; justify-content: space-between; gap: 0.5rem 1rem }
-.segmented { max-width: 100% }
+.segmented { width: 100% }
 .segmented button { display: block; min-width: 0; overflow: hidden; text-overflow: ellipsis }

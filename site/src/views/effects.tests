@@ -1,0 +1,84 @@
+import test_tabs { BrowserTab, css, wait }
+import ../rules/book { Book }
+import ../rules/fixtures { id, log, piece, squad_of }
+import ../rules/session { Piece }
+import ../visits { open_book }
+
+with test_tabs
+
+// Four pieces in which the second crew is a second faster.
+fn trial(first: Str, second: Str) -> List<Piece> {
+  [
+    piece(first, "2:01"),
+    piece(second, "2:00", direction: :back),
+    piece(second, "2:00"),
+    piece(first, "2:01", direction: :back),
+  ]
+}
+
+fn two_sessions() -> Book {
+  var book = squad_of("LRLRLR")
+  book.race_rows = 2
+  log(edit book, trial("ABCD", "ABEF"))
+  log(edit book, trial("ABCF", "ABEF"))
+  book
+}
+
+fn names_shown(tab: BrowserTab) -> List<Text> { tab.texts(css(".who")) }
+
+// estimate.tests has C's advantage as 0.681, with a variance of 0.227. Each has half of it, with a
+// variance of (0.227 + 0.72) / 4, which makes a margin of 0.80. The scale runs from -2 to 2.
+test "each effect is shown with its range, as figures and as a bar" {
+  var book = squad_of("LRL")
+  book.race_rows = 1
+  log(edit book, trial("AB", "CB"))
+  tab = open_book(book, "effects")
+  expect names_shown(tab) == ["C", "A"]
+  expect tab.texts(css(".effect")) == ["+0.3", "−0.3"]
+  expect tab.texts(css(".limits")) == ["−0.5 to +1.1", "−1.1 to +0.5"]
+  expect tab.texts(css(".place")) == ["In", "Reserve"]
+  expect tab.texts(css(".untested")) == ["B"]
+
+  bar = `.range[aria-label="From −0.5 to +1.1 seconds"]`
+  expect tab.attribute(css("{bar} .span"), "style") == "left: 38.5%; right: 21.5%;"
+  expect tab.attribute(css("{bar} .dot"), "style") == "left: 58.5%;"
+  expect tab.texts(css(".axis span")) == ["−2 s", "0", "+2 s"]
+}
+
+test "pairs are reported as groups until a later session splits them" {
+  tab = open_book(two_sessions(), "effects")
+  expect names_shown(tab) == ["E", "F", "D", "C"] and tab.count(css(".grouped")) == 0
+
+  tab.type("Sessions counted", "1")
+  expect tab.texts(css(".as-of")) == ["After session 1 of 2, Mar 1"]
+  expect names_shown(tab) == ["E & F", "C & D"] and tab.count(css(".grouped")) == 2
+  expect tab.texts(css(".effect")) == ["+0.2", "−0.2"]
+  expect tab.texts(css(".untested")) == ["A & B"]
+}
+
+test "the replay runs from the first session to the last, and can be paused" {
+  tab = open_book(two_sessions(), "effects")
+  tab.click("Replay")
+  expect tab.texts(css(".untested")) == ["A, B, C, D, E & F"]
+  wait(900ms)
+  tab.click("Pause")
+  wait(2s)
+  expect tab.texts(css(".as-of")) == ["After session 1 of 2, Mar 1"]
+  tab.click("Replay")
+  expect tab.texts(css(".as-of")) == ["After session 2 of 2, Mar 2"] and tab.is_visible("Replay")
+}
+
+test "a faster day isn't credited to those who paddled in it" {
+  var book = squad_of("LRLR")
+  log(edit book, [piece("AB", "2:30"), piece("AB", "2:31")])
+  log(edit book, [piece("CD", "1:50"), piece("CD", "1:51")])
+  tab = open_book(book, "effects")
+  expect names_shown(tab) == [] and tab.texts(css(".untested")) == ["A, B, C & D"]
+}
+
+test "someone who has left is only shown as part of a group" {
+  var book = two_sessions().after_sessions(1)
+  for letter in ["A", "C", "D", "E"] { book.remove_paddler(id(letter)) }
+  tab = open_book(book, "effects")
+  expect names_shown(tab) == ["E & F"] and tab.texts(css(".untested")) == ["B"]
+}
