@@ -4,7 +4,7 @@ import ./rules/session { SessionId }
 
 pub table Screen | label: Str {
   swap           | "Next swap"
-  effects | "Effects"
+  effects        | "Effects"
   log            | "Log"
   squad          | "Squad"
 }

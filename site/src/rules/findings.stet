@@ -16,7 +16,9 @@ pub data Finding {
 
 // The strongest comes first. A group is dropped once all of its members have left the squad.
 pub fn findings_of(book: Book, outlook: Outlook) -> List<Finding> {
-  claim every finding in result { any group in outlook.groups { group.members == finding.members } }
+  claim every finding in result {
+    any group in outlook.groups { group.members == finding.members }
+  }
 
   outlook.groups
     .filter(group => group.is_tested and group.members.any(id => book.is_in_squad(id)))

@@ -38,7 +38,14 @@ pub fn Outlook.new(book: Book) -> Outlook {
   calls = rivalries.filter(call => call.is_close())
   present = ranking.filter(paddler => not paddler.is_away)
   trials = trials_for(calls, present, book.race_rows, habits, estimate.luck)
-  Outlook { estimate, groups, crew, has_rivals: not rivalries.is_empty(), calls, trials: shortlist(trials) }
+  Outlook {
+    estimate,
+    groups,
+    crew,
+    has_rivals: not rivalries.is_empty(),
+    calls,
+    trials: shortlist(trials),
+  }
 }
 
 // One untested paddler could otherwise fill the whole list.

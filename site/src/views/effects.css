@@ -7,6 +7,8 @@
 .effects :global(td:first-child) { width: 29%; overflow-wrap: break-word }
 .effects :global(.bar) { width: 38% }
 .who, .untested { font-weight: 600 }
+.who { display: inline; text-align: start; white-space: normal }
+.who:hover { text-decoration: underline }
 .grouped { margin-inline-start: 0.4rem; white-space: nowrap }
 .limits { font-size: 0.88rem }
 

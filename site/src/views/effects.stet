@@ -6,10 +6,12 @@ import extra/data_table
 import ../rules/book { Book }
 import ../rules/findings { Finding, findings_of, untested_in }
 import ../rules/outlook { Outlook }
+import ../rules/paddler { PaddlerId }
 import ../store
 import ../wording { names, signed }
 import ./race_boat { RaceBoat }
 import ./range_bar { RangeAxis, RangeBar, range_text, reach_for }
+import ./story { Story }
 
 pub data Line { position: Int, names: Text, effect: F64, margin: F64, place: Text }
 pub Line is fields.Fields
@@ -25,7 +27,7 @@ pub view Effects() {
       <hgroup>
         <h1>"Who moves the boat"</h1>
         <p>
-          "Seconds saved in a two-minute race, against an ordinary paddler in the same seat. The truth should be inside a bar nine times in ten."
+          "Seconds saved in a two-minute race, against an ordinary paddler in the same seat. The truth should be inside a bar nine times in ten. Press a name for the evidence."
         </p>
       </hgroup>
       if not store.book.sessions.is_empty() { <Replay rewound={edit @rewound}/> }
@@ -84,6 +86,7 @@ view Replay(edit rewound: Int?) {
 }
 
 view EffectsTable(book: Book, findings: List<Finding>) {
+  var opened: List<PaddlerId>? = none
   live reach = reach_for(findings.map(finding => finding.effect))
   live lines =
     List.filled_by(findings.size, position => line_for(book, findings[position], position))
@@ -114,7 +117,7 @@ view EffectsTable(book: Book, findings: List<Finding>) {
       finding = findings.get(line.position) else return
       match field {
         "names" => {
-          <span class="who">{line.names}</span>
+          <button class="plain who" on.click={@opened = finding.members}>{line.names}</button>
           if finding.members.size > 1 {
             <span class="badge warning grouped">"Group"</span>
           }
@@ -126,6 +129,9 @@ view EffectsTable(book: Book, findings: List<Finding>) {
       }
     }
   </data_table.Table>
+  if findings.first_where(finding => finding.members == @opened) is some(finding) {
+    <Story book={book} finding={finding} on.close={@opened = none}/>
+  }
   if findings.any(finding => finding.members.size > 1) {
     <p class="muted">
       "A group has only ever been swapped in or out together, so the book can't tell its members apart. Its figures are their average."

@@ -82,3 +82,23 @@ test "someone who has left is only shown as part of a group" {
   tab = open_book(book, "effects")
   expect names_shown(tab) == ["E & F"] and tab.texts(css(".untested")) == ["B"]
 }
+
+// The plot has zero at 90, and 40 to a second. A's range goes from ±0.99 to -0.34 ± 0.80.
+test "a paddler's story draws the narrowing range, and links to the swaps behind it" {
+  var book = squad_of("LRL")
+  log(edit book, trial("AB", "CB"))
+  tab = open_book(book, "effects")
+  tab.click("A")
+  expect tab.texts(css(".summary"))
+    == ["−0.3 s in a two-minute race, and very likely from −1.1 to +0.5."]
+  expect tab.attribute(css(".story svg[role=img] polyline"), "points") == "44,90 444,104"
+  expect tab.attribute(css(".story svg[role=img] polygon"), "points")
+    == "44,51 444,72 444,136 44,129"
+  expect tab.texts(css(".outings li")) == ["Mar 1 against C 1.0 s slower"]
+
+  tab.click("Close")
+  tab.click("C")
+  expect tab.texts(css(".outings li")) == ["Mar 1 against A 1.0 s faster"]
+  tab.click("Mar 1")
+  expect tab.value("Time of piece 1") == "2:01.0"
+}

@@ -43,7 +43,9 @@ fn rivals(trial: Trial) -> (PaddlerId, PaddlerId) {
 
 view CloseCalls(trials: List<Trial>, shown: Int, on.pick: Trial) {
   <section class="stack">
-    <div class="calls-heading"><h2>"Close calls"</h2><small class="muted">"Worth of a trial"</small></div>
+    <div class="calls-heading">
+      <h2>"Close calls"</h2><small class="muted">"Worth of a trial"</small>
+    </div>
     <ol class="calls">
       for at, trial in trials key rivals(trial) {
         <li>

@@ -21,9 +21,7 @@ pub view RaceBoat(outlook: Outlook) {
       }
     </Boat>
     if not @seats.is_empty() {
-      <p class="caption">
-        "A place turns green once it's safe: {@safe.size} of {@seats.size}."
-      </p>
+      <p class="caption">"A place turns green once it's safe: {@safe.size} of {@seats.size}."</p>
     }
   </aside>
 }

@@ -1,0 +1,54 @@
+// How the book came to think what it does about a paddler or a group.
+import time { Date }
+import ./belief { Belief }
+import ./book { Book }
+import ./comparison { comparisons_in }
+import ./outlook { estimate_from }
+import ./paddler { PaddlerId }
+import ./session { Session, SessionId }
+
+// Each stage takes a whole estimate, so a long season is drawn from this many steps.
+const max_steps = 12
+
+pub data Stage { session_count: Int, effect: Belief }
+
+// The first stage is before any session, and the last is after them all.
+pub fn stages_of(members: [PaddlerId], book: Book) -> List<Stage> {
+  sessions = book.sessions_by_date()
+  steps = min(sessions.size, max_steps)
+  List.filled_by(steps + 1, step => {
+    session_count = if step == 0 { 0 } else { step * sessions.size / steps }
+    Stage {
+      session_count,
+      effect: estimate_from(book, sessions[..session_count]).average_effect(members),
+    }
+  })
+}
+
+// A session in which a paddler was swapped.
+pub data Outing {
+  key session: SessionId,
+  date: Date,
+  // Those who got out when the paddler got in, or the other way round.
+  against: List<PaddlerId>,
+  // How much faster the boat was with the paddler aboard, on average and scaled to a race.
+  gain: F64,
+}
+
+pub fn outings_of(paddler: PaddlerId, book: Book) -> List<Outing> {
+  book.sessions_by_date().filter_map(session => outing_in(session, paddler))
+}
+
+fn outing_in(session: Session, paddler: PaddlerId) -> Outing? {
+  swaps = comparisons_in(session).filter(comparison => comparison.shift(paddler) != 0)
+  if swaps.is_empty() { return none }
+
+  var against = List<PaddlerId>()
+  for swap in swaps {
+    others = if swap.shift(paddler) == 1 { swap.went_out() } else { swap.came_in() }
+    for other in others { against.push_unique(other) }
+  }
+
+  gain = swaps.sum(swap => F64(swap.shift(paddler)) * swap.gain()) / F64(swaps.size)
+  Outing { session: session.id, date: session.date, against, gain }
+}
