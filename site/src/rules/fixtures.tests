@@ -50,3 +50,13 @@ pub fn log(edit book: Book, pieces: [Piece]) {
     for at, each in pieces { session.pieces.push(Piece { ..each, id: PieceId(at + 1) }) }
   })
 }
+
+// Four pieces in which the second crew is a second faster.
+pub fn trial(first: Str, second: Str) -> List<Piece> {
+  [
+    piece(first, "2:01"),
+    piece(second, "2:00", direction: :back),
+    piece(second, "2:00"),
+    piece(first, "2:01", direction: :back),
+  ]
+}

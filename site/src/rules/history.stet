@@ -3,9 +3,11 @@ import time { Date }
 import ./belief { Belief }
 import ./book { Book }
 import ./comparison { comparisons_in }
+import ./groups { groups_of }
 import ./outlook { estimate_from }
 import ./paddler { PaddlerId }
 import ./session { Session, SessionId }
+import ./verdict { tested_in }
 
 // Each stage takes a whole estimate, so a long season is drawn from this many steps.
 const max_steps = 12
@@ -51,4 +53,26 @@ fn outing_in(session: Session, paddler: PaddlerId) -> Outing? {
 
   gain = swaps.sum(swap => F64(swap.shift(paddler)) * swap.gain()) / F64(swaps.size)
   Outing { session: session.id, date: session.date, against, gain }
+}
+
+// How one session moved the estimate of a group that it tested.
+pub data Revision { members: List<PaddlerId>, before: Belief, after: Belief }
+
+// Later sessions are left out, so this is what the coach learned on the day.
+pub fn revisions_by(session: Session, book: Book) -> List<Revision> {
+  sessions = book.sessions_by_date()
+  position = sessions.find_where(it => it.id == session.id) else return []
+  before = estimate_from(book, sessions[..position])
+  after = estimate_from(book, sessions[..position + 1])
+  tested = tested_in(session)
+
+  groups_of(book.paddlers.map(paddler => paddler.id), sessions[..position + 1])
+    .map(group => group.members)
+    .filter(members => members.any(id => tested.has(id)))
+    .map(members => Revision {
+      members,
+      before: before.average_effect(members),
+      after: after.average_effect(members),
+    })
+    .sorted_by(revision => -revision.after.mean)
 }

@@ -4,8 +4,8 @@
 .as-of { flex: 0 0 14.5rem; font-variant-numeric: tabular-nums }
 
 .effects :global(td) { height: auto; padding-block: 0 }
-.effects :global(td:first-child) { width: 29%; overflow-wrap: break-word }
-.effects :global(.bar) { width: 38% }
+.effects :global(:is(td, th):first-child) { width: 30%; overflow-wrap: break-word }
+.effects :global(.bar) { width: 32% }
 .who, .untested { font-weight: 600 }
 .who { display: inline; text-align: start; white-space: normal }
 .who:hover { text-decoration: underline }

@@ -1,20 +1,9 @@
 import test_tabs { BrowserTab, css, wait }
 import ../rules/book { Book }
-import ../rules/fixtures { id, log, piece, squad_of }
-import ../rules/session { Piece }
+import ../rules/fixtures { id, log, piece, squad_of, trial }
 import ../visits { open_book }
 
 with test_tabs
-
-// Four pieces in which the second crew is a second faster.
-fn trial(first: Str, second: Str) -> List<Piece> {
-  [
-    piece(first, "2:01"),
-    piece(second, "2:00", direction: :back),
-    piece(second, "2:00"),
-    piece(first, "2:01", direction: :back),
-  ]
-}
 
 fn two_sessions() -> Book {
   var book = squad_of("LRLRLR")

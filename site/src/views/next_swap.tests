@@ -1,6 +1,6 @@
 import test_tabs { BrowserTab, css, role }
 import ../rules/book { Book }
-import ../rules/fixtures { id, log, piece, squad_of }
+import ../rules/fixtures { id, log, piece, squad_of, trial }
 import ../visits { enter, open_book }
 
 with test_tabs
@@ -26,6 +26,16 @@ test "the suggestion shows its odds, its four pieces and both crews" {
   expect seated(tab) == "AB" and tab.texts(css(".seat.marked")) == ["A"]
   tab.click("With C")
   expect seated(tab) == "CB"
+}
+
+test "the odds say when a rival is untested, or has only been tested in a group" {
+  expect open_book(one_row("LRL"), "swap").texts(css(".caveat"))
+    == ["A hasn't been tested yet.", "C hasn't been tested yet."]
+
+  var book = one_row("LRLR")
+  log(edit book, trial("AB", "CD"))
+  expect open_book(book, "swap").texts(css(".caveat"))
+    == ["C has only been tested together with D.", "A has only been tested together with B."]
 }
 
 test "a swap across the boat says who crosses over" {

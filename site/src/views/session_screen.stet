@@ -6,6 +6,7 @@ import extra/sortable { Sortable }
 import ../rules/session { PieceId, Session, SessionId }
 import ../screens { Screen }
 import ../store
+import ./lessons { Lessons }
 import ./lineup_editor { LineupEditor }
 import ./piece_row { PieceRow, focus_time }
 
@@ -74,6 +75,7 @@ view SessionEditor(session: Session) {
     if session.pieces.get(@shown) is some(piece) {
       <LineupEditor session={session} position={@shown} piece={piece}/>
     }
+    <Lessons session={session}/>
   </div>
 }
 

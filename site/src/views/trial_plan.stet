@@ -1,10 +1,11 @@
 // One trial: the swap, the doubt that it would settle, and the pieces to paddle.
 import icons { Icon }
 import router
+import ../rules/paddler { Paddler }
 import ../rules/trial { Leg, Trial }
 import ../screens
 import ../store
-import ../wording { percent, seat_name, signed }
+import ../wording { names, percent, seat_name, signed }
 import ./boat { Boat }
 
 pub view TrialPlan(trial: Trial, is_best: Bool) {
@@ -103,7 +104,19 @@ view Odds(trial: Trial) {
       "So far this swap looks worth {signed(@advantage.mean)} s in a two-minute race, give or take "
       "{@advantage.margin().to_fixed(1)}. The trial should narrow that to {trial.margin_after().to_fixed(1)}."
     </p>
+    for rival in [trial.call.holder, trial.call.challenger] {
+      if caveat_about(rival) is some(caveat) { <p class="muted caveat">{caveat}</p> }
+    }
   </section>
+}
+
+// The odds are about one paddler, so say when there's no evidence about that paddler alone.
+fn caveat_about(paddler: Paddler) -> Text? {
+  group = try store.outlook.groups.first_where(it => it.members.has(paddler.id))
+  if not group.is_tested { return "{paddler.name} hasn't been tested yet." }
+  others = group.members.filter(id => id != paddler.id)
+  if others.is_empty() { return none }
+  "{paddler.name} has only been tested together with {names(store.book, others)}."
 }
 
 pub view TrialBoat(trial: Trial) {
