@@ -2,6 +2,7 @@
 import icons { Icon }
 import router
 import site
+import widgets/dialog
 import widgets/shortcuts
 import widgets/toasts
 import widgets/tooltips
@@ -10,6 +11,7 @@ import ./screens { Screen }
 import ./store
 import ./views/effects { Effects }
 import ./views/next_swap { NextSwap }
+import ./views/safekeeping { UnreadableNotice }
 import ./views/session_list { SessionList }
 import ./views/session_screen { SessionScreen }
 import ./views/squad { Squad }
@@ -36,7 +38,11 @@ view Page() {
     <title>"{screens.current.label} · Dragon Boat Trial Book"</title>
     <TopBar/>
     <main class="flow">
-      if store.book.is_sample { <SampleNotice/> }
+      if store.is_unreadable {
+        <UnreadableNotice/>
+      } else if store.book.is_sample {
+        <SampleNotice/>
+      }
       match screens.current {
         :swap => <NextSwap/>
         :effects => <Effects/>
@@ -48,6 +54,7 @@ view Page() {
         :squad => <Squad/>
       }
     </main>
+    <dialog.ConfirmDialog/>
     <toasts.ToastList/>
     <tooltips.Tooltips/>
   </div>

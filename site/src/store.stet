@@ -11,12 +11,16 @@ import ./rules/book { Book }
 import ./rules/outlook { Outlook }
 import ./rules/sample { sample_book }
 
+const slot_key = "book"
+
 var history = undo.History<Book>.new(max_steps: 50)
 
-live slot = storage.slot("book", sample_book(), area: :unsent, on.outside_change: forget_history())
+live slot =
+  storage.slot(slot_key, sample_book(), area: :unsent, on.outside_change: forget_history())
 
 pub live book = @slot.value
 pub live outlook = Outlook(@book)
+pub live is_unreadable = @slot.is_unreadable
 pub live can_undo = @history.can_undo()
 pub live can_redo = @history.can_redo()
 
@@ -43,6 +47,8 @@ pub fn change_piece(session_id: SessionId, id: PieceId, make_change: pure fn(edi
 pub fn starting_lineup() -> Lineup {
   @book.usual_lineup() else @outlook.crew?.lineup() else Lineup.empty()
 }
+
+pub fn saved_text() -> Text { Storage.get(:unsent, slot_key) else "" }
 
 pub fn today() -> Date { locale.local_date(Clock.now()) else time.date(Clock.now()) }
 

@@ -10,8 +10,8 @@ pub type Rows = Int where 1 <= it <= row_count
 pub type NameProblem = blank | taken(name: Text)
 
 pub type Book {
-  pub readonly paddlers: List<Paddler> = [],
-  pub readonly sessions: List<Session> = [],
+  pub readonly paddlers: List<Paddler>,
+  pub readonly sessions: List<Session>,
   // How many rows the coach wants to fill in the race.
   pub race_rows: Rows = row_count,
   pub is_sample: Bool = false,
@@ -23,7 +23,7 @@ pub type Book {
 
 pub Book is Json
 
-pub fn Book.new() -> Book { Book {} }
+pub fn Book.new() -> Book { Book { paddlers: [], sessions: [] } }
 
 pub fn Book.paddler(self, id: PaddlerId) -> Paddler? { @paddlers.first_where(it => it.id == id) }
 

@@ -7,6 +7,7 @@ import ../rules/book { NameProblem, Rows }
 import ../rules/lineup { row_count }
 import ../rules/paddler { PaddlerId, Sides }
 import ../store
+import ./safekeeping { Safekeeping }
 
 pub data Member { id: Int, name: Text, sides: Sides, pieces: Int }
 pub Member is fields.Fields
@@ -23,13 +24,14 @@ pub view Squad() {
     </hgroup>
   </header>
   <div class="squad">
-    <div class="stack">
-      <AddPaddlers/>
-      <RaceSeats/>
-    </div>
-    <div class="stack">
+    <AddPaddlers/>
+    <div class="stack roll">
       <SquadTable/>
       <FormerPaddlers/>
+    </div>
+    <div class="stack">
+      <RaceSeats/>
+      <Safekeeping/>
     </div>
   </div>
 }

@@ -1,0 +1,25 @@
+import ./fixtures { log, piece, squad_of }
+import ./sample { sample_book }
+
+test "a backup reads back as the same book" {
+  expect read_backup(write_backup(sample_book())) == sample_book()
+}
+
+test "some other JSON isn't taken for an empty book" {
+  for text in ["", "\{}", "[]", `{"name":"a package"}`] { expect read_backup(text) is none }
+}
+
+test "a backup that contradicts itself is refused" {
+  var book = squad_of("LR")
+  log(edit book, [piece("AB", "2:00"), piece("AB", "2:01")])
+  log(edit book, [])
+  text = write_backup(book)
+  damage = [
+    (`"name":"B"`, `"name":"a"`),
+    ("[1,2,", "[1,9,"),
+    (`"id":2,"date"`, `"id":1,"date"`),
+    (`"id":2,"direction"`, `"id":1,"direction"`),
+  ]
+
+  for (sound, damaged) in damage { expect read_backup(text.replace(sound, damaged)) is none }
+}
