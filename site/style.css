@@ -56,6 +56,8 @@ main.flow { max-width: 74rem }
 
 .sample-notice p { flex: 1 1 20rem; max-width: none }
 
+hgroup h1 + p { margin-top: 0.3rem }
+
 .eyebrow {
   margin-block: 0.6rem 0.4rem;
   font-size: 0.78rem;
@@ -96,6 +98,8 @@ main.flow { max-width: 74rem }
   print-color-adjust: exact;
 }
 
+.water .ghost { color: inherit }
+.water .ghost:hover { background: rgb(255 255 255 / 0.15) }
 .water h2 { color: inherit }
 .water .caption { margin: 0; font-size: 0.85rem; text-align: center }
 .seat-menu { max-height: min(20rem, 60vh); overflow-y: auto }

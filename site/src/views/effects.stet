@@ -92,7 +92,7 @@ view EffectsTable(book: Book, findings: List<Finding>) {
     List.filled_by(findings.size, position => line_for(book, findings[position], position))
   live columns = [
     data_table.column("names", "Paddler", cell_class: "wrap"),
-    data_table.column("bar", "Range of doubt", cell_class: "bar", has_data: false),
+    data_table.column("bar", "Range of doubt", has_data: false),
     data_table.column("effect", "Effect"),
     data_table.column("margin", "Range"),
     data_table.column("place", "Place"),
@@ -108,7 +108,7 @@ view EffectsTable(book: Book, findings: List<Finding>) {
   >
     view header(index, column) {
       if column.field == "bar" {
-        <th scope="col" class="bar" aria-label={column.label}><RangeAxis reach={@reach}/></th>
+        <th scope="col" aria-label={column.label}><RangeAxis reach={@reach}/></th>
       } else {
         <data_table.Header table={@table} index={index} column={column}/>
       }

@@ -4,13 +4,15 @@ import locale
 import widgets/menus
 import ../rules/lineup { Lineup, Seat, all_seats, side_of }
 import ../rules/paddler { Paddler }
-import ../rules/session { Piece, Session }
+import ../rules/session { Piece, PieceId, Session }
 import ../store
 import ../wording { names, seat_name }
 import ./boat { Boat }
 
-pub view LineupEditor(session: Session, position: Int, piece: Piece) {
+pub view LineupEditor(session: Session, position: Int, piece: Piece, on.show: PieceId) {
   live ashore = store.book.squad().map(it => it.id).filter(id => not piece.lineup.has(id))
+
+  fn show(other: Int) { on.show(session.pieces.get(other)?.id else return) }
 
   fn set_lineup(lineup: Lineup) {
     store.change_piece(session.id, piece.id, it => it.lineup = lineup)
@@ -19,6 +21,22 @@ pub view LineupEditor(session: Session, position: Int, piece: Piece) {
   <aside class="water" id="lineup" tabindex="-1">
     <div class="heading">
       <h2>"Crew for piece {position + 1}"</h2>
+      <button
+        class="ghost icon small"
+        aria-label="Previous piece"
+        disabled={position == 0}
+        on.click={show(position - 1)}
+      >
+        <Icon name={icons.chevron_left}/>
+      </button>
+      <button
+        class="ghost icon small"
+        aria-label="Next piece"
+        disabled={position == session.pieces.size - 1}
+        on.click={show(position + 1)}
+      >
+        <Icon name={icons.chevron_right}/>
+      </button>
       <menus.Menu class="small" aria-label="Change the whole crew">
         view label() { "Use…" <Icon name={icons.chevron_down}/> }
         for at, other in session.pieces if at != position {

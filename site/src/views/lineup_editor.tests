@@ -19,6 +19,8 @@ test "a swap changes only the piece that's shown, and is named in its row" {
 
   tab.focus("Time of piece 1")
   expect tab.is_visible("Crew for piece 1") and seated(tab) == "AB"
+  tab.click("Next piece")
+  expect seated(tab) == "AD" and tab.is_disabled("Next piece")
 }
 
 test "uneven sides and a wrong side are logged, and pointed out" {

@@ -5,6 +5,7 @@
   gap: 0.3rem 0.6rem;
   align-items: center;
   min-width: 0;
+  padding-block: 0.3rem 0.15rem;
 }
 
 .position {
@@ -30,3 +31,16 @@ select { width: 5.4rem }
 .crew { flex: 1 1 9rem; min-width: 0; justify-content: start }
 .crew span { overflow: hidden; text-overflow: ellipsis; white-space: nowrap }
 .shown .crew { border-color: var(--challenger); background: color-mix(in srgb, var(--challenger) 12%, var(--card)); color: inherit }
+
+@media (max-width: 34rem) {
+  .piece { grid-template-columns: 1.9rem 3rem minmax(0, 1fr) 2.6rem 2.6rem; gap: 0.35rem }
+  .fields { display: contents }
+  select, .meters, .time { width: 100% }
+  select { grid-area: 1 / 1 / 2 / 3 }
+  .meters { grid-area: 1 / 3 }
+  .time { grid-area: 1 / 4 / 2 / 6 }
+  .position { grid-area: 2 / 1 }
+  .crew { grid-area: 2 / 2 / 3 / 5 }
+  .more { grid-area: 2 / 5 }
+  .verdict, .problem { grid-column: 1 / -1 }
+}

@@ -73,7 +73,7 @@ view SessionEditor(session: Session) {
       </section>
     </div>
     if session.pieces.get(@shown) is some(piece) {
-      <LineupEditor session={session} position={@shown} piece={piece}/>
+      <LineupEditor session={session} position={@shown} piece={piece} on.show={@touched = value}/>
     }
     <Lessons session={session}/>
   </div>
