@@ -29,6 +29,10 @@ pub fn Crew.seat_of(self, id: PaddlerId) -> Int? { @seats.find_where(paddler => 
 
 pub fn Crew.has(self, id: PaddlerId) -> Bool { @seats.any(paddler => paddler.id == id) }
 
+pub spec fn Crew.is_drawn_from(self, paddlers: [Paddler]) -> Bool {
+  every paddler in @seats { paddlers.has(paddler) }
+}
+
 // Puts `incoming` in the boat in place of whoever has `seat`. If they can't paddle on that side,
 // someone who can paddle on both crosses over to make room.
 pub fn Crew.swapped(self, seat: Int, incoming: Paddler) -> Crew? {
@@ -40,6 +44,10 @@ pub fn Crew.swapped(self, seat: Int, incoming: Paddler) -> Crew? {
       and crew.seats.has(incoming)
       and not crew.has(@seats[seat].id)
       and every other, paddler in @seats { other == seat or crew.seats.has(paddler) }
+  }
+
+  claim if result is some(crew) {
+    every paddler in crew.seats { paddler == incoming or @seats.has(paddler) }
   }
 
   // Nobody is moved without need.

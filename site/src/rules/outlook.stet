@@ -28,7 +28,18 @@ pub fn estimate_from(book: Book, sessions: [Session]) -> Estimate {
   Estimate(book.paddlers.map(paddler => paddler.id), all_comparisons(sessions))
 }
 
+spec fn can_turn_out(crew: Crew, book: Book) -> Bool {
+  every paddler in crew.seats {
+    book.paddlers.has(paddler) and not paddler.is_away and not paddler.has_left
+  }
+}
+
 pub fn Outlook.new(book: Book) -> Outlook {
+  // A trial goes by the sides that are in the book today, and needs nobody who won't be there.
+  claim every trial in result.trials {
+    can_turn_out(trial.before, book) and can_turn_out(trial.after, book)
+  }
+
   estimate = estimate_from(book, book.sessions)
   groups = groups_of(book.paddlers.map(paddler => paddler.id), book.sessions)
   ranking = ranked(book.squad(), estimate)
@@ -37,6 +48,10 @@ pub fn Outlook.new(book: Book) -> Outlook {
   rivalries = all_calls(crew, ranking, estimate)
   calls = rivalries.filter(call => call.is_close())
   present = ranking.filter(paddler => not paddler.is_away)
+  prove every paddler in present {
+    book.paddlers.has(paddler) and not paddler.is_away and not paddler.has_left
+  }
+
   trials = trials_for(calls, present, book.race_rows, habits, estimate.luck)
   Outlook {
     estimate,
@@ -50,6 +65,10 @@ pub fn Outlook.new(book: Book) -> Outlook {
 
 // One untested paddler could otherwise fill the whole list.
 fn shortlist(trials: [Trial]) -> List<Trial> {
+  claim every trial in result {
+    any given in trials { identical(trial, given) }
+  }
+
   var kept = List<Trial>()
   for trial in trials {
     rivals = [trial.call.holder, trial.call.challenger]

@@ -1,7 +1,7 @@
 // Chooses who fits in the boat, and where they sit. This only proposes: `Crew.of` has the last
 // word.
 import ./crew { Crew }
-import ./lineup { all_seats, row_of, side_of }
+import ./lineup { all_seats, row_of, seat_count, side_of }
 import ./paddler { Paddler, PaddlerId }
 import ./session { Session }
 
@@ -36,6 +36,10 @@ data Room { seats: Int, left: Int, right: Int }
 // Going down the ranking and skipping whoever doesn't fit gives the strongest crew, since the sets
 // of paddlers that fit form a matroid.
 pub fn fill(ranked: [Paddler], rows: Int, sharers: [Paddler] = []) -> List<Paddler>? {
+  claim if result is some(chosen) {
+    every paddler in chosen { ranked.has(paddler) }
+  }
+
   var room = Room {
     seats: 2 * rows - Int(not sharers.is_empty()),
     left: rows - Int(sharers.any(paddler => paddler.sides == :left_only)),
@@ -67,6 +71,8 @@ fn Room.admit(edit self, paddler: Paddler) -> Bool {
 // Seats these paddlers as near as it can to where they last sat, so that the stroke pair stays in
 // front. Returns none if they can't be split evenly between the sides.
 pub fn seat(paddlers: [Paddler], habits: Habits) -> Crew? {
+  claim if result is some(crew) { crew.is_drawn_from(paddlers) }
+
   if paddlers.size % 2 != 0 { return none }
   rows = paddlers.size / 2
   left_to_right = paddlers.sorted_by(paddler => leaning(paddler, habits))
@@ -85,16 +91,21 @@ fn leaning(paddler: Paddler, habits: Habits) -> Int {
 
 // Whoever sat in a row most recently keeps it, and the rest fill the gaps.
 fn bow_to_stern(side: [Paddler], habits: Habits) -> List<Paddler> {
-  var rows: List<Paddler?> = List.filled(side.size, none), displaced = Deque<Paddler>()
+  claim is_permutation(result, side)
+
+  var rows: List<PaddlerId?> = List.filled(side.size, none), displaced = List<PaddlerId>()
   for paddler in side.sorted_by(it => -(habits.get(it.id)?.piece_number else 0)) {
-    if habits.get(paddler.id) is some(habit)
-        and row_of(habit.seat) <= rows.size
-        and rows[row_of(habit.seat) - 1] is none {
-      rows[row_of(habit.seat) - 1] = paddler
+    at = row_of(habits.get(paddler.id)?.seat else seat_count) - 1
+    if at < rows.size and rows[at] is none {
+      rows[at] = paddler.id
     } else {
-      displaced.push_back(paddler)
+      displaced.push(paddler.id)
     }
   }
 
-  rows.filter_map(row => if row is none { displaced.pop_front() } else { row })
+  for edit row in reverse rows {
+    if row is none { row = displaced.pop() }
+  }
+
+  side.sorted_by(paddler => rows.find(some(paddler.id)) else 0)
 }

@@ -20,6 +20,8 @@ pub fn Call.is_close(self) -> Bool { @advantage.could_be_zero() }
 
 // The strongest comes first. Rounding keeps paddlers whom nothing tells apart in the squad's order.
 pub fn ranked(paddlers: [Paddler], estimate: Estimate) -> List<Paddler> {
+  claim is_permutation(result, paddlers)
+
   paddlers.sorted_by(paddler => -estimate.effect(paddler.id).mean.round_to(6))
 }
 

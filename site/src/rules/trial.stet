@@ -39,6 +39,10 @@ pub fn trials_for(
   habits: Habits,
   luck: F64,
 ) -> List<Trial> {
+  claim every trial in result {
+    trial.before.is_drawn_from(present) and trial.after.is_drawn_from(present)
+  }
+
   calls
     .filter(call => present.has(call.holder) and present.has(call.challenger))
     .filter_map(call => trial_of(call, try starting_crew(call, present, rows, habits), luck))
@@ -55,6 +59,10 @@ fn trial_of(call: Call, before: Crew, luck: F64) -> Trial? {
 
 // The strongest crew that has the holder, and has room for the challenger in the holder's place.
 fn starting_crew(call: Call, present: [Paddler], rows: Int, habits: Habits) -> Crew? {
+  claim if present.has(call.holder) and present.has(call.challenger) and result is some(crew) {
+    crew.is_drawn_from(present)
+  }
+
   for fewer in reverse 1..=rows {
     others = fill(present, fewer, sharers: [call.holder, call.challenger]) else continue
     if call.holder.sides != :either { return seat(others + [call.holder], habits) }
