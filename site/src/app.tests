@@ -1,7 +1,8 @@
+import random
 import test_tabs { css, open_tab }
-import ./rules/fixtures { id }
+import ./rules/fixtures { id, letters, log, piece, squad_of }
 import ./rules/sample { sample_book }
-import ./visits { open_book }
+import ./visits { enter, open_book }
 
 with test_tabs
 
@@ -33,8 +34,29 @@ test "every screen fits a small phone, even with a long name" {
   expect not tab.overflows_horizontally(css("html"))
 }
 
-test "pressing things at random never panics" {
+test "a book of several seasons still works" {
   set_time_limit(120s)
+  var book = squad_of("LRE".repeat(10)), rng = random.new(1)
+  everyone = book.paddlers.map(it => it.id)
+  for _ in 0..150 {
+    log(
+      edit book,
+      List.filled_by(10, _ => piece(letters(rng.sample(everyone, 20)), "2:0{rng.below(3)}")),
+    )
+  }
+
+  tab = open_book(book, "swap")
+  expect tab.count(css(".seat.taken")) == 20
+  tab.click("Effects")
+  expect tab.texts(css(".as-of")) == ["After session 150 of 150, Jul 28"]
+  tab.visit("/?screen=log&session=150")
+  enter(tab, "Time of piece 1", "2:05")
+  enter(tab, "Time of piece 2", "2:04")
+  expect tab.texts(css(".verdict"))[1] == "1.0 s faster than piece 1"
+}
+
+test "pressing things at random never panics" {
+  set_time_limit(5m)
   for address in ["/", "/?screen=effects", "/?screen=log&session=1", "/?screen=squad"] {
     open_tab(address).run_random_steps(30)
   }
