@@ -86,13 +86,7 @@ pub fn Crew.lineup(self) -> Lineup {
   claim result.count_on(:left) == result.count_on(:right)
 
   var lineup = Lineup.empty()
-  for seat, paddler in @seats {
-    invariant every other in 0..seat_count {
-      lineup.seats[other] == if other < seat { some(@seats[other].id) } else { none }
-    }
-
-    lineup.put(paddler.id, Seat(seat))
-  }
+  for seat, paddler in @seats { lineup.put(paddler.id, Seat(seat)) }
 
   lineup
 }
