@@ -34,6 +34,16 @@ test "every screen fits a small phone, even with a long name" {
   expect not tab.overflows_horizontally(css("html"))
 }
 
+test "the effects and their bars have room, at any width" {
+  set_time_limit(120s)
+  tab = open_tab("/?screen=effects")
+  for width in [360, 700, 1000, 1100, 1280] {
+    tab.resize(width, 800)
+    expect tab.bounding_box(css("tbody .range[aria-label*='+1.5']")).width >= 100.0
+    expect not tab.overflows_horizontally(css("td", text: "+0.9"))
+  }
+}
+
 test "a book of several seasons still works" {
   set_time_limit(120s)
   var book = squad_of("LRE".repeat(10)), rng = random.new(1)

@@ -31,7 +31,9 @@ pub view Effects() {
         </p>
       </hgroup>
       if not store.book.sessions.is_empty() { <Replay rewound={edit @rewound}/> }
-      <EffectsTable book={@book} findings={findings_of(@book, @outlook)}/>
+      <div class="stack findings">
+        <EffectsTable book={@book} findings={findings_of(@book, @outlook)}/>
+      </div>
       <Untested book={@book} outlook={@outlook}/>
     </div>
     <RaceBoat outlook={@outlook}/>

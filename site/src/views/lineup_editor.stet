@@ -50,7 +50,13 @@ pub view LineupEditor(session: Session, position: Int, piece: Piece, on.show: Pi
         <menus.MenuItem on.click={set_lineup(Lineup.empty())}>"An empty boat"</menus.MenuItem>
       </menus.Menu>
     </div>
-    <p class="caption">"Press a seat to change who sat there."</p>
+    <p class="caption">
+      if store.book.squad().is_empty() {
+        "Add paddlers to the squad, and then seat them here."
+      } else {
+        "Press a seat to change who sat there."
+      }
+    </p>
     <Boat label="Seats">
       view seat(number) {
         <SeatMenu

@@ -43,6 +43,7 @@ test "a whole crew can be taken from another piece" {
   tab.click("Change the whole crew")
   tab.click("An empty boat")
   expect tab.texts(css(".verdict"))[0] == "Not counted, as nobody is aboard"
+  expect tab.texts(css(".crew")) == ["Nobody aboard", "With C & D"]
 }
 
 test "the boat goes back to the first piece when its own is deleted, and goes with the last" {

@@ -69,6 +69,7 @@ pub view PieceRow(session: Session, position: Int, piece: Piece, is_shown: Bool,
 }
 
 fn describe_crew(lineup: Lineup, first: Lineup) -> Text {
+  if lineup.head_count() == 0 { return "Nobody aboard" }
   (came_in, went_out) = (lineup.absent_from(first), first.absent_from(lineup))
   if came_in.is_empty() and went_out.is_empty() { return "Starting crew" }
   crew_change(store.book, came_in, went_out)

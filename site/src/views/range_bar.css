@@ -1,7 +1,6 @@
 .range {
   --tone: light-dark(#7d7268, #a99f94);
   position: relative;
-  min-width: 7rem;
   height: 2.1rem;
   background:
     linear-gradient(var(--input), var(--input)) 50% / 1px 100% no-repeat,

@@ -92,7 +92,7 @@ view RaceSeats() {
         for rows in reverse 1..=row_count { <option value="{rows}">"{2 * rows} seats"</option> }
       </select>
     </label>
-    <small class="muted">"A standard boat has 20, and a small boat has 10."</small>
+    <small class="muted">"A standard boat has 20, a small one 10."</small>
   </div>
 }
 
