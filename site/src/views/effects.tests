@@ -1,4 +1,4 @@
-import test_tabs { BrowserTab, css, wait }
+import test_tabs { BrowserTab, css, open_tab, wait }
 import ../rules/book { Book }
 import ../rules/fixtures { id, log, piece, squad_of, trial }
 import ../visits { open_book }
@@ -57,6 +57,27 @@ test "the replay runs from the first session to the last, and can be paused" {
   expect tab.texts(css(".as-of")) == ["After session 2 of 2, Mar 2"] and tab.is_visible("Replay")
 }
 
+test "the race crew, its safe places and the bars' colors follow the replay" {
+  var book = squad_of("LRLR")
+  book.race_rows = 1
+  for _ in 0..6 { log(edit book, trial("AB", "CB")) }
+  tab = open_book(book, "effects")
+  expect tab.texts(css(".seat.taken")) == ["C (safe)", "B"]
+  expect tab.is_visible("A place turns green once it's safe: 1 of 2.")
+
+  // However often two paddlers are swapped, either of them could be the ordinary one.
+  expect tab.count(css(".helps, .hinders")) == 0
+  tab.type("Sessions counted", "0")
+  expect tab.texts(css(".seat.taken")) == ["A", "B"]
+}
+
+test "a bar is colored if its whole range is on one side of zero" {
+  tab = open_tab("/?screen=effects")
+  expect tab.texts(css("tr:has(.helps) .limits"))
+    == ["+0.2 to +1.5", "+0.2 to +1.3", "+0.1 to +1.3"]
+  expect tab.texts(css("tr:has(.hinders) .who")) == ["Wai Man", "Hei & Yan", "Kelvin"]
+}
+
 test "a faster day isn't credited to those who paddled in it" {
   var book = squad_of("LRLR")
   log(edit book, [piece("AB", "2:30"), piece("AB", "2:31")])
@@ -70,6 +91,15 @@ test "someone who has left is only shown as part of a group" {
   for letter in ["A", "C", "D", "E"] { book.remove_paddler(id(letter)) }
   tab = open_book(book, "effects")
   expect names_shown(tab) == ["E & F"] and tab.texts(css(".untested")) == ["B"]
+  expect tab.texts(css(".place")) == ["Reserve"]
+}
+
+test "a group that's only partly selected says so" {
+  var book = squad_of("LLLLR")
+  book.race_rows = 1
+  log(edit book, trial("A.BE", "C.DE"))
+  expect open_book(book, "effects").texts(css(".who, .place"))
+    == ["C & D", "1 of 2 in", "A & B", "Reserve"]
 }
 
 // The plot has zero at 90, and 40 to a second. A's range goes from ±0.99 to -0.34 ± 0.80.

@@ -12,6 +12,7 @@ test "a session shows the estimates from before it and after it, whatever came l
   tab = open_book(book, "log")
   tab.visit("/?screen=log&session=1")
   expect tab.texts(css(".lesson strong, .lesson .number")) == ["C", "0.0 → +0.3", "A", "0.0 → −0.3"]
+  expect tab.count(css(`.lesson .range[aria-label="From −0.5 to +1.1 seconds"]`)) == 1
   tab.visit("/?screen=log&session=2")
   expect tab.texts(css(".lesson .number")).sorted() == ["+0.3 → 0.0", "−0.3 → 0.0"]
 }

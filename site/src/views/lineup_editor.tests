@@ -41,6 +41,9 @@ test "a whole crew can be taken from another piece" {
   tab.click("The crew of piece 2")
   expect seated(tab) == "CD"
   tab.click("Change the whole crew")
+  tab.click("The race crew")
+  expect seated(tab).size == 4
+  tab.click("Change the whole crew")
   tab.click("An empty boat")
   expect tab.texts(css(".verdict"))[0] == "Not counted, as nobody is aboard"
   expect tab.texts(css(".crew")) == ["Nobody aboard", "With C & D"]

@@ -55,7 +55,7 @@ view CloseCalls(trials: List<Trial>, shown: Int, on.pick: Trial) {
               " {percent(trial.call.advantage.chance_above_zero())} likely to be faster"
             </small>
             <span class="worth" aria-hidden="true">
-              <span style.width="{100.0 * trial.worth() / trials[0].worth()}%"></span>
+              <span style.width="{(100.0 * (trial.worth() / trials[0].worth())).ceil()}%"></span>
             </span>
           </button>
         </li>

@@ -63,6 +63,14 @@ test "a coach logs the trial, and its times overturn the selection" {
   expect tab.has_text(css(".doubt"), "−0.7 s in a two-minute race, give or take 0.8.")
 }
 
+test "a trial is planned over the distance that was last paddled" {
+  var book = one_row("LRL")
+  log(edit book, [piece("AB", "2:00"), piece("AB", "0:50", meters: 200)])
+  tab = open_book(book, "swap")
+  tab.click("Log this trial")
+  expect tab.value("Meters in piece 4") == "200"
+}
+
 test "a trial that's waiting for its times isn't logged twice" {
   tab = open_book(one_row("LRL"), "swap")
   tab.click("Log this trial")
@@ -80,6 +88,8 @@ test "another close call can be picked" {
   tab = open_book(book, "swap")
   expect tab.texts(css(".call strong")) == ["D for B", "C for A"]
   expect tab.texts(css(".call small")) == ["50% likely to be faster", "6% likely to be faster"]
+  expect tab.attribute(css(".calls li:first-child .worth span"), "style") == "width: 100%;"
+  expect tab.attribute(css(".calls li:last-child .worth span"), "style") == "width: 1%;"
   tab.click(css(".call strong", text: "C for A"))
   expect heading(tab) == "Try C in place of A" and tab.is_visible("Another swap worth trying")
 }
