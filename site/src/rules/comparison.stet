@@ -23,7 +23,9 @@ pub type Comparison {
 // of that should be put down to who was aboard.
 pub fn are_alike(a: Piece, b: Piece) -> Bool {
   claim if result { a.direction == b.direction and a.meters == b.meters }
+  claim if result { a.lineup.head_count() == b.lineup.head_count() }
   claim if result { not a.is_left_out and not b.is_left_out }
+  claim if result { a.time is not none and b.time is not none }
 
   a.counts()
     and b.counts()

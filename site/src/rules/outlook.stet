@@ -35,6 +35,8 @@ spec fn can_turn_out(crew: Crew, book: Book) -> Bool {
 }
 
 pub fn Outlook.new(book: Book) -> Outlook {
+  claim result.groups == groups_of(book.paddlers.map(paddler => paddler.id), book.sessions)
+
   // A trial goes by the sides that are in the book today, and needs nobody who won't be there.
   claim every trial in result.trials {
     can_turn_out(trial.before, book) and can_turn_out(trial.after, book)
