@@ -105,10 +105,10 @@ pub fn Trial.plan_in(self, edit session: Session, meters: Meters) {
   }
 }
 
-// Whether the session has a piece for each of the two rivals that's still waiting for its time.
+// Whether the session has just the legs, with everyone in the seat that the trial gives them.
 pub fn Trial.is_planned_in(self, session: Session) -> Bool {
-  (holder, challenger) = (@call.holder.id, @call.challenger.id)
-  waiting = session.pieces.filter(piece => piece.exclusion() == :untimed)
-  waiting.any(piece => piece.lineup.has(holder) and not piece.lineup.has(challenger))
-    and waiting.any(piece => piece.lineup.has(challenger) and not piece.lineup.has(holder))
+  session.pieces.size == Leg.all.size and Leg.all.all(leg => {
+    piece = session.pieces[Int(leg)]
+    piece.direction == leg.direction and piece.lineup == @lineup(leg.is_swapped)
+  })
 }

@@ -1,4 +1,4 @@
-import test_tabs { BrowserTab, css, role }
+import test_tabs { BrowserTab, css, open_tab, role, wait }
 import ../rules/book { Book }
 import ../rules/fixtures { id, log, piece, squad_of, trial }
 import ../visits { enter, open_book }
@@ -78,6 +78,91 @@ test "a trial that's waiting for its times isn't logged twice" {
   expect not tab.is_visible("Log this trial")
   tab.click("Enter the times")
   expect tab.value("Note") == "C or A?"
+}
+
+// Logs the suggested trial, times its first two pieces, and goes back to the suggestion.
+fn half_time_the_trial(tab: BrowserTab) {
+  tab.click("Log this trial")
+  enter(tab, "Time of piece 1", "2:01")
+  enter(tab, "Time of piece 2", "2:00")
+  tab.click("Next swap")
+}
+
+fn times(tab: BrowserTab) -> List<Text> {
+  List.filled_by(tab.count(css(".time")), at => tab.value("Time of piece {at + 1}"))
+}
+
+test "a trial that was half timed last week is planned afresh" {
+  tab = open_tab("/")
+  half_time_the_trial(tab)
+  wait(7 * 24h)
+  tab.reload()
+  expect heading(tab) == "Try Ivy in place of Ho Yin" and not tab.is_visible("Enter the times")
+  tab.click("Log this trial")
+  expect times(tab) == ["", "", "", ""] and tab.value("Date") == "2027-03-08"
+
+  enter(tab, "Time of piece 3", "1:50")
+  expect tab.texts(css(".verdict"))[2] == "Needs another piece out, over 500 m with 20 aboard"
+  tab.visit("/?screen=log&session=11")
+  expect times(tab) == ["2:01.0", "2:00.0", "", ""]
+}
+
+test "a page that was left open for a week doesn't lead to last week's times" {
+  tab = open_book(one_row("LRL"), "swap")
+  half_time_the_trial(tab)
+  wait(7 * 24h)
+  tab.click("Enter the times")
+  expect times(tab) == ["", "", "", ""] and tab.value("Date") == "2027-03-08"
+}
+
+test "a trial that was half timed today can be finished, or begun again at a second practice" {
+  tab = open_book(one_row("LRL"), "swap")
+  half_time_the_trial(tab)
+  tab.click("Enter the times")
+  expect times(tab) == ["2:01.0", "2:00.0", "", ""]
+
+  tab.back()
+  tab.click("Start a new session")
+  expect times(tab) == ["", "", "", ""]
+  tab.back()
+  expect not tab.is_visible("Start a new session")
+  tab.click("Enter the times")
+  expect tab.address() == "/?screen=log&session=2"
+}
+
+test "a trial that was logged the evening before is still waiting" {
+  tab = open_book(one_row("LRL"), "swap")
+  tab.click("Log this trial")
+  wait(24h)
+  tab.visit("/")
+  tab.click("Enter the times")
+  expect tab.address() == "/?screen=log&session=1"
+}
+
+test "once a paddler's side has changed, the suggestion doesn't lead to the old seating" {
+  tab = open_tab("/")
+  tab.click("Log this trial")
+  expect tab.is_visible("row 3 left: Tsz Hin")
+  tab.click("Squad")
+  tab.click("Tsz Hin: Right")
+  tab.click("Next swap")
+  drawn = tab.texts(css(".seat"))
+  expect heading(tab) == "Try Ivy in place of Ho Yin" and not tab.is_visible("Enter the times")
+  expect drawn.find("Tsz Hin").map(seat => seat % 2) == 1
+
+  tab.click("Log this trial")
+  expect tab.texts(css(".seat")) == drawn and tab.count(css(".oddity")) == 0
+}
+
+test "once a paddler is away, the suggestion doesn't lead to a plan that has them" {
+  tab = open_book(one_row("LRLR"), "swap")
+  tab.click("Log this trial")
+  tab.back()
+  tab.type("Away next practice", "b")
+  tab.click(role(:option, "B"))
+  expect heading(tab) == "Try C in place of A" and not tab.is_visible("Enter the times")
+  tab.click("Log this trial")
+  expect seated(tab) == "AD"
 }
 
 test "another close call can be picked" {

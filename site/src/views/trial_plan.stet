@@ -2,6 +2,7 @@
 import icons { Icon }
 import router
 import ../rules/paddler { Paddler }
+import ../rules/plan { log_trial, waiting_plan }
 import ../rules/trial { Leg, Trial }
 import ../screens
 import ../store
@@ -39,8 +40,6 @@ fn how_to_swap(trial: Trial) -> Text {
 }
 
 view Legs(trial: Trial) {
-  live planned = store.book.sessions.last_where(session => trial.is_planned_in(session))?.id
-
   <section class="stack">
     <h2>"Paddle four pieces"</h2>
     <ol class="legs">
@@ -60,33 +59,40 @@ view Legs(trial: Trial) {
       <p class="muted">
         "In this order each goes once each way, and neither gets the fresher crew."
       </p>
-      if @planned is some(id) {
-        <a class="button primary" href={screens.address_of(id)}>
-          <Icon name={icons.timer}/>"Enter the times"
-        </a>
-      } else {
-        <button class="primary" on.click={plan(trial)}>
-          <Icon name={icons.timer}/>"Log this trial"
-        </button>
-      }
+      <WaysToLog trial={trial}/>
     </div>
   </section>
 }
 
+view WaysToLog(trial: Trial) {
+  var drawn_on = store.today()
+
+  <div class="row">
+    if waiting_plan(store.book, trial, @drawn_on) is some(session) {
+      <button class="primary" on.click={resume(trial)}>
+        <Icon name={icons.timer}/>"Enter the times"
+      </button>
+      // Only the coach knows whether this is a second practice on the same day.
+      if session.pieces.any(piece => piece.time is not none) {
+        <button on.click={plan(trial)}>"Start a new session"</button>
+      }
+    } else {
+      <button class="primary" on.click={plan(trial)}>
+        <Icon name={icons.timer}/>"Log this trial"
+      </button>
+    }
+  </div>
+}
+
+// The page may have been open for days, so this looks again by the date on which it's pressed.
+fn resume(trial: Trial) {
+  session = waiting_plan(store.book, trial, store.today()) else return plan(trial)
+  router.push(screens.address_of(session.id))
+}
+
 fn plan(trial: Trial) {
   today = store.today()
-  id = store.change(book => {
-    meters = book.usual_meters()
-    added = book.add_session(today)
-    book.change_session(added, session => {
-      session.note = "{trial.call.challenger.name} or {trial.call.holder.name}?"
-      trial.plan_in(edit session, meters)
-    })
-
-    added
-  })
-
-  router.push(screens.address_of(id))
+  router.push(screens.address_of(store.change(book => log_trial(edit book, trial, today))))
 }
 
 view Odds(trial: Trial) {

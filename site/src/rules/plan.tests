@@ -1,0 +1,42 @@
+import ./fixtures { lineup_of, march, squad_of }
+import ./outlook { Outlook }
+
+// A book with the trial of C for A planned on March 1, and then changed.
+fn is_waiting_on(day: Int, change: fn(edit Session)) -> Bool {
+  var book = squad_of("LRL")
+  trial = Outlook(book).trials[0]
+  book.change_session(log_trial(edit book, trial, march(1)), change)
+  waiting_plan(book, trial, march(day)) is not none
+}
+
+test "a plan waits for as long as it has no times" {
+  for day in [1, 2, 31] {
+    expect is_waiting_on(day, _ => {})
+  }
+}
+
+test "a plan that has a time only waits on its own day, even if it's dated later" {
+  for timed in 0..4 {
+    expect is_waiting_on(1, it => it.pieces[timed].time = 12_000)
+    expect not is_waiting_on(2, it => it.pieces[timed].time = 12_000)
+    expect not is_waiting_on(1, it => (it.date, it.pieces[timed].time) = (march(2), 12_000))
+  }
+}
+
+test "a time that isn't counted still ties a plan to its day, since it may be mended" {
+  expect not is_waiting_on(2, it => it.pieces[0].time = 200)
+  expect not is_waiting_on(2, it => (it.pieces[0].time, it.pieces[0].is_left_out) = (12_000, true))
+}
+
+test "a plan with no piece left to time isn't waiting" {
+  expect not is_waiting_on(1, it => for edit each in it.pieces { each.time = 12_000 })
+  expect not is_waiting_on(1, it => for edit each in it.pieces { each.is_left_out = true })
+}
+
+test "a plan whose crews or pieces have changed isn't the trial's, but its distance may change" {
+  expect not is_waiting_on(1, it => it.pieces[3].lineup = lineup_of("BA"))
+  expect not is_waiting_on(1, it => it.pieces[2].direction = :back)
+  expect not is_waiting_on(1, it => it.pieces.truncate(3))
+  expect not is_waiting_on(1, it => _ = it.add_return_piece())
+  expect is_waiting_on(1, it => for edit each in it.pieces { each.meters = 250 })
+}
