@@ -1,4 +1,6 @@
-import ./fixtures { lineup_of, march, squad_of }
+import random
+import ./book { Rows }
+import ./fixtures { letters, lineup_of, log, march, piece, squad_of }
 import ./outlook { Outlook }
 
 // A book with the trial of C for A planned on March 1, and then changed.
@@ -39,4 +41,31 @@ test "a plan whose crews or pieces have changed isn't the trial's, but its dista
   expect not is_waiting_on(1, it => it.pieces.truncate(3))
   expect not is_waiting_on(1, it => _ = it.add_return_piece())
   expect is_waiting_on(1, it => for edit each in it.pieces { each.meters = 250 })
+}
+
+test "logging one of several equal swaps doesn't put another at the top" {
+  var book = squad_of("EER")
+  book.race_rows = 1
+  trial = Outlook(book).trials[0]
+  _ = log_trial(edit book, trial, march(9))
+  expect Outlook(book).trials[0].call == trial.call
+}
+
+// Logging a trial changes where its paddlers last sat, which the next suggestion goes by.
+test "in any squad, a trial that has just been logged is still suggested, and leads to its plan" (
+  seed: u32,
+  rows: Rows,
+) {
+  var rng = random.new(seed)
+  var book = squad_of(List.filled_by(rng.below(27), _ => ["L", "E", "R"][rng.below(3)]).join(""))
+  book.race_rows = rows
+  everyone = book.paddlers.map(it => it.id)
+  log(edit book, [piece(letters(rng.sample(everyone, min(everyone.size, 20))), "2:00")])
+  for paddler in everyone { book.set_away(paddler, rng.chance(0.1)) }
+
+  for at, trial in Outlook(book).trials {
+    var logged = copy book
+    session = log_trial(edit logged, trial, march(9))
+    expect waiting_plan(logged, Outlook(logged).trials[at], march(9))?.id == session
+  }
 }

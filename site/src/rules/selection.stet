@@ -34,11 +34,14 @@ pub fn best_crew(ranking: [Paddler], rows: Int, habits: Habits) -> Crew? {
   none
 }
 
-// Two paddlers are only rivals if one could take the other's place.
+// Two paddlers are only rivals if one could take the other's place. The calls are in the squad's
+// order and not the boat's, so that a change of seats doesn't reorder swaps that are worth the
+// same.
 pub fn all_calls(crew: Crew, squad: [Paddler], estimate: Estimate) -> List<Call> {
   var calls = List<Call>()
   for challenger in squad {
-    for at, holder in crew.seats {
+    for holder in squad {
+      at = crew.seat_of(holder.id) else continue
       if crew.swapped(at, challenger) is none { continue }
       calls.push(Call {
         holder,
