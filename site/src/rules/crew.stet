@@ -80,9 +80,13 @@ fn Crew.can_cross(self, from: Int, to: Int) -> Bool {
   0 <= from < @seats.size and side_of(from) != side_of(to) and @seats[from].sides == :either
 }
 
+pub spec fn Crew.is_seated_in(self, lineup: Lineup) -> Bool {
+  every seat in 0..seat_count { lineup.seats[seat] == @seats.get(seat)?.id }
+}
+
 // This is what the page draws, and what it writes in the log.
 pub fn Crew.lineup(self) -> Lineup {
-  claim every seat in 0..seat_count { result.seats[seat] == @seats.get(seat)?.id }
+  claim @is_seated_in(result)
   claim result.count_on(:left) == result.count_on(:right)
 
   var lineup = Lineup.empty()

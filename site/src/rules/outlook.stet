@@ -28,7 +28,7 @@ pub fn estimate_from(book: Book, sessions: [Session]) -> Estimate {
   Estimate(book.paddlers.map(paddler => paddler.id), all_comparisons(sessions))
 }
 
-spec fn can_turn_out(crew: Crew, book: Book) -> Bool {
+pub spec fn can_turn_out(crew: Crew, book: Book) -> Bool {
   every paddler in crew.seats {
     book.paddlers.has(paddler) and not paddler.is_away and not paddler.has_left
   }

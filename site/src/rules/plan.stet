@@ -1,11 +1,25 @@
 // How a suggestion gets into the log, and when it may lead back to what's there already.
 import time { Date }
 import ./book { Book }
-import ./session { Session, SessionId }
+import ./crew { Crew }
+import ./lineup { Lineup, row_count }
+import ./outlook { Outlook, can_turn_out }
+import ./paddler { PaddlerId, Sides }
+import ./session { Piece, Session, SessionId }
 import ./trial { Trial }
 
 // Adds a session with the trial's four pieces, which only need their times.
 pub fn log_trial(edit book: Book, trial: Trial, today: Date) -> SessionId {
+  // The trial gets a session of its own, and the rest of the book stays as it was.
+  claim book.sessions.size == old book.sessions.size + 1
+  claim identical(book.sessions[..old book.sessions.size], old book.sessions)
+  claim identical(book.paddlers, old book.paddlers)
+  claim book.session(result) == book.sessions.last()
+  claim book.session(result) is some(session)
+    and session.date == today
+    and trial.is_laid_out_as(session.pieces)
+    and every piece in session.pieces { piece.time is none and not piece.is_left_out }
+
   meters = book.usual_meters()
   id = book.add_session(today)
   book.change_session(id, session => {
@@ -18,6 +32,23 @@ pub fn log_trial(edit book: Book, trial: Trial, today: Date) -> SessionId {
 
 // The latest session in which today's times for this trial can be entered.
 pub fn waiting_plan(book: Book, trial: Trial, today: Date) -> Session? {
+  claim if result is some(session) {
+    book.sessions.has(session) and trial.is_laid_out_as(session.pieces)
+  }
+
+  // Today's times never land beside a time from another day.
+  claim if result is some(session) and session.date != today {
+    every piece in session.pieces { piece.time is none }
+  }
+
+  // A plan that's still untouched is found, so it isn't logged twice.
+  claim every session in book.sessions {
+    if trial.is_laid_out_as(session.pieces)
+        and session.pieces.all(piece => piece.time is none and not piece.is_left_out) {
+      result is not none
+    }
+  }
+
   book.sessions.last_where(session => trial.is_planned_in(session) and is_open(session, today))
 }
 
@@ -25,4 +56,45 @@ pub fn waiting_plan(book: Book, trial: Trial, today: Date) -> Session? {
 fn is_open(session: Session, today: Date) -> Bool {
   waiting = session.pieces.count(piece => piece.exclusion() == :untimed)
   waiting > 0 and (waiting == session.pieces.size or session.date == today)
+}
+
+// This is the brief's rule about sides, said of a lineup in the log and of the squad list. It uses
+// none of the helpers that seat a crew.
+spec fn is_fit_to_paddle(lineup: Lineup, book: Book) -> Bool {
+  every row in 0..row_count {
+    match (lineup.seats[2 * row], lineup.seats[2 * row + 1]) {
+      (none, none) => true
+      (some(left), some(right)) =>
+        can_come(left, :right_only, book) and can_come(right, :left_only, book)
+      else => false
+    }
+  }
+}
+
+spec fn can_come(id: PaddlerId, wrong_side: Sides, book: Book) -> Bool {
+  any paddler in book.paddlers {
+    paddler.id == id
+      and paddler.sides != wrong_side
+      and not paddler.is_away
+      and not paddler.has_left
+  }
+}
+
+// Whether a suggestion makes a new plan or leads back to one, no piece of it is lopsided, or has
+// someone on the wrong side or away.
+pub proof fn a_suggested_plan_is_fit_to_paddle(book: Book, rank: Int, pieces: [Piece]) {
+  claim if Outlook(book).trials.get(rank) is some(trial) and trial.is_laid_out_as(pieces) {
+    every piece in pieces { is_fit_to_paddle(piece.lineup, book) }
+  }
+
+  trial = Outlook(book).trials.get(rank) else return
+  if not trial.is_laid_out_as(pieces) { return }
+  prove every piece in pieces { is_fit_to_paddle(piece.lineup, book) } by {
+    a_crew_is_fit_to_paddle(trial.before, piece.lineup, book)
+    a_crew_is_fit_to_paddle(trial.after, piece.lineup, book)
+  }
+}
+
+proof fn a_crew_is_fit_to_paddle(crew: Crew, lineup: Lineup, book: Book) {
+  claim if can_turn_out(crew, book) and crew.is_seated_in(lineup) { is_fit_to_paddle(lineup, book) }
 }

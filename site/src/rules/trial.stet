@@ -5,7 +5,7 @@ import ./lineup { Lineup }
 import ./paddler { Paddler }
 import ./seating { Habits, fill, seat }
 import ./selection { Call }
-import ./session { Direction, Meters, Session }
+import ./session { Direction, Meters, Piece, Session }
 
 // Each crew goes once in each direction, and the order lets a steady fade cancel out.
 pub table Leg | direction: Direction | is_swapped: Bool {
@@ -93,13 +93,35 @@ pub fn Trial.crosser(self) -> Paddler? {
 }
 
 pub fn Trial.lineup(self, is_swapped: Bool) -> Lineup {
+  claim if is_swapped { @after.is_seated_in(result) } else { @before.is_seated_in(result) }
   claim result.count_on(:left) == result.count_on(:right)
 
   if is_swapped { @after.lineup() } else { @before.lineup() }
 }
 
-// Adds the legs to a session, as pieces that only need their times.
+// The four pieces that the coach is told to paddle. This is written out, and not taken from Leg.
+pub spec fn Trial.is_laid_out_as(self, pieces: [Piece]) -> Bool {
+  pieces.size == 4
+    and pieces[0].direction == :out
+    and @before.is_seated_in(pieces[0].lineup)
+    and pieces[1].direction == :back
+    and @after.is_seated_in(pieces[1].lineup)
+    and pieces[2].direction == :out
+    and @after.is_seated_in(pieces[2].lineup)
+    and pieces[3].direction == :back
+    and @before.is_seated_in(pieces[3].lineup)
+}
+
+// Adds the legs to a new session, as pieces that only need their times.
 pub fn Trial.plan_in(self, edit session: Session, meters: Meters) {
+  proved require session.pieces.is_empty()
+  claim @is_laid_out_as(session.pieces)
+  claim every piece in session.pieces {
+    piece.meters == meters and piece.time is none and not piece.is_left_out
+  }
+
+  claim identical(session, Session { ..old session, pieces: session.pieces })
+
   for leg in Leg.all {
     session.add_piece(leg.direction, meters, @lineup(leg.is_swapped))
   }
@@ -107,6 +129,8 @@ pub fn Trial.plan_in(self, edit session: Session, meters: Meters) {
 
 // Whether the session has just the legs, with everyone in the seat that the trial gives them.
 pub fn Trial.is_planned_in(self, session: Session) -> Bool {
+  claim result == @is_laid_out_as(session.pieces)
+
   session.pieces.size == Leg.all.size and Leg.all.all(leg => {
     piece = session.pieces[Int(leg)]
     piece.direction == leg.direction and piece.lineup == @lineup(leg.is_swapped)

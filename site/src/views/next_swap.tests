@@ -63,6 +63,34 @@ test "a coach logs the trial, and its times overturn the selection" {
   expect tab.has_text(css(".doubt"), "−0.7 s in a two-minute race, give or take 0.8.")
 }
 
+// Nobody has a habit yet, so each side is filled from the bow in the squad's order.
+test "all twenty seats of both crews are drawn, and reach each piece in the log" {
+  tab = open_book(squad_of("LR".repeat(10) + "R"), "swap")
+  (before, after) = ("ADCFEHGJILKNMPORQTSB", "ADCFEHGJILKNMPORQTSU")
+  expect heading(tab) == "Try U in place of B" and seated(tab) == before
+  tab.click("With U")
+  expect seated(tab) == after
+
+  tab.click("Log this trial")
+  for at, crew in [before, after, after, before] {
+    tab.focus("Time of piece {at + 1}")
+    expect tab.is_visible("Crew for piece {at + 1}") and seated(tab) == crew
+    expect tab.is_visible("row 10 left: S") and tab.count(css(".oddity")) == 0
+  }
+}
+
+test "those who paddle on the left are drawn on the left, from the bow down" {
+  set_time_limit(120s)
+  tab = open_book(squad_of("LR".repeat(10) + "R"), "swap")
+  seats = tab.bounding_boxes(css(".seat.taken"))
+  expect seats.size == 20
+  for row in 0..10 {
+    (left, right) = (seats[2 * row], seats[2 * row + 1])
+    expect left.x + left.width < right.x and left.y == right.y
+    if row > 0 { expect seats[2 * row - 2].y < left.y }
+  }
+}
+
 test "a trial is planned over the distance that was last paddled" {
   var book = one_row("LRL")
   log(edit book, [piece("AB", "2:00"), piece("AB", "0:50", meters: 200)])
