@@ -108,10 +108,19 @@ fn Book.checked_name(self, typed: Str, owner: PaddlerId) -> Text {
 pub fn Book.session(self, id: SessionId) -> Session? { @sessions.first_where(it => it.id == id) }
 
 // The oldest comes first, and those of one day are in the order that they were added.
-pub fn Book.sessions_by_date(self) -> List<Session> { @sessions.sorted_by(session => session.date) }
+pub fn Book.sessions_by_date(self) -> List<Session> {
+  // Two sessions of one date stay two sessions.
+  claim is_permutation(result, @sessions)
+  claim every i in 1..result.size { result[i - 1].date <= result[i].date }
+
+  @sessions.sorted_by(session => session.date)
+}
 
 // The book with only its earliest sessions.
 pub fn Book.after_sessions(self, count: Int) -> Book {
+  claim identical(result.paddlers, @paddlers)
+  claim if 0 <= count <= @sessions.size { identical(result.sessions, @sessions_by_date()[..count]) }
+
   Book { ..self, sessions: @sessions_by_date().first_items(count).list() }
 }
 
@@ -133,6 +142,10 @@ pub fn Book.usual_lineup(self) -> Lineup? {
 }
 
 pub fn Book.add_session(edit self, date: Date) -> SessionId {
+  // The session is always a new one, even if the book has another on that date.
+  claim identical(@sessions, old @sessions + [Session { id: result, date }])
+  claim every session in old @sessions { session.id != result }
+
   id = SessionId((@sessions.map(session => Int(session.id)).max() else 0) + 1)
   @sessions.push(Session { id, date })
   id

@@ -20,6 +20,10 @@ pub fn findings_of(book: Book, outlook: Outlook) -> List<Finding> {
     any group in outlook.groups { group.members == finding.members }
   }
 
+  claim every finding in result {
+    identical(finding.effect, outlook.estimate.average_effect(finding.members))
+  }
+
   outlook.groups
     .filter(group => group.is_tested and group.members.any(id => book.is_in_squad(id)))
     .map(group => finding_for(group, outlook))

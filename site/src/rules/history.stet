@@ -3,8 +3,9 @@ import time { Date }
 import ./belief { Belief }
 import ./book { Book }
 import ./comparison { comparisons_in }
+import ./estimate { Estimate }
 import ./groups { groups_of }
-import ./outlook { estimate_from }
+import ./outlook { estimate_from, within_sessions }
 import ./paddler { PaddlerId }
 import ./session { Session, SessionId }
 import ./verdict { tested_in }
@@ -12,10 +13,22 @@ import ./verdict { tested_in }
 // Each stage takes a whole estimate, so a long season is drawn from this many steps.
 const max_steps = 12
 
+// The estimate from this many of the book's earliest sessions.
+spec fn as_of(book: Book, session_count: Int) -> Estimate {
+  within_sessions(book, book.sessions_by_date()[..session_count])
+}
+
 pub data Stage { session_count: Int, effect: Belief }
 
 // The first stage is before any session, and the last is after them all.
 pub fn stages_of(members: [PaddlerId], book: Book) -> List<Stage> {
+  claim every stage in result {
+    0 <= stage.session_count <= book.sessions.size
+      and identical(stage.effect, as_of(book, stage.session_count).average_effect(members))
+  }
+
+  claim result.first()?.session_count == 0 and result.last()?.session_count == book.sessions.size
+
   sessions = book.sessions_by_date()
   steps = min(sessions.size, max_steps)
   List.filled_by(steps + 1, step => {
@@ -38,6 +51,11 @@ pub data Outing {
 }
 
 pub fn outings_of(paddler: PaddlerId, book: Book) -> List<Outing> {
+  // Each outing is worked out from one session alone.
+  claim every outing in result {
+    any session in book.sessions { identical(some(outing), outing_in(session, paddler)) }
+  }
+
   book.sessions_by_date().filter_map(session => outing_in(session, paddler))
 }
 
@@ -60,6 +78,15 @@ pub data Revision { members: List<PaddlerId>, before: Belief, after: Belief }
 
 // Later sessions are left out, so this is what the coach learned on the day.
 pub fn revisions_by(session: Session, book: Book) -> List<Revision> {
+  claim if book.sessions_by_date().find_where(it => it.id == session.id) is some(at) {
+    every revision in result {
+      identical(revision.before, as_of(book, at).average_effect(revision.members))
+        and identical(revision.after, as_of(book, at + 1).average_effect(revision.members))
+    }
+  } else {
+    result.is_empty()
+  }
+
   sessions = book.sessions_by_date()
   position = sessions.find_where(it => it.id == session.id) else return []
   before = estimate_from(book, sessions[..position])

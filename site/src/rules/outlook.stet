@@ -24,7 +24,15 @@ pub data Outlook {
   trials: List<Trial> = [],
 }
 
+// An estimate learns about times only through comparisons, and these are the ones that are proved
+// to stay within a session. Every claim about a figure that the page shows comes back to this.
+pub spec fn within_sessions(book: Book, sessions: [Session]) -> Estimate {
+  Estimate(book.paddlers.map(paddler => paddler.id), all_comparisons(sessions))
+}
+
 pub fn estimate_from(book: Book, sessions: [Session]) -> Estimate {
+  claim identical(result, within_sessions(book, sessions))
+
   Estimate(book.paddlers.map(paddler => paddler.id), all_comparisons(sessions))
 }
 
@@ -35,7 +43,14 @@ pub spec fn can_turn_out(crew: Crew, book: Book) -> Bool {
 }
 
 pub fn Outlook.new(book: Book) -> Outlook {
+  claim identical(result.estimate, within_sessions(book, book.sessions))
   claim result.groups == groups_of(book.paddlers.map(paddler => paddler.id), book.sessions)
+
+  // The close calls, and the odds that a suggestion shows, come from that same estimate.
+  claim every call in result.calls { call.goes_by(result.estimate) and call.is_close() }
+  claim every trial in result.trials {
+    trial.call.goes_by(result.estimate) and trial.call.is_close()
+  }
 
   // A trial goes by the sides that are in the book today, and needs nobody who won't be there.
   claim every trial in result.trials {

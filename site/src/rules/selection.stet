@@ -15,6 +15,10 @@ pub data Call {
 
 pub fn Call.involves(self, id: PaddlerId) -> Bool { @holder.id == id or @challenger.id == id }
 
+pub spec fn Call.goes_by(self, estimate: Estimate) -> Bool {
+  identical(@advantage, estimate.advantage(@challenger.id, @holder.id))
+}
+
 // A call is close if the range of doubt leaves it open who is the faster.
 pub fn Call.is_close(self) -> Bool { @advantage.could_be_zero() }
 
@@ -38,6 +42,8 @@ pub fn best_crew(ranking: [Paddler], rows: Int, habits: Habits) -> Crew? {
 // order and not the boat's, so that a change of seats doesn't reorder swaps that are worth the
 // same.
 pub fn all_calls(crew: Crew, squad: [Paddler], estimate: Estimate) -> List<Call> {
+  claim every call in result { call.goes_by(estimate) }
+
   var calls = List<Call>()
   for challenger in squad {
     for holder in squad {

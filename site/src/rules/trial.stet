@@ -43,6 +43,10 @@ pub fn trials_for(
     trial.before.is_drawn_from(present) and trial.after.is_drawn_from(present)
   }
 
+  claim every trial in result {
+    any call in calls { identical(trial.call, call) }
+  }
+
   calls
     .filter(call => present.has(call.holder) and present.has(call.challenger))
     .filter_map(call => trial_of(call, try starting_crew(call, present, rows, habits), luck))

@@ -15,6 +15,10 @@ pub type Verdict =
   | compared(Comparison)
 
 pub fn verdict_on(session: Session, position: Int) -> Verdict {
+  claim if result is :compared(comparison) {
+    comparison.is_within(session) and comparison.second == position
+  }
+
   if session.pieces[position].exclusion() is some(reason) { return :excluded(reason) }
   comparisons = comparisons_in(session)
   if comparisons.last_where(it => it.second == position) is some(latest) {

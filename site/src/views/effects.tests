@@ -1,6 +1,8 @@
 import test_tabs { BrowserTab, css, open_tab, wait }
 import ../rules/book { Book }
-import ../rules/fixtures { id, log, piece, squad_of, trial }
+import ../rules/fixtures { id, log, march, piece, squad_of, trial }
+import ../rules/session { SessionId }
+import ../rules/stopwatch { Time }
 import ../visits { open_book }
 
 with test_tabs
@@ -84,6 +86,32 @@ test "a faster day isn't credited to those who paddled in it" {
   log(edit book, [piece("CD", "1:50"), piece("CD", "1:51")])
   tab = open_book(book, "effects")
   expect names_shown(tab) == [] and tab.texts(css(".untested")) == ["A, B, C & D"]
+}
+
+test "no figure changes when one of a day's sessions was twice as slow, even in the replay" {
+  figures = [1, 2].map(slowdown => {
+    var book = two_sessions()
+    log(edit book, trial("ABCD", "ABCF"))
+    book.change_session(SessionId(2), it => {
+      it.date = march(1)
+      for edit each in it.pieces { each.time = each.time.map(time => Time(time * slowdown)) }
+    })
+
+    tab = open_book(book, "effects")
+    var seen = tab.texts(css(".who, .effect, .limits, .place"))
+    tab.type("Sessions counted", "2")
+    seen += tab.texts(css(".who, .effect, .limits, .place"))
+    tab.click("E")
+    seen += tab.texts(css(".outings li"))
+    seen.push(tab.attribute(css(".story svg[role=img] polygon"), "points") else panic("no plot"))
+    tab.visit("/?screen=log&session=2")
+    seen += tab.texts(css(".lesson .number"))
+    tab.close()
+    seen
+  })
+
+  // That's two tables of four rows, two outings, a plot and two lessons.
+  expect figures[0].size == 37 and figures[1] == figures[0]
 }
 
 test "someone who has left is only shown as part of a group" {

@@ -158,6 +158,21 @@ test "a trial that was half timed today can be finished, or begun again at a sec
   expect tab.address() == "/?screen=log&session=2"
 }
 
+test "two trials that are logged on one day aren't compared with each other" {
+  tab = open_book(one_row("LRL"), "swap")
+  half_time_the_trial(tab)
+  tab.click("Start a new session")
+  enter(tab, "Time of piece 3", "1:55")
+  enter(tab, "Time of piece 4", "1:59")
+  expect tab.value("Date") == "2027-03-01" and tab.count(css(".lesson")) == 0
+
+  tab.click("Next swap")
+  expect tab.texts(css(".odds .sides p")) == ["50% A", "C 50%"]
+  expect tab.has_text(css(".doubt"), "0.0 s in a two-minute race, give or take 1.4.")
+  tab.click("Effects")
+  expect tab.texts(css(".untested")) == ["A, B & C"]
+}
+
 test "a trial that was logged the evening before is still waiting" {
   tab = open_book(one_row("LRL"), "swap")
   tab.click("Log this trial")
