@@ -26,6 +26,9 @@ pub fn are_alike(a: Piece, b: Piece) -> Bool {
   claim if result { a.lineup.head_count() == b.lineup.head_count() }
   claim if result { not a.is_left_out and not b.is_left_out }
   claim if result { a.time is not none and b.time is not none }
+  claim if a.counts() and b.counts() and a.direction == b.direction and a.meters == b.meters {
+    result == (a.lineup.head_count() == b.lineup.head_count())
+  }
 
   a.counts()
     and b.counts()
@@ -41,13 +44,39 @@ pub spec fn Comparison.is_within(self, session: Session) -> Bool {
     and are_alike(@earlier, @later)
 }
 
+// Whether the piece at `second` is compared with every piece like it among the first `count`.
+spec fn covers(comparisons: [Comparison], session: Session, second: Int, count: Int) -> Bool {
+  every first in 0..count {
+    if are_alike(session.pieces[first], session.pieces[second]) {
+      any comparison in comparisons { comparison.first == first and comparison.second == second }
+    }
+  }
+}
+
 pub fn comparisons_in(session: Session) -> List<Comparison> {
   claim every comparison in result { comparison.is_within(session) }
 
+  // Every pair of like pieces is compared, and just once.
+  claim every second in 0..session.pieces.size { covers(result, session, second, second) }
+  claim every i in 0..result.size {
+    every j in 0..i {
+      result[i].first != result[j].first or result[i].second != result[j].second
+    }
+  }
+
   var found = List<Comparison>()
   for second, later in session.pieces {
+    invariant every done in 0..second { covers(found, session, done, done) }
+    invariant every it in found { it.second < second }
+
     like_count = session.pieces.count(piece => are_alike(piece, later))
     for first in 0..second {
+      invariant every done in 0..second { covers(found, session, done, done) }
+      invariant covers(found, session, second, first)
+      invariant every it in found {
+        it.second < second or (it.second == second and it.first < first)
+      }
+
       earlier = session.pieces[first]
       if are_alike(earlier, later) {
         found.push(Comparison { earlier, later, first, second, like_count })
@@ -64,11 +93,23 @@ pub fn all_comparisons(sessions: [Session]) -> List<Comparison> {
     any session in sessions { comparison.is_within(session) }
   }
 
+  // No session is left out, or counted twice.
+  claim result.size == sessions.sum(session => comparisons_in(session).size)
+  claim every session in sessions {
+    every comparison in comparisons_in(session) { result.has(comparison) }
+  }
+
   sessions.flat_map(session => comparisons_in(session))
 }
 
 // This is 1 for a paddler who got in for the later piece, -1 for one who got out, and otherwise 0.
 pub fn Comparison.shift(self, paddler: PaddlerId) -> Int {
+  claim result == match (@earlier.lineup.has(paddler), @later.lineup.has(paddler)) {
+    (false, true) => 1
+    (true, false) => -1
+    else => 0
+  }
+
   Int(@later.lineup.has(paddler)) - Int(@earlier.lineup.has(paddler))
 }
 

@@ -12,6 +12,10 @@ pub type Seat = Int where 0 <= it < seat_count
 pub const all_seats: List<Seat> = List.filled_by(seat_count, seat => Seat(seat))
 
 pub fn side_of(seat: Int) -> Side {
+  claim every row in 0..row_count {
+    if seat == 2 * row { result == :left } else if seat == 2 * row + 1 { result == :right }
+  }
+
   if seat % 2 == 0 { :left } else { :right }
 }
 
@@ -28,7 +32,11 @@ pub Lineup is Json
 
 pub fn Lineup.empty() -> Lineup { Lineup { seats: List.filled(seat_count, none) } }
 
-pub fn Lineup.has(self, paddler: PaddlerId) -> Bool { @seats.has(some(paddler)) }
+pub fn Lineup.has(self, paddler: PaddlerId) -> Bool {
+  claim result == any seat in 0..seat_count { @seats[seat] == some(paddler) }
+
+  @seats.has(some(paddler))
+}
 
 pub fn Lineup.seat_of(self, paddler: PaddlerId) -> Seat? { Seat.of(try @seats.find(some(paddler))) }
 
@@ -40,7 +48,11 @@ pub fn Lineup.absent_from(self, other: Lineup) -> List<PaddlerId> {
   @aboard().filter(paddler => not other.has(paddler))
 }
 
-pub fn Lineup.head_count(self) -> Int { @seats.count(paddler => paddler is not none) }
+pub fn Lineup.head_count(self) -> Int {
+  claim result == @count_on(:left) + @count_on(:right)
+
+  @seats.count(paddler => paddler is not none)
+}
 
 pub fn Lineup.count_on(self, side: Side) -> Int {
   all_seats.count(seat => side_of(seat) == side and @seats[seat] is not none)
