@@ -104,13 +104,57 @@ pub fn all_comparisons(sessions: [Session]) -> List<Comparison> {
 
 // This is 1 for a paddler who got in for the later piece, -1 for one who got out, and otherwise 0.
 pub fn Comparison.shift(self, paddler: PaddlerId) -> Int {
-  claim result == match (@earlier.lineup.has(paddler), @later.lineup.has(paddler)) {
+  claim result == shift_of(paddler, @earlier, @later)
+
+  Int(@later.lineup.has(paddler)) - Int(@earlier.lineup.has(paddler))
+}
+
+// Whether any session has two like pieces between which the shifts of a and b pass the test. This
+// goes by the log alone, and uses no Comparison.
+pub spec fn any_like_pair(
+  sessions: [Session],
+  a: PaddlerId,
+  b: PaddlerId,
+  test: fn(Int, Int) -> Bool,
+) -> Bool {
+  any session in sessions { has_like_pair(session, a, b, test) }
+}
+
+spec fn has_like_pair(
+  session: Session,
+  a: PaddlerId,
+  b: PaddlerId,
+  test: fn(Int, Int) -> Bool,
+) -> Bool {
+  any second in 0..session.pieces.size {
+    any first in 0..second {
+      (earlier, later) = (session.pieces[first], session.pieces[second])
+      are_alike(earlier, later) and test(shift_of(a, earlier, later), shift_of(b, earlier, later))
+    }
+  }
+}
+
+spec fn shift_of(paddler: PaddlerId, earlier: Piece, later: Piece) -> Int {
+  match (earlier.lineup.has(paddler), later.lineup.has(paddler)) {
     (false, true) => 1
     (true, false) => -1
     else => 0
   }
+}
 
-  Int(@later.lineup.has(paddler)) - Int(@earlier.lineup.has(paddler))
+pub proof fn comparisons_are_the_like_pairs(
+  sessions: [Session],
+  a: PaddlerId,
+  b: PaddlerId,
+  test: fn(Int, Int) -> Bool,
+) {
+  claim all_comparisons(sessions).any(it => test(it.shift(a), it.shift(b)))
+    == any_like_pair(sessions, a, b, test)
+
+  prove every session in sessions {
+    comparisons_in(session).any(it => test(it.shift(a), it.shift(b)))
+      == has_like_pair(session, a, b, test)
+  }
 }
 
 pub fn Comparison.came_in(self) -> List<PaddlerId> { @later.lineup.absent_from(@earlier.lineup) }

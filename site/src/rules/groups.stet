@@ -1,6 +1,6 @@
 // If two paddlers have only ever got in and out together, nothing in the log says which of them
 // made the difference. They're reported as one group until a swap splits them.
-import ./comparison { Comparison, all_comparisons }
+import ./comparison { Comparison, all_comparisons, any_like_pair, comparisons_are_the_like_pairs }
 import ./paddler { PaddlerId }
 import ./session { Session }
 
@@ -23,10 +23,29 @@ fn are_inseparable(a: PaddlerId, b: PaddlerId, comparisons: [Comparison]) -> Boo
   comparisons.all(comparison => comparison.shift(a) == comparison.shift(b))
 }
 
+// Whether some session has two like pieces between which the one did what the other didn't.
+spec fn were_told_apart(a: PaddlerId, b: PaddlerId, sessions: [Session]) -> Bool {
+  any_like_pair(sessions, a, b, (shift_a, shift_b) => shift_a != shift_b)
+}
+
+// Whether some session has two like pieces, with the paddler in just one of them.
+spec fn was_swapped(paddler: PaddlerId, sessions: [Session]) -> Bool {
+  any_like_pair(sessions, paddler, paddler, (shift, _) => shift != 0)
+}
+
+// Everyone is in just one group, and each group lists some of the paddlers, as often as they're
+// given.
+pub spec fn is_partition(groups: [Group], paddlers: [PaddlerId]) -> Bool {
+  (every paddler in paddlers { groups.count(group => group.members.has(paddler)) == 1 })
+    and every group in groups {
+      not group.members.is_empty() and every member in group.members {
+        group.members.count_of(member) == paddlers.count_of(member)
+      }
+    }
+}
+
 pub fn groups_of(paddlers: [PaddlerId], sessions: [Session]) -> List<Group> {
-  claim every paddler in paddlers {
-    any group in result { group.members.has(paddler) }
-  }
+  claim is_partition(result, paddlers)
 
   // Paddlers who have always been in or out together are never reported apart.
   claim every group in result {
@@ -37,18 +56,48 @@ pub fn groups_of(paddlers: [PaddlerId], sessions: [Session]) -> List<Group> {
     }
   }
 
-  split(paddlers, all_comparisons(sessions))
+  // A swap splits a group, and nothing else does.
+  claim every group in result {
+    every a in group.members {
+      every b in paddlers { group.members.has(b) == not were_told_apart(a, b, sessions) }
+    }
+  }
+
+  claim every group in result {
+    every member in group.members { group.is_tested == was_swapped(member, sessions) }
+  }
+
+  comparisons = all_comparisons(sessions)
+  prove every a in paddlers {
+    every b in paddlers {
+      are_inseparable(a, b, comparisons) == not were_told_apart(a, b, sessions)
+    }
+  } by {
+    comparisons_are_the_like_pairs(sessions, a, b, (shift_a, shift_b) => shift_a != shift_b)
+  }
+
+  prove every a in paddlers {
+    comparisons.any(it => it.shift(a) != 0) == was_swapped(a, sessions)
+  } by {
+    comparisons_are_the_like_pairs(sessions, a, a, (shift, _) => shift != 0)
+  }
+
+  split(paddlers, comparisons)
 }
 
 fn split(paddlers: [PaddlerId], comparisons: [Comparison]) -> List<Group> {
-  claim every paddler in paddlers {
-    any group in result { group.members.has(paddler) }
-  }
+  claim is_partition(result, paddlers)
 
   // Two paddlers share a group exactly when no comparison has told them apart.
   claim every group in result {
     every a in group.members {
       every b in paddlers { group.members.has(b) == are_inseparable(a, b, comparisons) }
+    }
+  }
+
+  claim every group in result {
+    every member in group.members {
+      group.is_tested == any comparison in comparisons { comparison.shift(member) != 0 }
     }
   }
 
@@ -60,7 +109,18 @@ fn split(paddlers: [PaddlerId], comparisons: [Comparison]) -> List<Group> {
   }
 
   var groups = List<Group>()
-  for paddler in paddlers {
+  for at, paddler in paddlers {
+    invariant every done in paddlers[..at] {
+      any group in groups { group.members.has(done) }
+    }
+
+    invariant every each in paddlers { groups.count(group => group.members.has(each)) <= 1 }
+    invariant every group in groups {
+      every a in group.members {
+        every b in paddlers { group.members.has(b) == are_inseparable(a, b, comparisons) }
+      }
+    }
+
     if groups.any(group => group.members.has(paddler)) { continue }
     groups.push(Group {
       members: paddlers.filter(other => are_inseparable(paddler, other, comparisons)),
