@@ -33,6 +33,8 @@ pub fn Book.name_of(self, id: PaddlerId) -> Text { @paddler(id)?.name else "Unkn
 pub fn Book.squad(self) -> List<Paddler> { @paddlers.filter(paddler => not paddler.has_left) }
 
 pub fn Book.is_in_squad(self, id: PaddlerId) -> Bool {
+  claim result == (@paddler(id) is some(paddler) and not paddler.has_left)
+
   @paddlers.any(paddler => paddler.id == id and not paddler.has_left)
 }
 

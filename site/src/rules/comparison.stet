@@ -157,9 +157,17 @@ pub proof fn comparisons_are_the_like_pairs(
   }
 }
 
-pub fn Comparison.came_in(self) -> List<PaddlerId> { @later.lineup.absent_from(@earlier.lineup) }
+pub fn Comparison.came_in(self) -> List<PaddlerId> {
+  claim every paddler: PaddlerId { result.has(paddler) == (@shift(paddler) == 1) }
 
-pub fn Comparison.went_out(self) -> List<PaddlerId> { @earlier.lineup.absent_from(@later.lineup) }
+  @later.lineup.absent_from(@earlier.lineup)
+}
+
+pub fn Comparison.went_out(self) -> List<PaddlerId> {
+  claim every paddler: PaddlerId { result.has(paddler) == (@shift(paddler) == -1) }
+
+  @earlier.lineup.absent_from(@later.lineup)
+}
 
 // How much quicker the later piece was, by the stopwatch.
 pub fn Comparison.seconds_saved(self) -> F64 { seconds(@earlier) - seconds(@later) }

@@ -29,7 +29,7 @@ spec fn were_told_apart(a: PaddlerId, b: PaddlerId, sessions: [Session]) -> Bool
 }
 
 // Whether some session has two like pieces, with the paddler in just one of them.
-spec fn was_swapped(paddler: PaddlerId, sessions: [Session]) -> Bool {
+pub spec fn was_swapped(paddler: PaddlerId, sessions: [Session]) -> Bool {
   any_like_pair(sessions, paddler, paddler, (shift, _) => shift != 0)
 }
 

@@ -4,7 +4,7 @@ import ./belief { Belief }
 import ./book { Book }
 import ./comparison { comparisons_in }
 import ./estimate { Estimate }
-import ./groups { groups_of }
+import ./groups { groups_of, was_swapped }
 import ./outlook { estimate_from, within_sessions }
 import ./paddler { PaddlerId }
 import ./session { Session, SessionId }
@@ -87,14 +87,31 @@ pub fn revisions_by(session: Session, book: Book) -> List<Revision> {
     result.is_empty()
   }
 
+  // There's one revision for each group that the session tested, as the groups stood after it.
+  claim if book.sessions_by_date().find_where(it => it.id == session.id) is some(at) {
+    is_permutation(
+      result.map(revision => revision.members),
+      groups_of(book.paddlers.map(paddler => paddler.id), book.sessions_by_date()[..at + 1])
+        .map(group => group.members)
+        .filter(members => any id in members { was_swapped(id, [session]) }),
+    )
+  }
+
   sessions = book.sessions_by_date()
   position = sessions.find_where(it => it.id == session.id) else return []
   before = estimate_from(book, sessions[..position])
   after = estimate_from(book, sessions[..position + 1])
   tested = tested_in(session)
 
-  groups_of(book.paddlers.map(paddler => paddler.id), sessions[..position + 1])
+  groups = groups_of(book.paddlers.map(paddler => paddler.id), sessions[..position + 1])
     .map(group => group.members)
+  proof filter_same(
+    groups,
+    members => members.any(id => tested.has(id)),
+    members => any id in members { was_swapped(id, [session]) },
+  )
+
+  groups
     .filter(members => members.any(id => tested.has(id)))
     .map(members => Revision {
       members,

@@ -1,5 +1,6 @@
 // What the log has to say about each piece of a session.
-import ./comparison { Comparison, comparisons_in, race_seconds }
+import ./comparison { Comparison, comparisons_are_the_like_pairs, comparisons_in, race_seconds }
+import ./groups { was_swapped }
 import ./paddler { PaddlerId }
 import ./session { Exclusion, Session }
 
@@ -34,9 +35,29 @@ pub fn looks_mistyped(comparison: Comparison) -> Bool {
 
 // Everyone whom a comparison in this session moved in or out.
 pub fn tested_in(session: Session) -> List<PaddlerId> {
+  claim every id: PaddlerId { result.has(id) == was_swapped(id, [session]) }
+
   var tested = List<PaddlerId>()
-  for comparison in comparisons_in(session) {
-    for paddler in comparison.came_in() + comparison.went_out() { tested.push_unique(paddler) }
+  comparisons = comparisons_in(session)
+  for at, comparison in comparisons {
+    invariant every id: PaddlerId {
+      tested.has(id) == comparisons[..at].any(it => it.shift(id) != 0)
+    }
+
+    moved = comparison.came_in() + comparison.went_out()
+    for done, paddler in moved {
+      invariant every id: PaddlerId {
+        tested.has(id) == (moved[..done].has(id) or comparisons[..at].any(it => it.shift(id) != 0))
+      }
+
+      tested.push_unique(paddler)
+    }
+  }
+
+  prove every id: PaddlerId {
+    comparisons.any(it => it.shift(id) != 0) == was_swapped(id, [session])
+  } by {
+    comparisons_are_the_like_pairs([session], id, id, (shift, _) => shift != 0)
   }
 
   tested
