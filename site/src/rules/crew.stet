@@ -51,6 +51,12 @@ pub fn Crew.swapped(self, seat: Int, incoming: Paddler) -> Crew? {
   }
 
   // Nobody is moved without need.
+  claim if result is some(crew) {
+    every other, paddler in crew.seats {
+      other == seat or paddler == incoming or paddler == @seats[other]
+    }
+  }
+
   claim if incoming.can_paddle(side_of(seat)) and not @has(incoming.id) {
     result?.seats == @seats.with_item_at(seat, incoming)
   }

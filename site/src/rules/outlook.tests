@@ -107,6 +107,55 @@ test "in any squad, a suggestion is balanced, and seats only those who can sit t
   }
 }
 
+// The smallest trial is one row, with a third paddler who can sit beside either rival.
+fn can_be_tried(call: Call, book: Book) -> Bool {
+  rivals = [call.holder, call.challenger]
+  rivals.all(rival => not rival.is_away) and book.squad().any(third => {
+    not third.is_away
+      and not call.involves(third.id)
+      and rivals.all(rival => third.sides == :either or third.sides != rival.sides)
+  })
+}
+
+// What a trial would add to the race crew, by adding up the bell curve of its results in thin
+// slices.
+fn worth_by_slices(call: Call, luck: F64) -> F64 {
+  variance = call.advantage.deviation.powi(2)
+  swing = variance / (variance + luck.powi(2)).sqrt()
+  List.filled_by(600, slice => (F64(slice) + 0.5) / 100.0).sum(z => {
+    max(0.0, z * swing - call.advantage.mean.abs()) * (-z * z / 2.0).exp() * 0.398942 / 100.0
+  })
+}
+
+test "whoever is away, the suggestion is the close call that's worth most of those that can be tried" (
+  seed: u32,
+  rows: Rows,
+) {
+  var rng = random.new(seed)
+  var book = book_with(
+    List.filled_by(2 + rng.below(14), _ => Member {
+      sides: Sides.all[rng.below(3)],
+      is_away: rng.chance(0.3),
+      has_left: rng.chance(0.1),
+    }),
+    rows,
+  )
+
+  everyone = book.paddlers.map(it => it.id)
+  log(
+    edit book,
+    List.filled_by(8, _ => piece(letters(rng.sample(everyone, 2)), "2:00.{rng.below(10)}")),
+  )
+  outlook = Outlook(book)
+  worths = outlook.calls
+    .filter(call => can_be_tried(call, book))
+    .map(call => worth_by_slices(call, outlook.estimate.luck))
+  expect outlook.trials.is_empty() == worths.is_empty()
+  if outlook.trials.first() is some(best) {
+    expect worths.all(worth => worth < worth_by_slices(best.call, outlook.estimate.luck) + 0.0001)
+  }
+}
+
 // Paddles ten practices with made-up paddlers, and returns the true strength of the crew picked.
 fn crew_strength(seed: Int, follows_advice: Bool) -> F64 {
   var rng = random.new(seed), book = book_of("E".repeat(12), 4)

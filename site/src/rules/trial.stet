@@ -30,6 +30,13 @@ pub type Trial {
     paddler.id == @call.holder.id or @after.seats.has(paddler)
   }
 
+  // Only the holder's seat and the one that the challenger takes change hands.
+  claim every at, paddler in @before.seats {
+    paddler.id == @call.holder.id
+      or @after.seats[at] == @call.challenger
+      or @after.seats[at] == paddler
+  }
+
 // Gives a trial for each call that can be tried, with the most informative first. `present` has
 // those who are coming, from the strongest down.
 pub fn trials_for(
@@ -92,6 +99,13 @@ pub fn Trial.margin_after(self) -> F64 {
 
 // Whoever changes sides to make room, if anyone does.
 pub fn Trial.crosser(self) -> Paddler? {
+  // The page says that everyone else stays put.
+  claim every at, paddler in @before.seats {
+    paddler.id == @call.holder.id or @after.seats[at] == paddler or result == paddler
+  }
+
+  claim if result is some(paddler) { @before.seats.has(paddler) }
+
   paddler = @after.seats[try @before.seat_of(@call.holder.id)]
   if paddler.id == @call.challenger.id { none } else { paddler }
 }
