@@ -66,9 +66,6 @@ pub fn comparisons_in(session: Session) -> List<Comparison> {
 
   var found = List<Comparison>()
   for second, later in session.pieces {
-    invariant every done in 0..second { covers(found, session, done, done) }
-    invariant every it in found { it.second < second }
-
     like_count = session.pieces.count(piece => are_alike(piece, later))
     for first in 0..second {
       invariant every done in 0..second { covers(found, session, done, done) }

@@ -86,6 +86,7 @@ pub proof fn everyone_is_reported_once(book: Book, outlook: Outlook, id: Paddler
 
   claim untested_in(book, outlook).count_of(id) == Int(not was_swapped(id, book.sessions))
 
+  // The book lists them once, so one group has them, once. A finding is made for it if it's tested.
   ids = book.paddlers.map(paddler => paddler.id)
   prove ids.count_of(id) == 1
   prove outlook.groups.count(group => group.members.has(id)) == 1

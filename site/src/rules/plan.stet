@@ -91,6 +91,8 @@ pub proof fn a_suggested_plan_is_fit_to_paddle(book: Book, rank: Int, pieces: [P
   if not trial.is_laid_out_as(pieces) { return }
   prove every piece in pieces { is_fit_to_paddle(piece.lineup, book) } by {
     a_crew_is_fit_to_paddle(trial.before, piece.lineup, book)
+
+    // The second and third pieces have the other crew.
     a_crew_is_fit_to_paddle(trial.after, piece.lineup, book)
   }
 }

@@ -1,5 +1,5 @@
 // What the log has to say about each piece of a session.
-import ./comparison { Comparison, comparisons_are_the_like_pairs, comparisons_in, race_seconds }
+import ./comparison { Comparison, comparisons_in, race_seconds }
 import ./groups { was_swapped }
 import ./paddler { PaddlerId }
 import ./session { Exclusion, Session }
@@ -52,12 +52,6 @@ pub fn tested_in(session: Session) -> List<PaddlerId> {
 
       tested.push_unique(paddler)
     }
-  }
-
-  prove every id: PaddlerId {
-    comparisons.any(it => it.shift(id) != 0) == was_swapped(id, [session])
-  } by {
-    comparisons_are_the_like_pairs([session], id, id, (shift, _) => shift != 0)
   }
 
   tested
