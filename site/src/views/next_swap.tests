@@ -222,6 +222,20 @@ test "another close call can be picked" {
   expect heading(tab) == "Try C in place of A" and tab.is_visible("Another swap worth trying")
 }
 
+test "the close call that's picked is the one that's logged, and each leads to its own plan" {
+  tab = open_book(one_row("LRLR"), "swap")
+  tab.click(css(".call strong", text: "D for B"))
+  tab.click("Log this trial")
+  expect tab.texts(css(".crew")) == ["Starting crew", "D for B", "D for B", "Starting crew"]
+  tab.back()
+  expect heading(tab) == "Try C in place of A"
+  tab.click("Log this trial")
+  tab.back()
+  tab.click(css(".call strong", text: "D for B"))
+  tab.click("Enter the times")
+  expect tab.value("Note") == "D or B?"
+}
+
 test "the suggestion does without whoever is away" {
   tab = open_book(one_row("LRLR"), "swap")
   tab.type("Away next practice", "a")

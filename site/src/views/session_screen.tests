@@ -34,6 +34,18 @@ test "a coach logs a session, and each piece is set beside the last one in its d
     == ["Ebb tide", "May 3, 2026 · 5 pieces", "No swap was tested"]
 }
 
+test "a second session on one day starts afresh" {
+  tab = open_book(squad_of("LRLR"), "log")
+  for time in ["2:00", "2:10"] {
+    tab.click("Log a session")
+    enter(tab, "Time of piece 1", time)
+    expect verdicts(tab) == ["Needs another piece out, over 500 m with 4 aboard"]
+    tab.click("All sessions")
+  }
+
+  expect tab.texts(css(".when")) == ["Mar 1, 2027 · 1 piece", "Mar 1, 2027 · 1 piece"]
+}
+
 test "the list has the newest session first, with who was tested and what's left to enter" {
   var book = squad_of("LRLR")
   log(edit book, [piece("AB", "2:00"), piece("CB", "2:01"), piece("AD", "2:09", direction: :back)])
