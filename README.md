@@ -29,34 +29,60 @@ Changes are saved at once, and the last fifty can be undone until the page is re
 
 ## The rules that it keeps
 
+The proofs stop at the screens. That a screen passes the book and today's date to the rules, and
+draws what comes back, is only tested.
+
 **Raw times from different sessions are never compared directly.** Two pieces are compared only if
-they're from one session, and have the same direction, distance and number of paddlers.
+they're from one session, and have the same direction, distance and number of paddlers. Two sessions
+on one date are still two sessions.
 
 - Proved: both pieces of every comparison are from one session and alike in those ways, and neither
-  is untimed or left out.
-- Only tested: that every such pair is compared, and that slowing down a whole session, or one
-  direction of it, changes no effect.
+  is untimed or left out. Every such pair of pieces that count is compared, just once.
+- Proved: the estimate is made from those comparisons and no others. So are the effects in the table
+  and its replay, the odds on a swap, a paddler's plot, and what a session showed. "Faster than
+  piece 1" is one of those comparisons, and each of the swaps behind an effect is from one session.
+- Only tested: the arithmetic, which pieces are set aside as slips, that the race crew goes by that
+  estimate, and that slowing down a whole session, or one direction of it, changes no effect.
+- The page can't know when a piece was paddled. Whatever is typed into one session is compared.
 
 **Paddlers who have always been in or out together are reported as a group.** The page goes a little
 further, and keeps them together until a comparison has told them apart. So missing a whole session
 doesn't split a group. Everyone who has never been swapped is in one group, "Not tested yet".
 
-- Proved: every paddler is in just one group, those who have always been together are in the same
-  one, and each finding that's worked out for the Effects table is for a whole group.
-- Only tested: that a swap does split a group, and what the screens draw.
+- Proved: every paddler is in just one group, and those who have always been together are in the same
+  one. Two are in different groups exactly when, between two like pieces, one of them got in or out
+  and the other didn't do the same.
+- Proved: what's worked out for Effects names everyone in the squad just once. They're in a row for
+  their whole group if they've been swapped, and under "Not tested yet" if they haven't. What a
+  session showed has one line for each group that it tested, as the groups stood after that session.
+- Only tested: the order of the rows, and who is marked as in the race crew.
 - A selection is between two people, so a close call can name one member of a group. The suggestion
-  then says that they've only been tested together.
+  then says that they've only been tested together, which is only tested.
 
 **A suggested swap keeps both sides equally filled, and puts nobody on a side they can't paddle.**
 If the two rivals paddle on opposite sides, someone who can paddle on both crosses over.
 
 - Proved: both crews of a suggestion are even, with nobody twice and nobody on a wrong side, going
   by the sides in the book. Nobody in them is away or has left, and they differ by just the two
-  rivals. The swap is proved outright. The seating that it starts from is checked on every call, and
-  isn't suggested if it fails.
-- Only tested: that a suggestion is found when there is one, that the race crew is the strongest
-  that fits, how the swaps are ranked, and drawing the crews or copying them into the log.
+  rivals. Everyone else keeps their seat, apart from the one who's named as crossing over. The swap
+  is proved outright. The seating that it starts from is checked on every call, and isn't suggested
+  if it fails.
+- Proved: logging a trial adds a session with those two crews, seat for seat, in the four pieces
+  described, and changes no other session.
+- Only tested: that a suggestion is found when there is one, that it's the close call that's worth
+  most, and that the race crew is the strongest that fits.
 - The log itself takes uneven sides or a wrong side, with a warning, since it records what happened.
+
+**A suggestion never leads to other crews, or to another day's times.** Next swap offers **Enter the
+times** only for a session that has just the four pieces that it draws, with some still to time. A plan
+with no times waits for as long as you like, and keeps the date that it was made on. Once it has a
+time, it's only offered on its own date, beside **Start a new session** for a second practice.
+Otherwise you get **Log this trial** again. The old plan stays in the Log, to finish or delete.
+
+- Proved: the session that's found has the suggestion's crews, seat for seat, and has no time unless
+  it's dated today. An untouched plan with those crews is always found.
+- Only tested: that today's half-timed plan is found, that a page left open overnight goes by the new
+  date, and that logging a trial doesn't change what's suggested.
 
 ## How it reckons
 
@@ -80,8 +106,9 @@ form of the regression, and on simulated seasons. It hasn't been tried on a real
 ## The code
 
 site/src/rules has the rules and their claims, with no vars or views. `outlook.stet` ties them
-together, and is the place to start. site/src/views has the screens, and `store.stet` saves the book.
-Page tests drive each screen and read back its figures and drawings. Nothing about a view is proved.
+together, and is the place to start. `plan.stet` takes a suggestion into the log. site/src/views has
+the screens, and `store.stet` saves the book. Page tests drive each screen and read back its figures
+and drawings. Nothing about a view is proved, and nor is it proved that the rules never panic.
 
 The page uses Stet's look, data table, sortable list, undo, file button, icons, dialogs, menus,
 toasts, tooltips, shortcuts and MultiSelect. It leaves out tabs, since each screen is a link that Back
