@@ -51,3 +51,13 @@ test "a saved book that can't be read is reported, and can be rescued" {
   tab.click("Download what was saved")
   expect tab.downloads()[0].body == "half a bo".bytes
 }
+
+test "paddlers who were added to the sample aren't cleared without asking" {
+  tab = open_tab("/?screen=squad")
+  tab.type("Names", "Mei, Wing")
+  tab.click("Add to the squad")
+  tab.click("Start my own book")
+  expect tab.is_visible("Yours has 27 paddlers and 10 sessions.")
+  tab.click("Cancel")
+  expect tally(tab).starts_with("27 paddlers")
+}
