@@ -1,5 +1,6 @@
 import test_tabs { BrowserTab, css, open_tab }
-import ../rules/fixtures { log, squad_of, trial }
+import ../rules/fixtures { id, log, squad_of, trial }
+import ../rules/session { SessionId }
 import ../visits { open_book }
 
 with test_tabs
@@ -60,4 +61,36 @@ test "paddlers who were added to the sample aren't cleared without asking" {
   expect tab.is_visible("Yours has 27 paddlers and 10 sessions.")
   tab.click("Cancel")
   expect tally(tab).starts_with("27 paddlers")
+}
+
+fn saved_book(tab: BrowserTab) -> Book? { read_backup(try tab.stored(:unsent, "book")) }
+
+// Every control that puts another book in place of this one.
+type Replacement = own_book | start_again | sample | file
+
+fn ask_for(tab: BrowserTab, replacement: Replacement) {
+  match replacement {
+    :own_book => tab.click("Start my own book")
+    :start_again => tab.click("Start again")
+    :sample => tab.click("Load the sample")
+    :file => open_copy(tab, write_backup(squad_of("EEE")).bytes)
+  }
+}
+
+test "a book is replaced without asking only if the coach has changed nothing in it" {
+  set_time_limit(120s)
+  replacement = each(Replacement.all)
+  var books = List.filled(5, sample_book())
+  books[1].rename(id("A"), "Mei")
+  books[2].race_rows = 5
+  books[3].change_session(SessionId(1), it => it.pieces[0].time = 12_000)
+  log(edit books[4], trial("AB", "CB"))
+
+  for at, book in books {
+    tab = open_book(book, "squad")
+    ask_for(tab, replacement)
+    expect tab.is_visible("Replace") == (at > 0)
+    if at > 0 { expect saved_book(tab) == book }
+    tab.close()
+  }
 }
