@@ -11,7 +11,7 @@ import ./screens { Screen }
 import ./store
 import ./views/effects { Effects }
 import ./views/next_swap { NextSwap }
-import ./views/safekeeping { UnreadableNotice }
+import ./views/safekeeping { UnreadableNotice, replace_with }
 import ./views/session_list { SessionList }
 import ./views/session_screen { SessionScreen }
 import ./views/squad { Squad }
@@ -104,9 +104,7 @@ view TopBar() {
 
 view SampleNotice() {
   fn start_afresh() {
-    store.change(book => book = Book())
-    store.offer_undo("Cleared the sample.")
-    router.push(Screen.squad.address())
+    if await replace_with(Book(), "an empty book") { router.push(Screen.squad.address()) }
   }
 
   <div class="sample-notice">
@@ -114,6 +112,6 @@ view SampleNotice() {
       <strong>"This is a made-up season."</strong>
       " Log timed pieces with changing crews, and the book works out who moves the boat."
     </p>
-    <button class="small" on.click={start_afresh()}>"Start my own book"</button>
+    <button class="small" on.click={await start_afresh()}>"Start my own book"</button>
   </div>
 }

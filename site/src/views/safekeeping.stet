@@ -22,10 +22,12 @@ pub view Safekeeping() {
       >
         <Icon name={icons.upload}/>"Open a copy"
       </uploads.FileButton>
-      <button class="ghost" on.click={replace_with(sample_book(), "the sample")}>
+      <button class="ghost" on.click={await replace_with(sample_book(), "the sample")}>
         "Load the sample"
       </button>
-      <button class="ghost" on.click={replace_with(Book(), "an empty book")}>"Start again"</button>
+      <button class="ghost" on.click={await replace_with(Book(), "an empty book")}>
+        "Start again"
+      </button>
     </div>
   </div>
 }
@@ -38,28 +40,28 @@ action restore(file: File) {
   queue if running
 
   if read_backup(await Files.read_text(file) else "") is some(book) {
-    replace_with(book, "the copy")
+    await replace_with(book, "the copy")
   } else {
     toasts.show("That file isn't a copy of a trial book.", kind: :error)
   }
 }
 
-// Undo doesn't outlast a reload, so a coach's own work isn't replaced without asking.
-action replace_with(replacement: Book, description: Text) {
-  skip if running
-
-  if not store.book.is_sample and store.book != Book() {
+// Undo doesn't outlast a reload, so a coach's own work isn't replaced without asking, even if it
+// was done in the sample. Returns false if they say no.
+pub fn replace_with(replacement: Book, description: Text) -> ignorable Bool {
+  if store.book != sample_book() and store.book != Book() {
     paddlers = store.book.paddlers.size.with_noun("paddler", "paddlers")
     sessions = store.book.sessions.size.with_noun("session", "sessions")
     question = "Replace your book with {description}?"
     detail = "Yours has {paddlers} and {sessions}."
     if not await dialog.confirm(question, detail, accept: "Replace", is_destructive: true) {
-      return
+      return false
     }
   }
 
   store.change(book => book = replacement)
   store.offer_undo("Opened {description}.")
+  true
 }
 
 // The sample is showing in place of the book, and the coach has to be told why.

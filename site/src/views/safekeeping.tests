@@ -9,6 +9,7 @@ fn tally(tab: BrowserTab) -> Text { tab.texts(css(".tally")).join("") }
 
 fn open_copy(tab: BrowserTab, bytes: [u8]) {
   tab.add_file("copy.json", "application/json", bytes)
+  tab.click("Open a copy")
   tab.type(css("input[type=file]"), "copy.json")
 }
 
@@ -86,11 +87,14 @@ test "a book is replaced without asking only if the coach has changed nothing in
   books[3].change_session(SessionId(1), it => it.pieces[0].time = 12_000)
   log(edit books[4], trial("AB", "CB"))
 
+  tab = open_tab("/?screen=squad")
   for at, book in books {
-    tab = open_book(book, "squad")
+    tab.store(:unsent, "book", write_backup(book))
     ask_for(tab, replacement)
     expect tab.is_visible("Replace") == (at > 0)
-    if at > 0 { expect saved_book(tab) == book }
-    tab.close()
+    if at > 0 {
+      tab.click("Cancel")
+      expect saved_book(tab) == book
+    }
   }
 }
