@@ -98,3 +98,12 @@ test "a book is replaced without asking only if the coach has changed nothing in
     }
   }
 }
+
+test "opening a copy of the same book doesn't offer to undo the change before it" {
+  tab = open_book(squad_of("LR"), "squad")
+  tab.click("A: Either")
+  tab.click("Download")
+  open_copy(tab, tab.downloads()[0].body)
+  tab.click("Replace")
+  expect tab.is_visible("Opened the copy.") and not tab.is_visible("Undo")
+}
