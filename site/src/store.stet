@@ -64,8 +64,9 @@ pub fn redo() {
   if @history.redo(edit restored) { @slot.set(restored) }
 }
 
-// Call this just after a change. The offer ends with the next one, which it would otherwise undo.
-pub action offer_undo(message: Text) {
+// This undoes the latest step, so it's only for code that has just recorded one. The offer ends
+// with the next change, which it would otherwise undo.
+action offer_undo(message: Text) {
   restart if running
 
   if await toasts.show_with_button(message, "Undo") { undo() }
