@@ -35,6 +35,13 @@ pub fn change<R: Owned, E>(make_change: pure fn(edit Book) -> R fails E) -> R fa
   answer
 }
 
+// Makes a change and says so, with an offer to undo it if it made any difference.
+pub fn change_with_notice(message: Str, make_change: pure fn(edit Book)) {
+  before = copy @book
+  change(make_change)
+  if @book == before { toasts.show(message) } else { offer_undo(message) }
+}
+
 pub fn change_session(id: SessionId, make_change: pure fn(edit Session)) {
   change(book => book.change_session(id, make_change))
 }

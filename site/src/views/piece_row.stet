@@ -108,9 +108,10 @@ view PieceMenu(session: Session, piece: Piece, name: Str) {
   }
 
   fn delete() {
-    id = piece.id
-    store.change_session(session.id, it => it.pieces.retain(other => other.id != id))
-    store.offer_undo("Deleted {name}.")
+    (session_id, id) = (session.id, piece.id)
+    store.change_with_notice("Deleted {name}.", book => {
+      book.change_session(session_id, it => it.pieces.retain(other => other.id != id))
+    })
   }
 
   <menus.Menu class="ghost icon more" aria-label="More for {name}">

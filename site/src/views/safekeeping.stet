@@ -59,8 +59,7 @@ pub fn replace_with(replacement: Book, description: Text) -> ignorable Bool {
     }
   }
 
-  store.change(book => book = replacement)
-  store.offer_undo("Opened {description}.")
+  store.change_with_notice("Opened {description}.", book => book = replacement)
   true
 }
 

@@ -87,8 +87,7 @@ view SessionDetails(session: Session) {
 
   fn delete() {
     id = session.id
-    store.change(book => book.remove_session(id))
-    store.offer_undo("Deleted the session.")
+    store.change_with_notice("Deleted the session.", book => book.remove_session(id))
     router.push(Screen.log.address())
   }
 

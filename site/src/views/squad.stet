@@ -167,8 +167,7 @@ fn rename(id: PaddlerId, name: Str) {
 
 fn remove(id: PaddlerId) {
   name = store.book.name_of(id)
-  store.change(book => book.remove_paddler(id))
-  store.offer_undo("Removed {name} from the squad.")
+  store.change_with_notice("Removed {name} from the squad.", book => book.remove_paddler(id))
 }
 
 view FormerPaddlers() {
