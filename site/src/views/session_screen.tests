@@ -110,3 +110,12 @@ test "a session that one tab deletes goes from the other too, and can be brought
   tab.click("Undo")
   expect other.value("Time of piece 1") == "2:00.0"
 }
+
+test "a time that's typed just before going back is saved" {
+  tab = open_session([piece("AB", "")])
+  tab.type("Time of piece 1", "2:03")
+  tab.back()
+  expect tab.texts(css("h1")) == ["Log"]
+  tab.forward()
+  expect tab.value("Time of piece 1") == "2:03.0"
+}
