@@ -9,6 +9,7 @@ import widgets/tooltips
 import ./rules/book { Book }
 import ./screens { Screen }
 import ./store
+import ./typing
 import ./views/effects { Effects }
 import ./views/next_swap { NextSwap }
 import ./views/safekeeping { UnreadableNotice, replace_with }
@@ -34,6 +35,9 @@ view Page() {
       :undo => store.undo()
       :redo => store.redo()
     }}
+    on.input={typing.begin()}
+    on.change={typing.end()}
+    on.focusout={typing.end()}
   >
     <title>"{screens.current.label} · Dragon Boat Trial Book"</title>
     <TopBar/>

@@ -24,7 +24,6 @@ fn open_at(address: Str) -> BrowserTab {
   log(edit book, [piece("A", "")])
   tab = open_book(book, "log")
   tab.click(if address == squad_screen { "Squad" } else { css(".session") })
-  tab.set_allowed(:dialogs, true)
   tab
 }
 

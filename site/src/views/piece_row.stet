@@ -40,6 +40,7 @@ pub view PieceRow(session: Session, position: Int, piece: Piece, is_shown: Bool,
       </select>
       <span class="input meters">
         <input
+          id="meters-{Int(piece.id)}"
           aria-label="Meters in {@name}"
           inputmode="numeric"
           value={piece.meters}

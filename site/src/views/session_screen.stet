@@ -109,7 +109,12 @@ view SessionDetails(session: Session) {
     <label>"Date" <input type="date" value={session.date} on.change={set_date(value)}/></label>
     <label>
       "Note"
-      <input placeholder="Place, tide, wind" value={session.note} on.change={set_note(value)}/>
+      <input
+        id="note"
+        placeholder="Place, tide, wind"
+        value={session.note}
+        on.change={set_note(value)}
+      />
     </label>
   </div>
 }

@@ -1,6 +1,7 @@
 // The squad list, where paddlers are added and their sides are set.
 import fields
 import icons { Icon }
+import storage
 import extra/data_table
 import widgets/toasts
 import ../rules/book { NameProblem, Rows }
@@ -37,18 +38,20 @@ pub view Squad() {
 }
 
 view AddPaddlers() {
-  var names = ""
+  // A long list takes a while to type, so it's kept until it has been added.
+  live names = storage.slot("new-names", "")
   var sides = Sides.either
   var problem: Text? = none
 
   fn add() {
-    (list, chosen) = (copy @names, @sides)
+    (list, chosen) = (copy @names.value, @sides)
     store.change(book => book.add_paddlers(list, chosen)) catch refusal {
       @problem = explain(refusal)
       return
     }
 
-    (@names, @problem) = ("", none)
+    @names.set("")
+    @problem = none
     Window.focus("new-names")
   }
 
@@ -59,8 +62,11 @@ view AddPaddlers() {
       <textarea
         id="new-names"
         placeholder="One on each line, or with commas between"
-        value={edit @names}
-        on.input={@problem = none}
+        value={@names.value}
+        on.input={
+          @names.set(value)
+          @problem = none
+        }
       ></textarea>
     </label>
     <label>
@@ -123,6 +129,7 @@ view SquadTable() {
       id = PaddlerId(member.id)
       match field {
         "name" => <input
+          id="name-{member.id}"
           class="name"
           aria-label="Name of {member.name}"
           value={member.name}
