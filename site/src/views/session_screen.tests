@@ -119,3 +119,10 @@ test "a time that's typed just before going back is saved" {
   tab.forward()
   expect tab.value("Time of piece 1") == "2:03.0"
 }
+
+test "a stray key in a time doesn't erase the one that was saved" {
+  tab = open_session([piece("AB", "2:01")])
+  enter(tab, "Time of piece 1", "2:01.0.")
+  tab.reload()
+  expect tab.value("Time of piece 1") == "2:01.0"
+}
