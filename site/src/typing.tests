@@ -21,7 +21,7 @@ type Exit = link | back | reload | close | other_app
 // Opens a book with one paddler and one piece, so that each field is drawn once.
 fn open_at(address: Str) -> BrowserTab {
   var book = squad_of("L")
-  log(edit book, [piece("A", "")])
+  log(edit book, [piece("A", "2:01")])
   tab = open_book(book, "log")
   tab.click(if address == squad_screen { "Squad" } else { css(".session") })
   tab
@@ -48,4 +48,18 @@ test "what's typed in any field is kept, however the coach leaves it" {
   }
 
   expect open_tab(field.address).value(css(field.selector)) == field.typed
+}
+
+test "text that a field refuses never changes the book" {
+  set_time_limit(120s)
+  (field, typed) = each([
+    (Field.meters, "0"), (Field.meters, "far"), (Field.meters, ""), (Field.name, " "),
+    (Field.time, "2:"), (Field.time, "2:60"), (Field.time, "fast"),
+  ])
+
+  tab = open_at(field.address)
+  before = tab.stored(:unsent, "book")
+  tab.type(css(field.selector), typed)
+  tab.press("enter")
+  expect tab.stored(:unsent, "book") == before
 }
