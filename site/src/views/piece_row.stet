@@ -77,29 +77,39 @@ fn describe_crew(lineup: Lineup, first: Lineup) -> Text {
 }
 
 view TimeField(piece: Piece, label: Str, on.set: Time?, on.done) {
-  // Text that isn't a time stays in the field, so that it can be mended.
+  // Text that isn't a time stays in the field, so that it can be mended. The book keeps the time
+  // that it had.
   var unreadable: Text? = none
+
+  task show_new_time {
+    restart on piece.time
+
+    @unreadable = none
+  }
 
   fn enter(typed: Str) {
     time = read_time(typed)
     @unreadable = if time is none and not typed.is_blank() { typed } else { none }
-    on.set(time)
+    if @unreadable is none { on.set(time) }
   }
 
   <input
     id="time-{Int(piece.id)}"
     class="time"
     aria-label={label}
-    aria-invalid={piece.time is none and @unreadable is not none}
+    aria-invalid={@unreadable is not none}
     inputmode="decimal"
     autocomplete="off"
     placeholder="m:ss.t"
-    value={if piece.time is some(time) { show_time(time) } else { @unreadable else "" }}
+    value={@unreadable else piece.time.map(show_time) else ""}
     on.change={enter(value)}
     on.keydown.enter={on.done()}
   />
-  if piece.time is none and @unreadable is not none {
-    <small class="danger problem" role="alert">"Write the time as 2:03.4, 2.03.4 or 123.4."</small>
+  if @unreadable is not none {
+    <small class="danger problem" role="alert">
+      "Write the time as 2:03.4, 2.03.4 or 123.4."
+      if piece.time is some(time) { " It's still {show_time(time)}." }
+    </small>
   }
 }
 

@@ -56,17 +56,31 @@ test "the list has the newest session first, with who was tested and what's left
   expect tab.texts(css(".session .badge")) == ["1 time to enter"]
 }
 
-test "text that isn't a time stays to be mended, and the piece doesn't count meanwhile" {
-  tab = open_session([piece("AB", "2:00"), piece("CB", "2:01")])
+test "text that isn't a time stays to be mended, and an untimed piece doesn't count meanwhile" {
+  tab = open_session([piece("AB", "2:00"), piece("CB", "")])
   enter(tab, "Time of piece 2", "2:7")
   expect tab.value("Time of piece 2") == "2:7"
   expect tab.is_visible("Write the time as 2:03.4, 2.03.4 or 123.4.")
   expect verdicts(tab)
     == ["Needs another piece out, over 500 m with 2 aboard", "Waiting for a time"]
 
-  tab.click("Undo the last change")
-  expect tab.value("Time of piece 2") == "2:01.0"
+  enter(tab, "Time of piece 2", "2:07")
+  expect tab.value("Time of piece 2") == "2:07.0"
   expect not tab.is_visible("Write the time as 2:03.4, 2.03.4 or 123.4.")
+}
+
+test "a saved time counts until it's corrected or cleared, and Undo shows the one that it restores" {
+  tab = open_session([piece("AB", "2:00"), piece("CB", "2:01")])
+  enter(tab, "Time of piece 2", "2:02")
+  enter(tab, "Time of piece 2", "2:7")
+  expect tab.value("Time of piece 2") == "2:7" and verdicts(tab)[1] == "2.0 s slower than piece 1"
+  expect tab.texts(css(".problem"))
+    == ["Write the time as 2:03.4, 2.03.4 or 123.4. It's still 2:02.0."]
+
+  tab.click("Undo the last change")
+  expect tab.value("Time of piece 2") == "2:01.0" and tab.count(css(".problem")) == 0
+  enter(tab, "Time of piece 2", "")
+  expect verdicts(tab)[1] == "Waiting for a time"
 }
 
 test "a slip of the finger is pointed out" {
