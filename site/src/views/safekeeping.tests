@@ -107,3 +107,13 @@ test "opening a copy of the same book doesn't offer to undo the change before it
   tab.click("Replace")
   expect tab.is_visible("Opened the copy.") and not tab.is_visible("Undo")
 }
+
+test "a book that can't be read can still be rescued after logging a trial in the sample" {
+  tab = open_tab("/")
+  tab.store(:unsent, "book", "half a bo")
+  tab.reload()
+  tab.click("Log this trial")
+  tab.click("Squad")
+  tab.click("Download what was saved")
+  expect tab.downloads()[0].body == "half a bo".bytes
+}
