@@ -117,3 +117,27 @@ test "a book that can't be read can still be rescued after logging a trial in th
   tab.click("Download what was saved")
   expect tab.downloads()[0].body == "half a bo".bytes
 }
+
+test "a book that can't be read can be rescued, whatever has been saved in its place" {
+  set_time_limit(120s)
+  tab = open_tab("/?screen=squad")
+  expect not tab.is_visible("Download what was saved")
+  tab.store(:unsent, "book", "half a bo")
+  tab.reload()
+
+  for press in each([
+    ["Ka Ho: Either"],
+    ["Start again"],
+    ["Load the sample"],
+    ["Remove Tom", "Undo"],
+  ]) {
+    tab.click(press)
+  }
+
+  for _ in 0..2 {
+    tab.click("Download what was saved")
+    tab.reload()
+  }
+
+  expect tab.downloads().map(file => file.body.utf8_lossy()) == ["half a bo", "half a bo"]
+}
