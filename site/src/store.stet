@@ -18,9 +18,13 @@ var history = undo.History<Book>.new(max_steps: 50)
 live slot =
   storage.slot(slot_key, sample_book(), area: :unsent, on.outside_change: forget_history())
 
+// A slot moves text that it couldn't read to this key, when something is saved in its place.
+live set_aside = storage.slot("{slot_key}.unread", "", from_text: as_text, area: :unsent)
+
 pub live book = @slot.value
 pub live outlook = Outlook(@book)
 pub live is_unreadable = @slot.is_unreadable
+pub live has_set_aside = not @set_aside.value.is_empty()
 pub live can_undo = @history.can_undo()
 pub live can_redo = @history.can_redo()
 
@@ -55,7 +59,11 @@ pub fn starting_lineup() -> Lineup {
   @book.usual_lineup() else @outlook.crew?.lineup() else Lineup.empty()
 }
 
-pub fn saved_text() -> Text { Storage.get(:unsent, slot_key) else "" }
+pub fn unreadable_text() -> Text {
+  if @is_unreadable { Storage.get(:unsent, slot_key) else "" } else { @set_aside.value }
+}
+
+fn as_text(saved: Str) -> Text? { saved }
 
 pub fn today() -> Date { locale.local_date(Clock.now()) else time.date(Clock.now()) }
 

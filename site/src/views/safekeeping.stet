@@ -29,6 +29,12 @@ pub view Safekeeping() {
         "Start again"
       </button>
     </div>
+    if store.has_set_aside and not store.is_unreadable {
+      <div class="alert row">
+        "An earlier book in this browser couldn't be read, and was set aside."
+        <RescueButton/>
+      </div>
+    }
   </div>
 }
 
@@ -65,12 +71,16 @@ pub fn replace_with(replacement: Book, description: Text) -> ignorable Bool {
 
 // The sample is showing in place of the book, and the coach has to be told why.
 pub view UnreadableNotice() {
-  fn download_saved_text() {
-    Files.download(File([store.saved_text()], "unreadable-trial-book.json"))
-  }
-
   <div class="alert danger row" role="alert">
     "The book that's saved in this browser couldn't be read, so this is the sample."
-    <button class="small" on.click={download_saved_text()}>"Download what was saved"</button>
+    <RescueButton/>
   </div>
+}
+
+view RescueButton() {
+  fn rescue() {
+    Files.download(File([store.unreadable_text()], "unreadable-trial-book.json"))
+  }
+
+  <button class="small" on.click={rescue()}>"Download what was saved"</button>
 }
