@@ -182,6 +182,21 @@ test "a trial that was logged the evening before is still waiting" {
   expect tab.address() == "/?screen=log&session=1"
 }
 
+test "a trial that was logged last week is timed under today's date, and can be finished" {
+  tab = open_book(one_row("LRL"), "swap")
+  tab.click("Log this trial")
+  wait(7 * 24h)
+  tab.visit("/")
+  tab.click("Enter the times")
+  expect tab.value("Date") == "2027-03-08"
+  enter(tab, "Time of piece 1", "2:01")
+  enter(tab, "Time of piece 2", "2:00")
+
+  tab.click("Next swap")
+  tab.click("Enter the times")
+  expect times(tab) == ["2:01.0", "2:00.0", "", ""] and tab.address() == "/?screen=log&session=1"
+}
+
 test "once a paddler's side has changed, the suggestion doesn't lead to the old seating" {
   tab = open_tab("/")
   tab.click("Log this trial")
