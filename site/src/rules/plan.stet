@@ -52,6 +52,16 @@ pub fn waiting_plan(book: Book, trial: Trial, today: Date) -> Session? {
   book.sessions.last_where(session => trial.is_planned_in(session) and is_open(session, today))
 }
 
+// Gives the session in which to enter today's times for this trial, which is a new one if no plan
+// is waiting.
+pub fn resume_trial(edit book: Book, trial: Trial, today: Date) -> SessionId {
+  // Today's times are filed under today.
+  claim book.session(result)?.date == today
+
+  plan = waiting_plan(book, trial, today) else return log_trial(edit book, trial, today)
+  plan.id
+}
+
 // A plan may be made days ahead. Once it has a time, it belongs to that day's tide and wind.
 fn is_open(session: Session, today: Date) -> Bool {
   waiting = session.pieces.count(piece => piece.exclusion() == :untimed)

@@ -2,7 +2,7 @@
 import icons { Icon }
 import router
 import ../rules/paddler { Paddler }
-import ../rules/plan { log_trial, waiting_plan }
+import ../rules/plan { log_trial, resume_trial, waiting_plan }
 import ../rules/trial { Leg, Trial }
 import ../screens
 import ../store
@@ -86,8 +86,8 @@ view WaysToLog(trial: Trial) {
 
 // The page may have been open for days, so this looks again by the date on which it's pressed.
 fn resume(trial: Trial) {
-  session = waiting_plan(store.book, trial, store.today()) else return plan(trial)
-  router.push(screens.address_of(session.id))
+  today = store.today()
+  router.push(screens.address_of(store.change(book => resume_trial(edit book, trial, today))))
 }
 
 fn plan(trial: Trial) {
