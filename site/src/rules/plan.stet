@@ -58,8 +58,27 @@ pub fn resume_trial(edit book: Book, trial: Trial, today: Date) -> SessionId {
   // Today's times are filed under today.
   claim book.session(result)?.date == today
 
+  // The session is the trial's, and no time is moved to another day. This takes it that no two
+  // sessions share an id, which `add_session` and `read_backup` see to.
+  claim if has_distinct_ids(old book.sessions) {
+    book.session(result) is some(session) and trial.is_laid_out_as(session.pieces)
+  }
+
+  claim if has_distinct_ids(old book.sessions) {
+    every at, session in old book.sessions {
+      session.pieces.all(piece => piece.time is none) or identical(book.sessions[at], session)
+    }
+  }
+
   plan = waiting_plan(book, trial, today) else return log_trial(edit book, trial, today)
+  book.change_session(plan.id, session => session.date = today)
   plan.id
+}
+
+spec fn has_distinct_ids(sessions: [Session]) -> Bool {
+  every i in 0..sessions.size {
+    every j in 0..i { sessions[i].id != sessions[j].id }
+  }
 }
 
 // A plan may be made days ahead. Once it has a time, it belongs to that day's tide and wind.

@@ -188,7 +188,7 @@ test "a trial that was logged last week is timed under today's date, and can be 
   wait(7 * 24h)
   tab.visit("/")
   tab.click("Enter the times")
-  expect tab.value("Date") == "2027-03-08"
+  expect tab.value("Date") == "2027-03-08" and tab.is_visible("Moved the plan from Mar 1 to today.")
   enter(tab, "Time of piece 1", "2:01")
   enter(tab, "Time of piece 2", "2:00")
 

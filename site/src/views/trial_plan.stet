@@ -1,6 +1,8 @@
 // One trial: the swap, the doubt that it would settle, and the pieces to paddle.
 import icons { Icon }
+import locale
 import router
+import widgets/toasts
 import ../rules/paddler { Paddler }
 import ../rules/plan { log_trial, resume_trial, waiting_plan }
 import ../rules/trial { Leg, Trial }
@@ -87,6 +89,10 @@ view WaysToLog(trial: Trial) {
 // The page may have been open for days, so this looks again by the date on which it's pressed.
 fn resume(trial: Trial) {
   today = store.today()
+  if waiting_plan(store.book, trial, today) is some(session) and session.date != today {
+    toasts.show("Moved the plan from {locale.date(session.date, :month_and_day)} to today.")
+  }
+
   router.push(screens.address_of(store.change(book => resume_trial(edit book, trial, today))))
 }
 
