@@ -69,3 +69,11 @@ test "in any squad, a trial that has just been logged is still suggested, and le
     expect waiting_plan(logged, Outlook(logged).trials[at], march(9))?.id == session
   }
 }
+
+test "logging a second trial doesn't lose the way back to the first" {
+  var book = squad_of("EEELL")
+  book.race_rows = 2
+  first = log_trial(edit book, Outlook(book).trials[0], march(9))
+  _ = log_trial(edit book, Outlook(book).trials[1], march(9))
+  expect waiting_plan(book, Outlook(book).trials[0], march(9))?.id == first
+}
