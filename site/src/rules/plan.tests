@@ -51,18 +51,21 @@ test "logging one of several equal swaps doesn't put another at the top" {
   expect Outlook(book).trials[0].call == trial.call
 }
 
-// Logging a trial changes where its paddlers last sat, which the next suggestion goes by.
-test "in any squad, a trial that has just been logged is still suggested, and leads to its plan" (
-  seed: u32,
-  rows: Rows,
-) {
+fn drawn_book(seed: u32, rows: Rows) -> Book {
   var rng = random.new(seed)
   var book = squad_of(List.filled_by(rng.below(27), _ => ["L", "E", "R"][rng.below(3)]).join(""))
   book.race_rows = rows
   everyone = book.paddlers.map(it => it.id)
   log(edit book, [piece(letters(rng.sample(everyone, min(everyone.size, 20))), "2:00")])
   for paddler in everyone { book.set_away(paddler, rng.chance(0.1)) }
+  book
+}
 
+test "in any squad, a trial that has just been logged is still suggested, and leads to its plan" (
+  seed: u32,
+  rows: Rows,
+) {
+  book = drawn_book(seed, rows)
   for at, trial in Outlook(book).trials {
     var logged = copy book
     session = log_trial(edit logged, trial, march(9))
@@ -76,4 +79,37 @@ test "logging a second trial doesn't lose the way back to the first" {
   first = log_trial(edit book, Outlook(book).trials[0], march(9))
   _ = log_trial(edit book, Outlook(book).trials[1], march(9))
   expect waiting_plan(book, Outlook(book).trials[0], march(9))?.id == first
+}
+
+fn crews_drawn(book: Book) -> List<Crew?> {
+  outlook = Outlook(book)
+  [outlook.crew] + outlook.trials.flat_map(trial => [some(trial.before), some(trial.after)])
+}
+
+test "in any squad, no crew that the page draws changes until a plan has a time" (
+  seed: u32,
+  rows: Rows,
+) {
+  var book = drawn_book(seed, rows)
+  crews = crews_drawn(book)
+  for trial in Outlook(book).trials {
+    _ = log_trial(edit book, trial, march(9))
+    expect crews_drawn(book) == crews
+  }
+}
+
+// The first two pieces go in opposite directions, so they don't yet say who is faster.
+test "in any squad, a trial that was half timed today is still suggested, and leads to its plan" (
+  seed: u32,
+  rows: Rows,
+) {
+  book = drawn_book(seed, rows)
+  for at, trial in Outlook(book).trials {
+    var logged = copy book
+    session = log_trial(edit logged, trial, march(9))
+    for timed in 0..2 {
+      logged.change_session(session, it => it.pieces[timed].time = 12_000)
+      expect waiting_plan(logged, Outlook(logged).trials[at], march(9))?.id == session
+    }
+  }
 }
