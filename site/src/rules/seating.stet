@@ -9,10 +9,12 @@ import ./session { Session }
 pub data Habit { seat: Int, piece_number: Int }
 pub type Habits = Map<PaddlerId, Habit>
 
-// The sessions have to be in order of date.
+// The sessions have to be in order of date. One with no time is only a plan, so nobody has sat in
+// it. Once it has a time all of its pieces count, so that its seats are the ones suggested.
 pub fn habits_of(sessions: [Session]) -> Habits {
   var habits = Habits(), piece_number = 0
   for session in sessions {
+    if session.pieces.all(piece => piece.time is none) { continue }
     for piece in session.pieces {
       piece_number += 1
       for seat in all_seats {
