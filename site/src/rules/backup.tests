@@ -23,3 +23,10 @@ test "a backup that contradicts itself is refused" {
 
   for (sound, damaged) in damage { expect read_backup(text.replace(sound, damaged)) is none }
 }
+
+test "a paddler can be added to a copy that has the largest id" {
+  text = write_backup(squad_of("L")).replace(`"id":1`, `"id":9223372036854775807`)
+  var book = read_backup(text) else panic("the copy was refused")
+  book.add_paddler("Mei", :either)
+  expect book.paddlers.map(it => it.name) == ["A", "Mei"]
+}
