@@ -1,4 +1,5 @@
-import ./fixtures { log, piece, squad_of }
+import ./fixtures { log, march, piece, squad_of }
+import ./lineup { Lineup }
 import ./sample { sample_book }
 
 test "a backup reads back as the same book" {
@@ -29,4 +30,22 @@ test "a paddler can be added to a copy that has the largest id" {
   var book = read_backup(text) else panic("the copy was refused")
   book.add_paddler("Mei", :either)
   expect book.paddlers.map(it => it.name) == ["A", "Mei"]
+}
+
+test "whatever ids a copy has, it can be added to, and downloaded and opened again" (
+  first: Int,
+  second: Int,
+) {
+  var written = squad_of("LR")
+  for _ in 0..2 { log(edit written, [piece("", ""), piece("", "")]) }
+  text = write_backup(written)
+    .replace(`"id":1,`, "\"id\": {first},")
+    .replace(`"id":2,`, "\"id\": {second},")
+  expect (read_backup(text) is none) == (first == second)
+  var book = read_backup(text) else return
+
+  book.add_paddler("Mei", :either)
+  _ = book.add_session(march(9))
+  book.change_session(book.sessions[0].id, it => it.add_piece(:out, 500, Lineup.empty()))
+  expect read_backup(write_backup(book)) == book
 }
