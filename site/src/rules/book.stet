@@ -2,6 +2,7 @@
 import json { Json }
 import time { Date }
 import unicode
+import ./ids { unused_id }
 import ./lineup { Lineup, row_count }
 import ./paddler { Paddler, PaddlerId, Sides }
 import ./session { Meters, Piece, Session, SessionId }
@@ -41,7 +42,7 @@ pub fn Book.is_in_squad(self, id: PaddlerId) -> Bool {
 pub fn Book.add_paddler(edit self, name: Str, sides: Sides) -> ignorable PaddlerId {
   claim if fails { identical(self, old self) }
 
-  id = PaddlerId((@paddlers.map(paddler => Int(paddler.id)).max() else 0) + 1)
+  id = PaddlerId(unused_id(@paddlers.map(paddler => Int(paddler.id))))
   @paddlers.push(Paddler { id, name: @checked_name(name, id), sides })
   id
 }
@@ -148,7 +149,7 @@ pub fn Book.add_session(edit self, date: Date) -> SessionId {
   claim identical(@sessions, old @sessions + [Session { id: result, date }])
   claim every session in old @sessions { session.id != result }
 
-  id = SessionId((@sessions.map(session => Int(session.id)).max() else 0) + 1)
+  id = SessionId(unused_id(@sessions.map(session => Int(session.id))))
   @sessions.push(Session { id, date })
   id
 }

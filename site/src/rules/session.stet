@@ -1,5 +1,6 @@
 // One practice, and the pieces that were timed in it.
 import time { Date }
+import ./ids { unused_id }
 import ./lineup { Lineup }
 import ./stopwatch { Time }
 
@@ -51,7 +52,7 @@ pub fn Session.add_piece(
   meters: Meters,
   lineup: Lineup,
 ) -> ignorable PieceId {
-  id = PieceId((@pieces.map(piece => Int(piece.id)).max() else 0) + 1)
+  id = PieceId(unused_id(@pieces.map(piece => Int(piece.id))))
   @pieces.push(Piece { id, direction, meters, lineup })
   id
 }
