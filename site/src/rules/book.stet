@@ -75,6 +75,8 @@ pub fn Book.set_away(edit self, id: PaddlerId, is_away: Bool) {
 
 // Someone who's in a logged lineup stays in the book, marked as having left.
 pub fn Book.remove_paddler(edit self, id: PaddlerId) {
+  claim not @is_in_squad(id)
+  claim every paddler in old @paddlers { paddler.id == id or @paddlers.has(paddler) }
   claim identical(@sessions, old @sessions)
   claim if old @has_seated(id) { @paddlers.size == old @paddlers.size }
 

@@ -2,7 +2,7 @@ import random
 import ./book { Rows }
 import ./fixtures { id, letters, log, march, piece, squad_of }
 import ./lineup { Lineup, all_seats }
-import ./paddler { PaddlerId, Sides }
+import ./paddler { Paddler, PaddlerId, Sides }
 
 fn book_of(sides: Str, rows: Rows) -> Book {
   var book = squad_of(sides)
@@ -184,4 +184,42 @@ test "following the suggestions finds a faster crew than swapping by lot" {
   set_time_limit(120s)
   seeds = List.filled_by(60, seed => seed)
   expect seeds.sum(seed => crew_strength(seed, true) - crew_strength(seed, false)) / 60.0 > 0.1
+}
+
+// This goes by the sides alone, without seating anyone.
+fn fits_in_boat(paddlers: [Paddler]) -> Bool {
+  [Sides.left_only, Sides.right_only].all(
+    sides => 2 * paddlers.count(it => it.sides == sides) <= paddlers.size
+  )
+}
+
+test "in any squad, a place is safe exactly when everyone who could take it is very likely slower" (
+  seed: u32,
+  rows: Rows,
+) {
+  var rng = random.new(seed)
+  var book = book_with(
+    List.filled_by(4 + rng.below(12), _ => Member {
+      sides: Sides.all[rng.below(3)],
+      is_away: rng.chance(0.3),
+      has_left: rng.chance(0.1),
+    }),
+    rows,
+  )
+
+  // Each paddler is 0.2 s slower than the one before, which settles some places and not others.
+  everyone = book.paddlers.map(it => it.id)
+  log(edit book, List.filled_by(20, _ => {
+    aboard = rng.sample(everyone, 2)
+    piece(letters(aboard), (120.0 + 0.2 * F64(aboard.sum(it => Int(it)))).to_fixed(1))
+  }))
+
+  outlook = Outlook(book)
+  crew = outlook.crew else return
+  for holder in crew.seats {
+    others = crew.seats.filter(it => it != holder)
+    rivals = book.squad().filter(it => not crew.has(it.id) and fits_in_boat(others + [it]))
+    expect rivals.all(rival => outlook.estimate.advantage(rival.id, holder.id).high() < 0.0)
+      == not outlook.calls.any(call => call.involves(holder.id))
+  }
 }

@@ -2,6 +2,7 @@
 import ./belief { Belief }
 import ./crew { Crew }
 import ./estimate { Estimate }
+import ./lineup { side_of }
 import ./paddler { Paddler, PaddlerId }
 import ./seating { Habits, fill, seat }
 
@@ -43,6 +44,17 @@ pub fn best_crew(ranking: [Paddler], rows: Int, habits: Habits) -> Crew? {
 // same.
 pub fn all_calls(crew: Crew, squad: [Paddler], estimate: Estimate) -> List<Call> {
   claim every call in result { call.goes_by(estimate) }
+
+  // Nobody who could take a seat as it stands is overlooked.
+  claim every challenger in squad {
+    every holder in squad {
+      if crew.seat_of(holder.id) is some(at)
+          and challenger.can_paddle(side_of(at))
+          and not crew.has(challenger.id) {
+        any call in result { call.holder == holder and call.challenger == challenger }
+      }
+    }
+  }
 
   var calls = List<Call>()
   for challenger in squad {
