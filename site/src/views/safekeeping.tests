@@ -62,6 +62,11 @@ test "paddlers who were added to the sample aren't cleared without asking" {
   expect tab.is_visible("Yours has 27 paddlers and 10 sessions.")
   tab.click("Cancel")
   expect tally(tab).starts_with("27 paddlers")
+
+  tab.click("Log")
+  tab.click("Start my own book")
+  tab.click("Replace")
+  expect tally(tab).starts_with("0 paddlers")
 }
 
 fn saved_book(tab: BrowserTab) -> Book? { read_backup(try tab.stored(:unsent, "book")) }
