@@ -12,6 +12,21 @@ experimental, and it has only been tried in Chromium.
     stet prove          # proves the claims
     stet release        # writes the site to site/dist, to serve from any folder
 
+## Questions for the owner
+
+1. **Should a time that's far out be set aside until it's confirmed?** Today it's pointed out in its
+   session, but counted. One time that's a minute out in the sample makes the page expect ten times
+   the luck in every piece, and doubles the close calls. Next swap and Effects give no warning.
+2. **Should the odds name one member of a group?** Today a close call does, since a seat goes to one
+   person. The suggestion says that they've only been tested together, but the list of close calls
+   doesn't. The alternative is to give only the group's figure.
+3. **Does the crew train in both a standard boat and a small one?** Today a paddler has one effect
+   for both, though one in ten should count for about twice as much as one in twenty. The
+   alternative is to scale each comparison by the number aboard.
+4. **Should an old session ask before it takes a new time?** Today whatever is typed into it from the
+   Log is compared with its other pieces, under its old date. That suits a coach who writes up late,
+   but lets two days' times meet if they pick the wrong session.
+
 ## Using it
 
 The first visit shows a made-up season. Press **Start my own book** to clear it.
@@ -25,7 +40,13 @@ The first visit shows a made-up season. Press **Start my own book** to clear it.
 4. **Effects** shows each paddler's range and the race crew so far. Press a name for the evidence,
    or **Replay** to watch the season unfold.
 
-Changes are saved at once, and the last fifty can be undone until the page is reloaded.
+Changes are saved at once, and the last fifty can be undone until the page is reloaded or another
+tab changes the book. These are tested, and not proved:
+
+- What's typed in a field is saved on leaving it in any way, including Back and closing the tab. Names
+  that haven't been added yet are kept too. Text that doesn't read never replaces a saved value.
+- The page asks before it replaces a book, unless that's empty or the untouched sample.
+- A saved book that can't be read is set aside, and can be downloaded from Squad.
 
 ## The rules that it keeps
 
@@ -55,7 +76,7 @@ doesn't split a group. Everyone who has never been swapped is in one group, "Not
 - Proved: what's worked out for Effects names everyone in the squad just once. They're in a row for
   their whole group if they've been swapped, and under "Not tested yet" if they haven't. What a
   session showed has one line for each group that it tested, as the groups stood after that session.
-- Only tested: the order of the rows, and who is marked as in the race crew.
+- Only tested: the order of the rows, who is marked as in the race crew, and whose place is safe.
 - A selection is between two people, so a close call can name one member of a group. The suggestion
   then says that they've only been tested together, which is only tested.
 
@@ -75,14 +96,18 @@ If the two rivals paddle on opposite sides, someone who can paddle on both cross
 
 **A suggestion never leads to other crews, or to another day's times.** Next swap offers **Enter the
 times** only for a session that has just the four pieces that it draws, with some still to time. A plan
-with no times waits for as long as you like, and keeps the date that it was made on. Once it has a
-time, it's only offered on its own date, beside **Start a new session** for a second practice.
+with no times waits for as long as you like, and that button moves it to today, with a notice. If
+you're writing up an earlier day, change the date back. Once a plan has a time, it's only offered on
+its own date, beside **Start a new session** for a second practice.
 Otherwise you get **Log this trial** again. The old plan stays in the Log, to finish or delete.
 
 - Proved: the session that's found has the suggestion's crews, seat for seat, and has no time unless
   it's dated today. An untouched plan with those crews is always found.
+- Proved: **Enter the times** leads to a session that's dated today. Given that no two sessions share
+  an id, it has the suggestion's crews, and no session that has a time is changed. A new session is
+  proved to get a new id, and a copy is checked as it's opened.
 - Only tested: that today's half-timed plan is found, that a page left open overnight goes by the new
-  date, and that logging a trial doesn't change what's suggested.
+  date, and that logging trials changes no suggestion or seat until one of them has a time.
 
 ## How it reckons
 
@@ -92,25 +117,27 @@ form of the regression, and on simulated seasons. It hasn't been tried on a real
 - **An effect** is the seconds that a paddler saves in a two-minute race, against an ordinary one. It
   comes from a Bayesian regression on the ratios of compared times. A group's is its members' average.
 - **The range** should hold the truth nine times in ten, as it does in simulation. It assumes that
-  effects add up, don't depend on the seat or change over the season, and differ by about 0.6 s from
-  one paddler to the next. The luck in a time, and how much a crew fades from piece to piece, are
-  learned from the log.
+  effects add up, don't depend on the seat or the size of the boat, don't change over the season, and
+  differ by about 0.6 s from one paddler to the next. The luck in a time, and how much a crew fades
+  from piece to piece, are learned from the log.
 - **A call is close** if a reserve could take someone's place, and the range of the gap between them
   includes zero. A place is safe if it's in no close call.
 - **The most informative swap** is the close call whose trial would add most to the race crew's
   expected speed. That favors pairs who are both evenly matched and little tested. If too few are
   coming to fill the boat and leave someone ashore, the trial has fewer rows.
 - A time that means under 0.5 or over 10 meters a second is taken for a slip, and isn't counted. A
-  gap of over 6% between two like pieces is pointed out, but counted.
+  gap of over 6% between a piece and the last one like it is pointed out, but counted.
 
 ## The code
 
 site/src/rules has the rules and their claims, with no vars or views. `outlook.stet` ties them
 together, and is the place to start. `plan.stet` takes a suggestion into the log. site/src/views has
-the screens, and `store.stet` saves the book. Page tests drive each screen and read back its figures
-and drawings. Nothing about a view is proved, and nor is it proved that the rules never panic.
+the screens, `store.stet` saves the book, and `typing.stet` saves a field that's left unfinished. Page
+tests drive each screen and read back its figures and drawings. Nothing about a view is proved, and
+nor is it proved that the rules never panic.
 
 The page uses Stet's look, data table, sortable list, undo, file button, icons, dialogs, menus,
 toasts, tooltips, shortcuts and MultiSelect. It leaves out tabs, since each screen is a link that Back
 should return from. The seats are menus and not a sortable list, since a paddler trades places with
-one other, where a sortable list would shift everyone in between.
+one other, where a sortable list would shift everyone in between. The names that are
+waiting to be added are in a storage slot and not a draft, since they're one text with nothing to send.
