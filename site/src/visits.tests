@@ -24,3 +24,11 @@ pub fn enter(tab: BrowserTab, field: Str, text: Str) {
   tab.type(field, text)
   tab.press("enter")
 }
+
+// Logs the sample's suggested trial, which becomes session 11, and times its first pieces.
+pub fn log_sample_trial(times: [Str], browser: Str = "tab") -> BrowserTab {
+  tab = open_tab("/", browser: browser)
+  tab.click("Log this trial")
+  for at, time in times { enter(tab, "Time of piece {at + 1}", time) }
+  tab
+}

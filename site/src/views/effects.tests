@@ -3,7 +3,7 @@ import ../rules/book { Book }
 import ../rules/fixtures { id, log, march, piece, squad_of, trial }
 import ../rules/session { SessionId }
 import ../rules/stopwatch { Time }
-import ../visits { open_book }
+import ../visits { log_sample_trial, open_book }
 
 with test_tabs
 
@@ -148,4 +148,16 @@ test "a paddler's story draws the narrowing range, and links to the swaps behind
   expect tab.texts(css(".outings li")) == ["Mar 1 against A 1.0 s faster"]
   tab.click("Mar 1")
   expect tab.value("Time of piece 1") == "2:01.0"
+}
+
+test "a slip in one time leaves the effects as they'd be without that time" {
+  figures = ["203.4", ""].map(third => {
+    tab = log_sample_trial(["2:03.4", "2:05", third, "2:05"], browser: "with {third}")
+    tab.click("Effects")
+    expect tab.texts(css(".water .caption")) == ["A place turns green once it's safe: 9 of 20."]
+    expect names_shown(tab)[0] == "Bikash" and tab.texts(css(".effect"))[0] == "+0.9"
+    tab.texts(css(".who, .effect, .limits, .place, .seat"))
+  })
+
+  expect figures[0] == figures[1]
 }
