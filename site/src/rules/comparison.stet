@@ -53,8 +53,25 @@ spec fn covers(comparisons: [Comparison], session: Session, second: Int, count: 
   }
 }
 
+// Whether another piece like this one took about as long.
+spec fn is_borne_out(session: Session, position: Int) -> Bool {
+  piece = session.pieces[position]
+  any at, other in session.pieces {
+    at != position
+      and are_alike(piece, other)
+      and piece.time is some(a)
+      and other.time is some(b)
+      and 100 * (a - b).abs() <= 6 * min(a, b)
+  }
+}
+
 pub fn comparisons_in(session: Session) -> List<Comparison> {
   claim every comparison in result { comparison.is_within(session) }
+
+  // A time that nothing bears out never gets into the evidence.
+  claim every comparison in result {
+    is_borne_out(session, comparison.first) and is_borne_out(session, comparison.second)
+  }
 
   // Every pair of like pieces is compared, and just once.
   claim every second in 0..session.pieces.size { covers(result, session, second, second) }

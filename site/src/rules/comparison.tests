@@ -1,4 +1,6 @@
+import random
 import ./fixtures { letters, log, piece, squad_of }
+import ./plain_rules { counted_with, drawn_piece }
 
 fn pairs(sessions: [List<Piece>]) -> List<(Int, Int)> {
   var book = squad_of("EEEE")
@@ -40,4 +42,20 @@ test "a comparison says who changed, and what that gained" {
 
   // One second in a minute is about two in a two-minute race.
   expect comparison.gain().is_near(2.017, 0.001)
+}
+
+test "in any sessions, the pairs compared are the like pieces that aren't set aside" (seed: u32) {
+  var rng = random.new(seed)
+  sessions = List.filled_by(3, _ => List.filled_by(rng.below(12), _ => drawn_piece(edit rng)))
+
+  var expected = List<(Int, Int)>()
+  for pieces in sessions {
+    for second in 0..pieces.size {
+      for first in counted_with(pieces, second) {
+        if first < second { expected.push((first, second)) }
+      }
+    }
+  }
+
+  expect pairs(sessions) == expected
 }
