@@ -13,8 +13,14 @@ pub fn percent(chance: F64) -> Text { "{(100.0 * chance).to_fixed(0)}%" }
 
 pub fn seat_name(seat: Int) -> Text { "row {row_of(seat)} {side_of(seat).name}" }
 
-pub fn names(book: Book, ids: [PaddlerId]) -> Text {
-  all = ids.map(id => book.name_of(id))
+pub fn names(book: Book, ids: [PaddlerId]) -> Text { listed(ids.map(id => book.name_of(id))) }
+
+// Gives "piece 3" or "pieces 1, 2 & 4".
+pub fn piece_names(positions: [Int]) -> Text {
+  "{if positions.size == 1 { "piece" } else { "pieces" }} {listed(positions.map(at => "{at + 1}"))}"
+}
+
+fn listed(all: [Text]) -> Text {
   if all.size <= 2 {
     all.join(" & ")
   } else {

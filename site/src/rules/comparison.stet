@@ -1,7 +1,8 @@
 // The only evidence about a paddler is a pair of pieces from one session. Tide and wind differ from
 // day to day, so this file never sets a time beside one from another session.
+import ./far_out { is_set_aside }
 import ./paddler { PaddlerId }
-import ./session { Piece, Session }
+import ./session { Piece, Session, are_alike }
 
 // Every effect is given as the seconds that it would be worth in a race of this length, which is
 // about 500 m. It's a fixed yardstick, so that no day's conditions get into it.
@@ -15,39 +16,28 @@ pub type Comparison {
   // The positions of the two pieces in their session.
   pub readonly first: Int,
   pub readonly second: Int,
-  // How many of the session's pieces are like these two, including them.
+  // How many of the session's pieces are like these two and aren't set aside, including them.
   pub readonly like_count: Int,
 }
 
-// A boat goes differently against the tide, over another distance, or with fewer paddlers, and none
-// of that should be put down to who was aboard.
-pub fn are_alike(a: Piece, b: Piece) -> Bool {
-  claim if result { a.direction == b.direction and a.meters == b.meters }
-  claim if result { a.lineup.head_count() == b.lineup.head_count() }
-  claim if result { not a.is_left_out and not b.is_left_out }
-  claim if result { a.time is not none and b.time is not none }
-  claim if a.counts() and b.counts() and a.direction == b.direction and a.meters == b.meters {
-    result == (a.lineup.head_count() == b.lineup.head_count())
-  }
-
-  a.counts()
-    and b.counts()
-    and a.direction == b.direction
-    and a.meters == b.meters
-    and a.lineup.head_count() == b.lineup.head_count()
+// Whether the pieces at these two positions may be set beside each other.
+spec fn are_comparable(session: Session, first: Int, second: Int) -> Bool {
+  are_alike(session.pieces[first], session.pieces[second])
+    and not is_set_aside(session, first)
+    and not is_set_aside(session, second)
 }
 
 pub spec fn Comparison.is_within(self, session: Session) -> Bool {
   0 <= @first < @second < session.pieces.size
     and @earlier == session.pieces[@first]
     and @later == session.pieces[@second]
-    and are_alike(@earlier, @later)
+    and are_comparable(session, @first, @second)
 }
 
-// Whether the piece at `second` is compared with every piece like it among the first `count`.
+// Whether the piece at `second` is compared with all that it can be among the first `count`.
 spec fn covers(comparisons: [Comparison], session: Session, second: Int, count: Int) -> Bool {
   every first in 0..count {
-    if are_alike(session.pieces[first], session.pieces[second]) {
+    if are_comparable(session, first, second) {
       any comparison in comparisons { comparison.first == first and comparison.second == second }
     }
   }
@@ -73,7 +63,7 @@ pub fn comparisons_in(session: Session) -> List<Comparison> {
     is_borne_out(session, comparison.first) and is_borne_out(session, comparison.second)
   }
 
-  // Every pair of like pieces is compared, and just once.
+  // Every pair of like pieces is compared, and just once, unless one of them is set aside.
   claim every second in 0..session.pieces.size { covers(result, session, second, second) }
   claim every i in 0..result.size {
     every j in 0..i {
@@ -81,9 +71,11 @@ pub fn comparisons_in(session: Session) -> List<Comparison> {
     }
   }
 
+  kept = List.filled_by(session.pieces.size, at => at).filter(at => not is_set_aside(session, at))
   var found = List<Comparison>()
   for second, later in session.pieces {
-    like_count = session.pieces.count(piece => are_alike(piece, later))
+    if not kept.has(second) { continue }
+    like_count = kept.count(at => are_alike(session.pieces[at], later))
     for first in 0..second {
       invariant every done in 0..second { covers(found, session, done, done) }
       invariant covers(found, session, second, first)
@@ -92,7 +84,7 @@ pub fn comparisons_in(session: Session) -> List<Comparison> {
       }
 
       earlier = session.pieces[first]
-      if are_alike(earlier, later) {
+      if kept.has(first) and are_alike(earlier, later) {
         found.push(Comparison { earlier, later, first, second, like_count })
       }
     }
@@ -123,8 +115,8 @@ pub fn Comparison.shift(self, paddler: PaddlerId) -> Int {
   Int(@later.lineup.has(paddler)) - Int(@earlier.lineup.has(paddler))
 }
 
-// Whether any session has two like pieces between which the shifts of a and b pass the test. This
-// goes by the log alone, and uses no Comparison.
+// Whether any session has two like pieces, neither set aside, between which the shifts of a and b
+// pass the test. This goes by the log alone, and uses no Comparison.
 pub spec fn any_like_pair(
   sessions: [Session],
   a: PaddlerId,
@@ -143,7 +135,8 @@ spec fn has_like_pair(
   any second in 0..session.pieces.size {
     any first in 0..second {
       (earlier, later) = (session.pieces[first], session.pieces[second])
-      are_alike(earlier, later) and test(shift_of(a, earlier, later), shift_of(b, earlier, later))
+      are_comparable(session, first, second)
+        and test(shift_of(a, earlier, later), shift_of(b, earlier, later))
     }
   }
 }

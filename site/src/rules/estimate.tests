@@ -2,6 +2,7 @@ import random
 import ./book { Book }
 import ./comparison { all_comparisons }
 import ./fixtures { id, letters, log, piece, squad_of }
+import ./plain_rules { counted_with }
 import ./session { Direction, Piece }
 
 fn estimate_of(book: Book) -> Estimate {
@@ -115,13 +116,8 @@ fn errors_with(paddler: PaddlerId, pieces: [Piece], estimate: Estimate) -> F64 {
 
   var total = 0.0
   for at, each in pieces {
-    like = List
-      .filled_by(pieces.size, other => other)
-      .filter(
-        other => pieces[other].direction == each.direction
-          and pieces[other].lineup.head_count() == each.lineup.head_count()
-      )
-    if each.lineup.has(paddler) {
+    like = counted_with(pieces, at)
+    if each.lineup.has(paddler) and not like.is_empty() {
       total += surprises[at] - like.sum(other => surprises[other]) / F64(like.size)
     }
   }

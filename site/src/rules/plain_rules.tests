@@ -8,7 +8,9 @@ fn like(pieces: [Piece], position: Int) -> List<Int> {
   kinds = pieces.map(it => (it.direction, it.meters, it.lineup.aboard().size))
   List
     .filled_by(pieces.size, at => at)
-    .filter(at => pieces[position].counts() and pieces[at].counts() and kinds[at] == kinds[position])
+    .filter(
+      at => pieces[position].counts() and pieces[at].counts() and kinds[at] == kinds[position]
+    )
 }
 
 pub fn should_be_set_aside(pieces: [Piece], position: Int) -> Bool {

@@ -43,6 +43,24 @@ pub fn Piece.exclusion(self) -> Exclusion? {
 
 pub fn Piece.counts(self) -> Bool { @exclusion() is none }
 
+// A boat goes differently against the tide, over another distance, or with fewer paddlers, and none
+// of that should be put down to who was aboard.
+pub fn are_alike(a: Piece, b: Piece) -> Bool {
+  claim if result { a.direction == b.direction and a.meters == b.meters }
+  claim if result { a.lineup.head_count() == b.lineup.head_count() }
+  claim if result { not a.is_left_out and not b.is_left_out }
+  claim if result { a.time is not none and b.time is not none }
+  claim if a.counts() and b.counts() and a.direction == b.direction and a.meters == b.meters {
+    result == (a.lineup.head_count() == b.lineup.head_count())
+  }
+
+  a.counts()
+    and b.counts()
+    and a.direction == b.direction
+    and a.meters == b.meters
+    and a.lineup.head_count() == b.lineup.head_count()
+}
+
 // The pieces are in the order that they were paddled.
 pub data Session { key id: SessionId, date: Date, note: Text = "", pieces: List<Piece> = [] }
 

@@ -1,5 +1,6 @@
 // What the log has to say about each piece of a session.
 import ./comparison { Comparison, comparisons_in, race_seconds }
+import ./far_out { at_odds_with, is_set_aside }
 import ./groups { was_swapped }
 import ./paddler { PaddlerId }
 import ./session { Exclusion, Session }
@@ -9,6 +10,8 @@ const suspicious_share = 0.06
 
 pub type Verdict =
   | excluded(Exclusion)
+  // Its time is far out from those of the pieces at these positions.
+  | set_aside(List<Int>)
   | alone
   // It's the first of its kind, and the piece at this position is the next.
   | baseline_for(Int)
@@ -20,7 +23,10 @@ pub fn verdict_on(session: Session, position: Int) -> Verdict {
     comparison.is_within(session) and comparison.second == position
   }
 
+  claim (result is :set_aside(_)) == is_set_aside(session, position)
+
   if session.pieces[position].exclusion() is some(reason) { return :excluded(reason) }
+  if is_set_aside(session, position) { return :set_aside(at_odds_with(session, position)) }
   comparisons = comparisons_in(session)
   if comparisons.last_where(it => it.second == position) is some(latest) {
     return :compared(latest)

@@ -150,6 +150,16 @@ test "a paddler's story draws the narrowing range, and links to the swaps behind
   expect tab.value("Time of piece 1") == "2:01.0"
 }
 
+test "a swap between two times that are set aside tests nobody" {
+  var book = squad_of("LRL")
+  log(edit book, [piece("AB", "2:00"), piece("CB", "2:07.2")])
+  expect names_shown(open_book(book, "effects")) == ["A", "C"]
+
+  book.change_session(SessionId(1), it => it.pieces[1].time = 12_730)
+  tab = open_book(book, "effects")
+  expect names_shown(tab) == [] and tab.texts(css(".untested")) == ["A, B & C"]
+}
+
 test "a slip in one time leaves the effects as they'd be without that time" {
   figures = ["203.4", ""].map(third => {
     tab = log_sample_trial(["2:03.4", "2:05", third, "2:05"], browser: "with {third}")

@@ -1,12 +1,13 @@
 // One piece in a session's list: its direction, distance and time, and how it compares.
 import icons { Icon }
 import widgets/menus
+import ../rules/far_out { agreeing_percent }
 import ../rules/lineup { Lineup }
 import ../rules/session { Direction, Exclusion, Meters, Piece, PieceId, Session }
 import ../rules/stopwatch { Time, read_time, show_time }
 import ../rules/verdict { Verdict, looks_mistyped, verdict_on }
 import ../store
-import ../wording { crew_change, faster_or_slower }
+import ../wording { crew_change, faster_or_slower, piece_names }
 
 pub fn focus_time(id: PieceId) { Window.focus("time-{Int(id)}") }
 
@@ -138,6 +139,9 @@ view VerdictLine(verdict: Verdict, piece: Piece) {
   <p class="verdict">
     match verdict {
       :excluded(reason) => <span class.warning={reason != :untimed}>{explain(reason, piece)}</span>
+      :set_aside(others) => <span class="warning">
+        "Set aside, as its time is more than {agreeing_percent}% away from {piece_names(others)}"
+      </span>
       :alone => "Needs another piece {piece.direction.name}, over {piece.meters} m with {piece.lineup.head_count()} aboard"
       :baseline_for(position) => "Sets the mark for piece {position + 1}"
       :compared(comparison) => {

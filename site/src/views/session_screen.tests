@@ -88,10 +88,23 @@ test "a slip of the finger is pointed out" {
   enter(tab, "Time of piece 2", "2.01")
   expect verdicts(tab)[1] == "Not counted, as no boat takes that time over 500 m"
   enter(tab, "Time of piece 2", "2:10")
-  expect verdicts(tab)[1] == "10.0 s slower than piece 1. That's a lot, so check both times."
+  expect verdicts(tab)[1] == "Set aside, as its time is more than 6% away from piece 1"
   enter(tab, "Meters in piece 2", "0")
   tab.reload()
   expect tab.value("Meters in piece 2") == "500"
+}
+
+test "a wide gap is pointed out even when both of its times count" {
+  tab = open_session([piece("AB", "2:05"), piece("AB", "2:00"), piece("CB", "2:10")])
+  expect verdicts(tab)[2] == "10.0 s slower than piece 2. That's a lot, so check both times."
+}
+
+test "a row that's set aside names the like pieces that it's far from" {
+  tab = open_session(["2:00", "2:01", "3:01", "2:02"].map(time => piece("AB", time)))
+  expect verdicts(tab)[2..] == [
+    "Set aside, as its time is more than 6% away from pieces 1, 2 & 4",
+    "1.0 s slower than piece 2",
+  ]
 }
 
 test "a piece can be turned round, left out or deleted" {

@@ -1,0 +1,33 @@
+// One slip in a time would otherwise pass for luck, and widen the doubt about every paddler. So a
+// time that's far from those of its like is set aside. That goes by its own session alone.
+import ./session { Piece, Session, are_alike }
+
+// No change of crew makes a time longer by more than this.
+pub const agreeing_percent = 6
+
+fn times_agree(a: Piece, b: Piece) -> Bool {
+  claim if a.time is some(shorter) and b.time is some(longer) and shorter <= longer {
+    result == (100 * (longer - shorter) <= 6 * shorter)
+  }
+
+  (some(one), some(other)) = (a.time, b.time) else return false
+  100 * max(one, other) <= (100 + agreeing_percent) * min(one, other)
+}
+
+// The positions of the other pieces like this one, whether or not they're far out themselves.
+fn others_like(session: Session, position: Int) -> List<Int> {
+  List
+    .filled_by(session.pieces.size, at => at)
+    .filter(at => at != position and are_alike(session.pieces[position], session.pieces[at]))
+}
+
+// The positions of the like pieces whose times don't agree with this one's.
+pub fn at_odds_with(session: Session, position: Int) -> List<Int> {
+  others_like(session, position)
+    .filter(at => not times_agree(session.pieces[position], session.pieces[at]))
+}
+
+pub fn is_set_aside(session: Session, position: Int) -> Bool {
+  others = others_like(session, position)
+  2 * others.count(at => times_agree(session.pieces[position], session.pieces[at])) < others.size
+}
