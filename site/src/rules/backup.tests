@@ -6,6 +6,17 @@ test "a backup reads back as the same book" {
   expect read_backup(write_backup(sample_book())) == sample_book()
 }
 
+test "a copy from before times could be confirmed opens with nothing confirmed" {
+  seats = "[1{",null".repeat(19)}]"
+  text = `{"paddlers":[{"id":1,"name":"A","sides":"left_only"}],"sessions":[{"id":1,`
+    + `"date":"2026-03-01","pieces":[{"id":1,"direction":"out","meters":500,"time":12000,`
+    + `"is_left_out":false,"lineup":{"seats":`
+    + seats
+    + "}}]}]}"
+  expect read_backup(text)?.sessions.first()?.pieces.map(it => (it.time, it.is_confirmed))
+    == [(some(12_000), false)]
+}
+
 test "some other JSON isn't taken for an empty book" {
   for text in ["", "\{}", "[]", `{"name":"a package"}`] { expect read_backup(text) is none }
 }

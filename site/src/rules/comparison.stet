@@ -43,10 +43,10 @@ spec fn covers(comparisons: [Comparison], session: Session, second: Int, count: 
   }
 }
 
-// Whether another piece like this one took about as long.
+// Whether the coach has confirmed this time, or another piece like it took about as long.
 spec fn is_borne_out(session: Session, position: Int) -> Bool {
   piece = session.pieces[position]
-  any at, other in session.pieces {
+  piece.is_confirmed or any at, other in session.pieces {
     at != position
       and are_alike(piece, other)
       and piece.time is some(a)

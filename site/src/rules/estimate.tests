@@ -63,7 +63,7 @@ test "times that scatter widely leave more doubt" {
 type Letter = Int where 1 <= it <= 5
 type Hundredths = Int where 9_000 <= it <= 11_000
 type Tide = Int where 1 <= it <= 4
-data Run { a: Letter, b: Letter, direction: Direction, time: Hundredths }
+data Run { a: Letter, b: Letter, direction: Direction, time: Hundredths, is_confirmed: Bool }
 data Day { runs: List<Run>, tide_out: Tide, tide_back: Tide }
 
 fn book_of(days: [Day], has_tides: Bool) -> Book {
@@ -79,7 +79,11 @@ fn book_of(days: [Day], has_tides: Bool) -> Book {
       }
 
       seats = letters([PaddlerId(run.a), PaddlerId(run.b)])
-      Piece { ..piece(seats, "", direction: run.direction), time: run.time * tide }
+      Piece {
+        ..piece(seats, "", direction: run.direction),
+        time: run.time * tide,
+        is_confirmed: run.is_confirmed,
+      }
     }))
   }
 

@@ -1,5 +1,6 @@
 // One slip in a time would otherwise pass for luck, and widen the doubt about every paddler. So a
-// time that's far from those of its like is set aside. That goes by its own session alone.
+// time that's far from those of its like is set aside until the coach confirms it. That goes by its
+// own session alone.
 import ./session { Piece, Session, are_alike }
 
 // No change of crew makes a time longer by more than this.
@@ -28,6 +29,10 @@ pub fn at_odds_with(session: Session, position: Int) -> List<Int> {
 }
 
 pub fn is_set_aside(session: Session, position: Int) -> Bool {
+  not session.pieces[position].is_confirmed and is_far_out(session, position)
+}
+
+fn is_far_out(session: Session, position: Int) -> Bool {
   others = others_like(session, position)
   2 * others.count(at => times_agree(session.pieces[position], session.pieces[at])) < others.size
 }

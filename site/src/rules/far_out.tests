@@ -35,6 +35,12 @@ test "pieces are judged all at once, and not again once some are set aside" {
   expect set_aside(like_pieces(["2:00", "2:06", "3:00", "2:12"])) == [1, 3, 4]
 }
 
+test "confirming a piece makes it count, and changes nothing for the others" {
+  var pieces = like_pieces(["2:00", "2:01", "3:01", "3:00"])
+  for at in 2..4 { pieces[at].is_confirmed = true }
+  expect set_aside(pieces) == [1, 2]
+}
+
 test "only like pieces that would otherwise count have a say" {
   unlike = [
     piece("AB", "2:40", direction: :back),

@@ -21,7 +21,7 @@ pub fn should_be_set_aside(pieces: [Piece], position: Int) -> Bool {
     if times[1] - times[0] <= times[0] * 6 / 100 { agreeing += 1 } else { disagreeing += 1 }
   }
 
-  agreeing < disagreeing
+  agreeing < disagreeing and not pieces[position].is_confirmed
 }
 
 // The positions of the pieces that count together with this one, including itself.
@@ -40,5 +40,5 @@ pub fn drawn_piece(edit rng: random.Rng) -> Piece {
     meters: if rng.chance(0.1) { 400 } else { 500 },
   )
 
-  Piece { ..drawn, is_left_out: rng.chance(0.1) }
+  Piece { ..drawn, is_left_out: rng.chance(0.1), is_confirmed: rng.chance(0.2) }
 }

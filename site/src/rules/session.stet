@@ -26,6 +26,17 @@ pub data Piece {
   time: Time? = none,
   // The coach leaves a piece out if, say, a ferry's wash spoiled it.
   is_left_out: Bool = false,
+  // The coach has said that this time is right, so it counts even if it's far out.
+  is_confirmed: Bool = false,
+}
+
+pub fn Piece.set_time(edit self, time: Time?) {
+  // A confirmation is of one time, and lasts for just as long as that does.
+  claim @is_confirmed == (old @is_confirmed and time == old @time)
+  claim identical(self, Piece { ..old self, time, is_confirmed: @is_confirmed })
+
+  if time != @time { @is_confirmed = false }
+  @time = time
 }
 
 pub type Exclusion = left_out | untimed | empty_boat | impossible_time

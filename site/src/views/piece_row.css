@@ -26,6 +26,7 @@ select { width: 5.4rem }
 .problem { flex-basis: 100%; order: 1 }
 .verdict { grid-column: 2 / -1; margin: 0; color: var(--muted-foreground); font-size: 0.88rem }
 .verdict strong { color: var(--foreground) }
+.reason { margin-inline-end: 0.3rem }
 
 .shown .position { background: var(--challenger); color: var(--background) }
 .crew { flex: 1 1 9rem; min-width: 0; justify-content: start }

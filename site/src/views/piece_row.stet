@@ -24,8 +24,10 @@ pub view PieceRow(session: Session, position: Int, piece: Piece, is_shown: Bool,
   }
 
   fn set_time(time: Time?) {
-    store.change_piece(session.id, piece.id, it => it.time = time)
+    store.change_piece(session.id, piece.id, it => it.set_time(time))
   }
+
+  fn confirm() { store.change_piece(session.id, piece.id, it => it.is_confirmed = true) }
 
   <div class="piece" class.shown={is_shown} on.focusin={on.touch()} on.click={on.touch()}>
     <b class="position">"{position + 1}"</b>
@@ -66,7 +68,7 @@ pub view PieceRow(session: Session, position: Int, piece: Piece, is_shown: Bool,
       </button>
     </div>
     <PieceMenu session={session} piece={piece} name={@name}/>
-    <VerdictLine verdict={verdict_on(session, position)} piece={piece}/>
+    <VerdictLine verdict={verdict_on(session, position)} piece={piece} name={@name} on.confirm={confirm()}/>
   </div>
 }
 
@@ -135,13 +137,19 @@ view PieceMenu(session: Session, piece: Piece, name: Str) {
   </menus.Menu>
 }
 
-view VerdictLine(verdict: Verdict, piece: Piece) {
-  <p class="verdict">
+view VerdictLine(verdict: Verdict, piece: Piece, name: Str, on.confirm) {
+  // The line takes the focus when its button goes.
+  <p class="verdict" tabindex="-1">
     match verdict {
       :excluded(reason) => <span class.warning={reason != :untimed}>{explain(reason, piece)}</span>
-      :set_aside(others) => <span class="warning">
-        "Set aside, as its time is more than {agreeing_percent}% away from {piece_names(others)}"
-      </span>
+      :set_aside(others) => {
+        <span class="warning reason">
+          "Set aside, as its time is more than {agreeing_percent}% away from {piece_names(others)}. "
+        </span>
+        <button class="small" aria-label="That time is right for {name}" on.click={on.confirm()}>
+          "That time is right"
+        </button>
+      }
       :alone => "Needs another piece {piece.direction.name}, over {piece.meters} m with {piece.lineup.head_count()} aboard"
       :baseline_for(position) => "Sets the mark for piece {position + 1}"
       :compared(comparison) => {

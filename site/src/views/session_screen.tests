@@ -1,6 +1,6 @@
 import test_tabs { BrowserTab, css, open_tab }
 import ../rules/fixtures { log, piece, squad_of }
-import ../visits { enter, open_book, open_session }
+import ../visits { enter, log_sample_trial, open_book, open_session }
 
 with test_tabs
 
@@ -88,7 +88,8 @@ test "a slip of the finger is pointed out" {
   enter(tab, "Time of piece 2", "2.01")
   expect verdicts(tab)[1] == "Not counted, as no boat takes that time over 500 m"
   enter(tab, "Time of piece 2", "2:10")
-  expect verdicts(tab)[1] == "Set aside, as its time is more than 6% away from piece 1"
+  expect verdicts(tab)[1]
+    == "Set aside, as its time is more than 6% away from piece 1. That time is right"
   enter(tab, "Meters in piece 2", "0")
   tab.reload()
   expect tab.value("Meters in piece 2") == "500"
@@ -102,9 +103,37 @@ test "a wide gap is pointed out even when both of its times count" {
 test "a row that's set aside names the like pieces that it's far from" {
   tab = open_session(["2:00", "2:01", "3:01", "2:02"].map(time => piece("AB", time)))
   expect verdicts(tab)[2..] == [
-    "Set aside, as its time is more than 6% away from pieces 1, 2 & 4",
+    "Set aside, as its time is more than 6% away from pieces 1, 2 & 4. That time is right",
     "1.0 s slower than piece 2",
   ]
+}
+
+fn are_set_aside(tab: BrowserTab) -> List<Bool> {
+  verdicts(tab).map(verdict => verdict.starts_with("Set aside"))
+}
+
+test "a time that's confirmed counts until it's changed, and confirming it can be undone" {
+  tab = log_sample_trial(["2:03.4", "2:05", "203.4", "2:05"])
+  expect are_set_aside(tab) == [true, false, true, false]
+  expect verdicts(tab)[3] == "No faster than piece 2"
+
+  tab.click("That time is right for piece 3")
+  expect are_set_aside(tab) == [true, false, false, false]
+  expect tab.is_focused(css(".shown .verdict"))
+  tab.click("Undo the last change")
+  expect are_set_aside(tab) == [true, false, true, false]
+  tab.click("Redo")
+  tab.click("That time is right for piece 1")
+  tab.reload()
+  expect verdicts(tab)[2].starts_with("80.0 s slower than piece 1")
+
+  // This is the same time, written another way.
+  enter(tab, "Time of piece 3", "203.4")
+  expect are_set_aside(tab) == [false, false, false, false]
+  for time in ["3:20", "3:23.4"] {
+    enter(tab, "Time of piece 3", time)
+    expect are_set_aside(tab) == [false, false, true, false]
+  }
 }
 
 test "a piece can be turned round, left out or deleted" {
