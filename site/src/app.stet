@@ -15,6 +15,7 @@ import ./views/next_swap { NextSwap }
 import ./views/safekeeping { UnreadableNotice, replace_with }
 import ./views/session_list { SessionList }
 import ./views/session_screen { SessionScreen }
+import ./views/set_aside { SetAsideNotice }
 import ./views/squad { Squad }
 
 const config = site.Config { base: "./" }
@@ -47,6 +48,7 @@ view Page() {
       } else if store.book.is_sample {
         <SampleNotice/>
       }
+      if screens.current is :swap | :effects { <SetAsideNotice/> }
       match screens.current {
         :swap => <NextSwap/>
         :effects => <Effects/>

@@ -32,3 +32,9 @@ pub fn log_sample_trial(times: [Str], browser: Str = "tab") -> BrowserTab {
   for at, time in times { enter(tab, "Time of piece {at + 1}", time) }
   tab
 }
+
+pub fn open_copy(tab: BrowserTab, bytes: [u8]) {
+  tab.add_file("copy.json", "application/json", bytes)
+  tab.click("Open a copy")
+  tab.type(css("input[type=file]"), "copy.json")
+}

@@ -71,7 +71,7 @@ pub fn comparisons_in(session: Session) -> List<Comparison> {
     }
   }
 
-  kept = List.filled_by(session.pieces.size, at => at).filter(at => not is_set_aside(session, at))
+  kept = session.positions().filter(at => not is_set_aside(session, at))
   var found = List<Comparison>()
   for second, later in session.pieces {
     if not kept.has(second) { continue }

@@ -17,8 +17,8 @@ fn times_agree(a: Piece, b: Piece) -> Bool {
 
 // The positions of the other pieces like this one, whether or not they're far out themselves.
 fn others_like(session: Session, position: Int) -> List<Int> {
-  List
-    .filled_by(session.pieces.size, at => at)
+  session
+    .positions()
     .filter(at => at != position and are_alike(session.pieces[position], session.pieces[at]))
 }
 
@@ -35,4 +35,33 @@ pub fn is_set_aside(session: Session, position: Int) -> Bool {
 fn is_far_out(session: Session, position: Int) -> Bool {
   others = others_like(session, position)
   2 * others.count(at => times_agree(session.pieces[position], session.pieces[at])) < others.size
+}
+
+// How many times are set aside, and the sessions that have them.
+pub data SetAside { count: Int, sessions: List<Session> }
+
+pub fn set_aside_in(sessions: [Session]) -> SetAside {
+  claim result.count == sessions.sum(
+    session => range_list(0, session.pieces.size).count(at => is_set_aside(session, at))
+  )
+
+  // No time goes missing from the evidence without the coach being told where it is.
+  claim every session in sessions {
+    every at in 0..session.pieces.size {
+      if is_set_aside(session, at) { result.count > 0 and result.sessions.has(session) }
+    }
+  }
+
+  claim every session in result.sessions {
+    sessions.has(session) and any at in 0..session.pieces.size { is_set_aside(session, at) }
+  }
+
+  SetAside {
+    count: sessions.sum(session => count_set_aside(session)),
+    sessions: sessions.filter(session => count_set_aside(session) > 0),
+  }
+}
+
+fn count_set_aside(session: Session) -> Int {
+  session.positions().count(at => is_set_aside(session, at))
 }

@@ -75,6 +75,8 @@ pub fn are_alike(a: Piece, b: Piece) -> Bool {
 // The pieces are in the order that they were paddled.
 pub data Session { key id: SessionId, date: Date, note: Text = "", pieces: List<Piece> = [] }
 
+pub fn Session.positions(self) -> List<Int> { List.filled_by(@pieces.size, at => at) }
+
 pub fn Session.add_piece(
   edit self,
   direction: Direction,

@@ -1,17 +1,11 @@
 import test_tabs { BrowserTab, css, open_tab }
 import ../rules/fixtures { id, log, squad_of, trial }
 import ../rules/session { SessionId }
-import ../visits { open_book }
+import ../visits { open_book, open_copy }
 
 with test_tabs
 
 fn tally(tab: BrowserTab) -> Text { tab.texts(css(".tally")).join("") }
-
-fn open_copy(tab: BrowserTab, bytes: [u8]) {
-  tab.add_file("copy.json", "application/json", bytes)
-  tab.click("Open a copy")
-  tab.type(css("input[type=file]"), "copy.json")
-}
 
 test "a downloaded copy opens on another device" {
   var book = squad_of("LRL")
