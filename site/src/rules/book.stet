@@ -2,6 +2,7 @@
 import json { Json }
 import time { Date }
 import unicode
+import ./far_out { is_set_aside }
 import ./ids { unused_id }
 import ./lineup { Lineup, row_count }
 import ./paddler { Paddler, PaddlerId, Sides }
@@ -88,8 +89,14 @@ pub fn Book.bring_back(edit self, id: PaddlerId) {
   if @position_of(id) is some(at) { @paddlers[at].has_left = false }
 }
 
-pub fn Book.timed_pieces_of(self, id: PaddlerId) -> Int {
-  @sessions.sum(session => session.pieces.count(piece => piece.counts() and piece.lineup.has(id)))
+// The lineup of every piece that counts.
+pub fn Book.counted_lineups(self) -> List<Lineup> {
+  @sessions.flat_map(session => {
+    session
+      .positions()
+      .filter(at => session.pieces[at].counts() and not is_set_aside(session, at))
+      .map(at => session.pieces[at].lineup)
+  })
 }
 
 fn Book.has_seated(self, id: PaddlerId) -> Bool {

@@ -103,11 +103,12 @@ view RaceSeats() {
 }
 
 view SquadTable() {
+  live lineups = store.book.counted_lineups()
   live members = store.book.squad().map(paddler => Member {
     id: Int(paddler.id),
     name: paddler.name,
     sides: paddler.sides,
-    pieces: store.book.timed_pieces_of(paddler.id),
+    pieces: @lineups.count(lineup => lineup.has(paddler.id)),
   })
 
   live columns = [

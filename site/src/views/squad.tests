@@ -51,6 +51,12 @@ test "each paddler's timed pieces are counted, and one who has raced can be brou
   expect tab.texts(css(".piece-count")) == ["1", "2", "1"]
 }
 
+test "a piece that's set aside isn't among a paddler's pieces" {
+  var book = squad_of("LRL")
+  log(edit book, [piece("AB", "2:00"), piece("CB", "2:01"), piece("CB", "3:01")])
+  expect open_book(book, "squad").texts(css(".piece-count")) == ["1", "2", "1"]
+}
+
 test "a removal can be undone from its notice, until something else has changed" {
   tab = open_book(squad_of("LR"), "squad")
   tab.click("Remove A")
