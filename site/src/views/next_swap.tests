@@ -38,6 +38,16 @@ test "the odds say when a rival is untested, or has only been tested in a group"
     == ["C has only been tested together with D.", "A has only been tested together with B."]
 }
 
+test "the sample's close calls say that Hei and Yan have only been tested together" {
+  expect open_tab("/").texts(css(".call")) == [
+    "Ivy for Ho Yin 47% likely to be faster",
+    "Ivy for Carmen 37% likely to be faster",
+    "Hei for Ho Yin 30% likely to be faster Hei has only been tested together with Yan.",
+    "Hei for Lok Yi 25% likely to be faster Hei has only been tested together with Yan.",
+    "Yan for Lok Yi 25% likely to be faster Yan has only been tested together with Hei.",
+  ]
+}
+
 test "a swap across the boat says who crosses over" {
   tab = open_book(one_row("LER"), "swap")
   expect tab.texts(css(".how")) == ["B crosses to row 1 left, and C takes row 1 right."]
