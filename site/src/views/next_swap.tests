@@ -1,3 +1,4 @@
+import random
 import test_tabs { BrowserTab, css, open_tab, role, wait }
 import ../rules/book { Book }
 import ../rules/fixtures { id, log, piece, squad_of, trial }
@@ -46,6 +47,59 @@ test "the sample's close calls say that Hei and Yan have only been tested togeth
     "Hei for Lok Yi 25% likely to be faster Hei has only been tested together with Yan.",
     "Yan for Lok Yi 25% likely to be faster Yan has only been tested together with Hei.",
   ]
+}
+
+// Every part of the page that gives odds.
+const odds = ".odds, .call"
+
+test "the list here of what gives odds is complete" {
+  set_time_limit(120s)
+  tab = open_tab("/")
+  for screen in ["Next swap", "Effects", "Log", "Squad"] {
+    tab.click(screen)
+    expect tab.screen().bytes.count(c => c == '%')
+      == tab.texts(css(odds)).join("").bytes.count(c => c == '%')
+  }
+}
+
+// What the coach has to be told about a paddler, given the two crews of each trial.
+fn due_caveat(name: Text, squad: [Text], trials: [(Text, Text)]) -> Text? {
+  moves = squad.map(
+    it => trials.map(((first, second)) => Int(second.contains(it)) - Int(first.contains(it)))
+  )
+  own = moves[squad.find(name) else panic("not in the squad")]
+  if own.all(move => move == 0) { return "{name} hasn't been tested yet." }
+  var others = List<Text>()
+  for at, other in squad {
+    if other != name and moves[at] == own { others.push(other) }
+  }
+
+  last = try others.pop()
+  before_last = if others.is_empty() { "" } else { "{others.join(", ")} & " }
+  "{name} has only been tested together with {before_last}{last}."
+}
+
+test "in any book, all odds say which rivals are untested or in a group, and with whom" {
+  set_time_limit(120s)
+  var rng = random.new(each(0..20)), book = squad_of("EEEEEEEE")
+  book.race_rows = 2
+  squad = book.paddlers.map(it => it.name)
+  trials = List.filled_by(
+    1 + rng.below(3),
+    _ => (rng.sample(squad, 4).join(""), rng.sample(squad, 4).join("")),
+  )
+  for (first, second) in trials { log(edit book, trial(first, second)) }
+
+  tab = open_book(book, "swap")
+  expect tab.count(css(".call")) > 1
+  for call in tab.texts(css(".call strong")) {
+    tab.click(css(".call strong", text: call))
+    due = call.split_text(" for ").list().filter_map(name => due_caveat(name, squad, trials))
+    for shown in tab.texts(css(":is({odds}):not([aria-pressed=false])")) {
+      expect due.all(caveat => shown.contains(caveat))
+      expect shown.split_text("been tested").list().size - 1 == due.size
+    }
+  }
 }
 
 test "a swap across the boat says who crosses over" {
