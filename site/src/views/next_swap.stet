@@ -7,7 +7,7 @@ import ../screens { Screen }
 import ../store
 import ../wording { percent }
 import ./race_boat { RaceBoat }
-import ./trial_plan { TrialBoat, TrialPlan }
+import ./trial_plan { TrialBoat, TrialPlan, caveats_about }
 
 pub view NextSwap() {
   // A trial is remembered by its rivals, since its crews are worked out afresh after each change.
@@ -57,6 +57,7 @@ view CloseCalls(trials: List<Trial>, shown: Int, on.pick: Trial) {
             <span class="worth" aria-hidden="true">
               <span style.width="{(100.0 * (trial.worth() / trials[0].worth())).ceil()}%"></span>
             </span>
+            for caveat in caveats_about(trial) { <span class="proviso">" {caveat}"</span> }
           </button>
         </li>
       }

@@ -116,13 +116,16 @@ view Odds(trial: Trial) {
       "So far this swap looks worth {signed(@advantage.mean)} s in a two-minute race, give or take "
       "{@advantage.margin().to_fixed(1)}. The trial should narrow that to {trial.margin_after().to_fixed(1)}."
     </p>
-    for rival in [trial.call.holder, trial.call.challenger] {
-      if caveat_about(rival) is some(caveat) { <p class="muted caveat">{caveat}</p> }
-    }
+    for caveat in caveats_about(trial) { <p class="muted caveat">{caveat}</p> }
   </section>
 }
 
-// The odds are about one paddler, so say when there's no evidence about that paddler alone.
+// Odds are about two single paddlers, so wherever they're given, say when there's no evidence about
+// one of them alone.
+pub fn caveats_about(trial: Trial) -> List<Text> {
+  [trial.call.holder, trial.call.challenger].filter_map(rival => caveat_about(rival))
+}
+
 fn caveat_about(paddler: Paddler) -> Text? {
   group = try store.outlook.groups.first_where(it => it.members.has(paddler.id))
   if not group.is_tested { return "{paddler.name} hasn't been tested yet." }
