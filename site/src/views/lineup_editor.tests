@@ -1,6 +1,6 @@
 import test_tabs { BrowserTab, css, role }
 import ../rules/fixtures { log, piece, squad_of }
-import ../visits { open_book, open_session }
+import ../visits { log_sample_trial, open_book, open_session }
 
 with test_tabs
 
@@ -70,4 +70,27 @@ test "a new session starts with the latest crew, less anyone who has left" {
   tab.click("Log")
   tab.click("Log a session")
   expect seated(tab) == "CAB"
+}
+
+// Presses Tab until the target has the focus, and expects the boat to show this piece all the way.
+fn tab_to(tab: BrowserTab, target: Str, number: Int) {
+  for _ in 0..40 {
+    expect tab.is_visible("Crew for piece {number}")
+    if tab.is_focused(target) { return }
+    tab.press("tab")
+  }
+
+  panic("Tab never reached {target}")
+}
+
+test "the keyboard goes from the Crew button of piece 2 to that piece's seats" {
+  set_time_limit(120s)
+  tab = log_sample_trial([])
+  tab.focus("Crew of piece 2: Ivy for Ho Yin")
+  tab.press("enter")
+  tab_to(tab, "row 1 left: Ka Ho", 2)
+  for key in ["enter", "k", "enter"] { tab.press(key) }
+  expect tab.is_visible("Crew for piece 2") and tab.is_focused("row 1 left: Kelvin")
+  expect tab.texts(css(".crew"))
+    == ["Starting crew", "Kelvin & Ivy for Ka Ho & Ho Yin", "Ivy for Ho Yin", "Starting crew"]
 }
