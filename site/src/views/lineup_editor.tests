@@ -1,5 +1,6 @@
 import test_tabs { BrowserTab, css, role }
-import ../rules/fixtures { log, piece, squad_of }
+import ../rules/backup { read_backup }
+import ../rules/fixtures { letters, log, piece, squad_of }
 import ../visits { log_sample_trial, open_book, open_session }
 
 with test_tabs
@@ -93,4 +94,28 @@ test "the keyboard goes from the Crew button of piece 2 to that piece's seats" {
   expect tab.is_visible("Crew for piece 2") and tab.is_focused("row 1 left: Kelvin")
   expect tab.texts(css(".crew"))
     == ["Starting crew", "Kelvin & Ivy for Ka Ho & Ho Yin", "Ivy for Ho Yin", "Starting crew"]
+}
+
+test "from any piece's Crew button, any change by keyboard stays in that piece's boat" {
+  set_time_limit(5m)
+  (number, press) = (each(1..=3), each("enter", "space"))
+  (control, keys, crew) = each([
+    ("row 1 left: A", ["enter", "c", "enter"], "CB"),
+    ("row 1 right: B", ["enter", "a", "enter"], "BA"),
+    ("row 1 right: B", ["enter", "l", "enter"], "A"),
+    ("row 2 left: empty", ["enter", "c", "enter"], "ABC"),
+    ("Change the whole crew", ["enter", "a", "enter"], ""),
+  ])
+
+  tab = open_session(List.filled(3, piece("AB", "2:00")))
+  tab.focus("Crew of piece {number}: Starting crew")
+  tab.press(press)
+  tab_to(tab, control, number)
+  for key in keys { tab.press(key) }
+  expect tab.is_visible("Crew for piece {number}") and tab.count(css("#lineup button:focus")) == 1
+
+  book = read_backup(tab.stored(:unsent, "book") else "") else panic("no book is saved")
+  for at, saved in book.sessions[0].pieces {
+    expect letters(saved.lineup.aboard()) == if at + 1 == number { crew } else { "AB" }
+  }
 }
