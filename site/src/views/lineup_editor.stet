@@ -18,9 +18,9 @@ pub view LineupEditor(session: Session, position: Int, piece: Piece, on.show: Pi
     store.change_piece(session.id, piece.id, it => it.lineup = lineup)
   }
 
-  <aside class="water" id="lineup" tabindex="-1">
+  <aside class="water" id="lineup" tabindex="-1" aria-labelledby="lineup-heading">
     <div class="heading">
-      <h2>"Crew for piece {position + 1}"</h2>
+      <h2 id="lineup-heading">"Crew for piece {position + 1}"</h2>
       <button
         class="ghost icon small"
         aria-label="Previous piece"

@@ -11,6 +11,12 @@ import ../wording { crew_change, faster_or_slower, piece_names }
 
 pub fn focus_time(id: PieceId) { Window.focus("time-{Int(id)}") }
 
+// Tabbing there would pass the later pieces, and the boat would follow each of them.
+fn go_to_boat() {
+  Window.scroll_into_view("lineup")
+  Window.focus("lineup")
+}
+
 pub view PieceRow(session: Session, position: Int, piece: Piece, is_shown: Bool, on.touch) {
   live name = "piece {position + 1}"
   live crew = describe_crew(piece.lineup, session.pieces.first()?.lineup else piece.lineup)
@@ -61,7 +67,7 @@ pub view PieceRow(session: Session, position: Int, piece: Piece, is_shown: Bool,
         class="crew"
         aria-label="Crew of {@name}: {@crew}"
         aria-pressed={is_shown}
-        on.click={Window.scroll_into_view("lineup")}
+        on.click={go_to_boat()}
       >
         <Icon name={icons.users}/>
         <span>{@crew}</span>
