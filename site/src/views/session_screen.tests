@@ -1,4 +1,4 @@
-import test_tabs { BrowserTab, css, open_tab }
+import test_tabs { BrowserTab, css, open_tab, wait }
 import ../rules/fixtures { log, piece, squad_of }
 import ../visits { enter, log_sample_trial, open_book, open_session }
 
@@ -181,4 +181,22 @@ test "a stray key in a time doesn't erase the one that was saved" {
   enter(tab, "Time of piece 1", "2:01.0.")
   tab.reload()
   expect tab.value("Time of piece 1") == "2:01.0"
+}
+
+fn day_line(tab: BrowserTab) -> List<Text> { tab.texts(css(".other-day")) }
+
+fn line_for(date: Str) -> List<Text> {
+  ["This session is from {date}. Times from any other day belong in a new session."]
+}
+
+test "a session that was half timed last week says so, and still takes a time" {
+  tab = log_sample_trial(["2:03.4", "2:05"])
+  expect day_line(tab) == []
+  tab.close()
+
+  wait(7 * 24h)
+  later = open_tab("/?screen=log&session=11")
+  expect day_line(later) == line_for("Mar 1, 2027")
+  enter(later, "Time of piece 3", "2:07")
+  expect verdicts(later)[2] == "3.6 s slower than piece 1"
 }
