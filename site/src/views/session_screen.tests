@@ -1,5 +1,7 @@
-import test_tabs { BrowserTab, css, open_tab, wait }
+import test_tabs { BrowserTab, css, open_blank_tab, open_tab, wait }
+import time
 import ../rules/fixtures { log, piece, squad_of }
+import ../rules/session { Piece }
 import ../visits { enter, log_sample_trial, open_book, open_session }
 
 with test_tabs
@@ -199,4 +201,43 @@ test "a session that was half timed last week says so, and still takes a time" {
   expect day_line(later) == line_for("Mar 1, 2027")
   enter(later, "Time of piece 3", "2:07")
   expect verdicts(later)[2] == "3.6 s slower than piece 1"
+}
+
+// Today is March 1, 2027.
+test "the line about other days shows exactly when a session is before today and has a time" {
+  set_time_limit(120s)
+  (last, has_time) = each([
+    (piece("AB", ""), false),
+    (piece("AB", "2:00"), true),
+    (piece("AB", "2.00"), true),
+    (Piece { ..piece("AB", "2:00"), is_left_out: true }, true),
+  ])
+
+  tab = open_session([piece("CB", ""), last])
+  for (date, if_timed) in [
+    ("2026-12-31", line_for("Dec 31, 2026")),
+    ("2027-02-22", line_for("Feb 22, 2027")),
+    ("2027-02-28", line_for("Feb 28, 2027")),
+    ("2027-03-01", []),
+    ("2027-03-02", []),
+    ("2099-01-01", []),
+  ] {
+    enter(tab, "Date", date)
+    expect day_line(tab) == if has_time { if_timed } else { [] }
+  }
+}
+
+test "a session that's left open gets the line once the coach's own day is over" {
+  set_time_limit(120s)
+  tab = open_blank_tab()
+  tab.set_time_zone("Asia/Hong_Kong")
+  tab.visit("/")
+  tab.click("Log this trial")
+  enter(tab, "Time of piece 1", "2:03.4")
+
+  midnight = time.parse("2027-03-02T00:00:00+08:00") else panic("not a time")
+  wait(midnight - Clock.now() - 1m)
+  expect day_line(tab) == []
+  wait(2m)
+  expect day_line(tab) == line_for("Mar 1, 2027")
 }
