@@ -1,5 +1,6 @@
 // One session, whose changes are saved as they're made.
 import icons { Icon }
+import locale
 import router
 import time { Date }
 import extra/sortable { Sortable }
@@ -44,6 +45,7 @@ view SessionEditor(session: Session) {
       <SessionDetails session={session}/>
       <section class="stack pieces">
         <h2>"Pieces, in the order paddled"</h2>
+        <OtherDayLine session={session}/>
         <Sortable
           items={session.pieces}
           id={piece => piece.id}
@@ -77,6 +79,32 @@ view SessionEditor(session: Session) {
     }
     <Lessons session={session}/>
   </div>
+}
+
+// The page can't know when a piece was paddled, and coaches write up late, so this only reminds.
+view OtherDayLine(session: Session) {
+  var today = store.today()
+
+  task follow_the_clock {
+    loop {
+      await sleep(1m)
+      @today = store.today()
+    }
+  }
+
+  // A timer stops while the device is asleep.
+  task catch_up_on_return {
+    loop {
+      await Window.wait_for(["visibilitychange", "focus"])
+      @today = store.today()
+    }
+  }
+
+  if session.date < @today and session.pieces.any(piece => piece.time is not none) {
+    <p class="alert other-day">
+      "This session is from {locale.date(session.date)}. Times from any other day belong in a new session."
+    </p>
+  }
 }
 
 view SessionDetails(session: Session) {
