@@ -92,8 +92,7 @@ pub fn Book.bring_back(edit self, id: PaddlerId) {
 // The lineup of every piece that counts.
 pub fn Book.counted_lineups(self) -> List<Lineup> {
   @sessions.flat_map(session => {
-    session
-      .positions()
+    session.positions()
       .filter(at => session.pieces[at].counts() and not is_set_aside(session, at))
       .map(at => session.pieces[at].lineup)
   })

@@ -1,6 +1,6 @@
 // The only evidence about a paddler is a pair of pieces from one session. Tide and wind differ from
 // day to day, so this file never sets a time beside one from another session.
-import ./far_out { is_set_aside }
+import ./far_out { is_borne_out, is_set_aside }
 import ./paddler { PaddlerId }
 import ./session { Piece, Session, are_alike }
 
@@ -40,18 +40,6 @@ spec fn covers(comparisons: [Comparison], session: Session, second: Int, count: 
     if are_comparable(session, first, second) {
       any comparison in comparisons { comparison.first == first and comparison.second == second }
     }
-  }
-}
-
-// Whether the coach has confirmed this time, or another piece like it took about as long.
-spec fn is_borne_out(session: Session, position: Int) -> Bool {
-  piece = session.pieces[position]
-  piece.is_confirmed or any at, other in session.pieces {
-    at != position
-      and are_alike(piece, other)
-      and piece.time is some(a)
-      and other.time is some(b)
-      and 100 * (a - b).abs() <= 6 * min(a, b)
   }
 }
 

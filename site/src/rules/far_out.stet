@@ -17,8 +17,7 @@ fn times_agree(a: Piece, b: Piece) -> Bool {
 
 // The positions of the other pieces like this one, whether or not they're far out themselves.
 fn others_like(session: Session, position: Int) -> List<Int> {
-  session
-    .positions()
+  session.positions()
     .filter(at => at != position and are_alike(session.pieces[position], session.pieces[at]))
 }
 
@@ -28,13 +27,41 @@ pub fn at_odds_with(session: Session, position: Int) -> List<Int> {
     .filter(at => not times_agree(session.pieces[position], session.pieces[at]))
 }
 
-pub fn is_set_aside(session: Session, position: Int) -> Bool {
-  not session.pieces[position].is_confirmed and is_far_out(session, position)
+// Whether the coach has confirmed this time, or another piece like it took about as long.
+pub spec fn is_borne_out(session: Session, position: Int) -> Bool {
+  piece = session.pieces[position]
+  piece.is_confirmed or any at, other in session.pieces {
+    at != position
+      and are_alike(piece, other)
+      and piece.time is some(a)
+      and other.time is some(b)
+      and 100 * (a - b).abs() <= 6 * min(a, b)
+  }
 }
 
-fn is_far_out(session: Session, position: Int) -> Bool {
+pub fn is_set_aside(session: Session, position: Int) -> Bool {
+  require 0 <= position < session.pieces.size
+  claim never panics
+
+  // No time is set aside once it's confirmed, or unless a like piece disagrees with it.
+  claim if result {
+    not session.pieces[position].is_confirmed and any other in session.pieces {
+      are_alike(session.pieces[position], other)
+        and not times_agree(session.pieces[position], other)
+    }
+  }
+
+  // A time that counts beside a like piece is borne out.
+  claim every at, other in session.pieces {
+    if not result and at != position and are_alike(session.pieces[position], other) {
+      is_borne_out(session, position)
+    }
+  }
+
+  piece = session.pieces[position]
   others = others_like(session, position)
-  2 * others.count(at => times_agree(session.pieces[position], session.pieces[at])) < others.size
+  is_far_out = 2 * others.count(at => times_agree(piece, session.pieces[at])) < others.size
+  is_far_out and not piece.is_confirmed
 }
 
 // How many times are set aside, and the sessions that have them.

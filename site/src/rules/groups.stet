@@ -23,12 +23,12 @@ fn are_inseparable(a: PaddlerId, b: PaddlerId, comparisons: [Comparison]) -> Boo
   comparisons.all(comparison => comparison.shift(a) == comparison.shift(b))
 }
 
-// Whether some session has two like pieces between which the one did what the other didn't.
+// Whether some session has two pieces to compare between which the one did what the other didn't.
 spec fn were_told_apart(a: PaddlerId, b: PaddlerId, sessions: [Session]) -> Bool {
   any_like_pair(sessions, a, b, (shift_a, shift_b) => shift_a != shift_b)
 }
 
-// Whether some session has two like pieces, with the paddler in just one of them.
+// Whether some session has two pieces to compare, with the paddler in just one of them.
 pub spec fn was_swapped(paddler: PaddlerId, sessions: [Session]) -> Bool {
   any_like_pair(sessions, paddler, paddler, (shift, _) => shift != 0)
 }

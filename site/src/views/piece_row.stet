@@ -33,7 +33,9 @@ pub view PieceRow(session: Session, position: Int, piece: Piece, is_shown: Bool,
     store.change_piece(session.id, piece.id, it => it.set_time(time))
   }
 
-  fn confirm() { store.change_piece(session.id, piece.id, it => it.is_confirmed = true) }
+  fn confirm() {
+    store.change_piece(session.id, piece.id, it => it.is_confirmed = true)
+  }
 
   <div class="piece" class.shown={is_shown} on.focusin={on.touch()} on.click={on.touch()}>
     <b class="position">"{position + 1}"</b>
@@ -74,7 +76,12 @@ pub view PieceRow(session: Session, position: Int, piece: Piece, is_shown: Bool,
       </button>
     </div>
     <PieceMenu session={session} piece={piece} name={@name}/>
-    <VerdictLine verdict={verdict_on(session, position)} piece={piece} name={@name} on.confirm={confirm()}/>
+    <VerdictLine
+      verdict={verdict_on(session, position)}
+      piece={piece}
+      name={@name}
+      on.confirm={confirm()}
+    />
   </div>
 }
 
