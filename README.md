@@ -12,21 +12,6 @@ experimental, and it has only been tried in Chromium.
     stet prove          # proves the claims
     stet release        # writes the site to site/dist, to serve from any folder
 
-## Questions for the owner
-
-1. **Should a time that's far out be set aside until it's confirmed?** Today it's pointed out in its
-   session, but counted. One time that's a minute out in the sample makes the page expect ten times
-   the luck in every piece, and doubles the close calls. Next swap and Effects give no warning.
-2. **Should the odds name one member of a group?** Today a close call does, since a seat goes to one
-   person. The suggestion says that they've only been tested together, but the list of close calls
-   doesn't. The alternative is to give only the group's figure.
-3. **Does the crew train in both a standard boat and a small one?** Today a paddler has one effect
-   for both, though one in ten should count for about twice as much as one in twenty. The
-   alternative is to scale each comparison by the number aboard.
-4. **Should an old session ask before it takes a new time?** Today whatever is typed into it from the
-   Log is compared with its other pieces, under its old date. That suits a coach who writes up late,
-   but lets two days' times meet if they pick the wrong session.
-
 ## Using it
 
 The first visit shows a made-up season. Press **Start my own book** to clear it.
@@ -35,8 +20,9 @@ The first visit shows a made-up season. Press **Start my own book** to clear it.
    here, and open it on another device.
 2. **Next swap** says whom to try in whose place, and draws both crews. Name anyone who can't come,
    and take them off again once they can. **Log this trial** sets up four pieces that only need times.
-3. **Log.** Enter each piece's direction, distance and time, as `2:03.4`, `2.03.4` or `123.4`. Press a
-   seat to change who sat there. A piece that a ferry spoiled can be left out.
+3. **Log.** Enter each piece's direction, distance and time, as `2:03.4`, `2.03.4` or `123.4`. A piece's
+   Crew button takes the keyboard to its boat, where you press a seat to change who sat there. A piece
+   that a ferry spoiled can be left out.
 4. **Effects** shows each paddler's range and the race crew so far. Press a name for the evidence,
    or **Replay** to watch the season unfold.
 
@@ -58,27 +44,50 @@ they're from one session, and have the same direction, distance and number of pa
 on one date are still two sessions.
 
 - Proved: both pieces of every comparison are from one session and alike in those ways, and neither
-  is untimed or left out. Every such pair of pieces that count is compared, just once.
+  is untimed, left out or set aside. Every such pair of pieces that count is compared, just once.
 - Proved: the estimate is made from those comparisons and no others. So are the effects in the table
   and its replay, the odds on a swap, a paddler's plot, and what a session showed. "Faster than
   piece 1" is one of those comparisons, and each of the swaps behind an effect is from one session.
-- Only tested: the arithmetic, which pieces are set aside as slips, that the race crew goes by that
+- Only tested: the arithmetic, which times no boat could do, that the race crew goes by that
   estimate, and that slowing down a whole session, or one direction of it, changes no effect.
-- The page can't know when a piece was paddled. Whatever is typed into one session is compared.
+- The page can't know when a piece was paddled, so it never asks or refuses, and whatever is typed
+  into one session is compared. Times from any other day belong in a new session. A session that's
+  dated before today and has a time says so above its pieces, with its date. That's only tested.
+
+**A far-out time is set aside until you confirm it.** Two times agree if the longer is at most 6% more
+than the shorter. Among a session's like pieces that would otherwise count, one is far out if it
+agrees with fewer than half of the others. So two that disagree are both far out, and a piece with no
+like piece never is. They're all judged at once, confirmed or not, and by their own session alone.
+
+**A smaller slip still counts.** The limit of 6% is 7.2 s on a time of 2:00, so 2:07 for 2:01 gets through.
+
+A piece that's set aside is in no comparison, tells no group apart, and isn't among a paddler's pieces
+in Squad. Its row says why, and **That time is right** makes it count until its time is changed. That's
+saved, goes into a copy, and can be undone. Older books and copies open with nothing confirmed. Next
+swap and Effects say how many times in the whole book are set aside, even during a replay, and link to
+each session that has one.
+
+- Proved: a time that's set aside is in no comparison. Each time that is compared has been confirmed,
+  or agrees with another like piece in its session. No time is set aside if it's confirmed, or if
+  every like piece agrees with it.
+- Proved: what's worked out for the notice counts every time that's set aside, and has exactly the
+  sessions that have one. Setting a different time ends a confirmation, and the same time doesn't.
+- Only tested: the rule of "fewer than half", against a plain version, and that a confirmation is kept.
 
 **Paddlers who have always been in or out together are reported as a group.** The page goes a little
 further, and keeps them together until a comparison has told them apart. So missing a whole session
 doesn't split a group. Everyone who has never been swapped is in one group, "Not tested yet".
 
 - Proved: every paddler is in just one group, and those who have always been together are in the same
-  one. Two are in different groups exactly when, between two like pieces, one of them got in or out
-  and the other didn't do the same.
+  one. Two are in different groups exactly when, between two pieces that are compared, one of them
+  got in or out and the other didn't do the same.
 - Proved: what's worked out for Effects names everyone in the squad just once. They're in a row for
   their whole group if they've been swapped, and under "Not tested yet" if they haven't. What a
   session showed has one line for each group that it tested, as the groups stood after that session.
 - Only tested: the order of the rows, who is marked as in the race crew, and whose place is safe.
-- A selection is between two people, so a close call can name one member of a group. The suggestion
-  then says that they've only been tested together, which is only tested.
+- A selection is between two people, so a close call can name one member of a group. Wherever the
+  page gives odds, it says if either rival has only been tested in a group, and with whom, or hasn't
+  been tested yet. That's only tested.
 
 **A suggested swap keeps both sides equally filled, and puts nobody on a side they can't paddle.**
 If the two rivals paddle on opposite sides, someone who can paddle on both crosses over.
@@ -99,7 +108,7 @@ times** only for a session that has just the four pieces that it draws, with som
 with no times waits for as long as you like, and that button moves it to today, with a notice. If
 you're writing up an earlier day, change the date back. Once a plan has a time, it's only offered on
 its own date, beside **Start a new session** for a second practice.
-Otherwise you get **Log this trial** again. The old plan stays in the Log, to finish or delete.
+Otherwise you get **Log this trial** again. The old plan stays in the Log, for its own day's times only.
 
 - Proved: the session that's found has the suggestion's crews, seat for seat, and has no time unless
   it's dated today. An untouched plan with those crews is always found.
@@ -116,6 +125,7 @@ form of the regression, and on simulated seasons. It hasn't been tried on a real
 
 - **An effect** is the seconds that a paddler saves in a two-minute race, against an ordinary one. It
   comes from a Bayesian regression on the ratios of compared times. A group's is its members' average.
+  A paddler has one effect, whatever the boat's size.
 - **The range** should hold the truth nine times in ten, as it does in simulation. It assumes that
   effects add up, don't depend on the seat or the size of the boat, don't change over the season, and
   differ by about 0.6 s from one paddler to the next. The luck in a time, and how much a crew fades
@@ -125,16 +135,16 @@ form of the regression, and on simulated seasons. It hasn't been tried on a real
 - **The most informative swap** is the close call whose trial would add most to the race crew's
   expected speed. That favors pairs who are both evenly matched and little tested. If too few are
   coming to fill the boat and leave someone ashore, the trial has fewer rows.
-- A time that means under 0.5 or over 10 meters a second is taken for a slip, and isn't counted. A
-  gap of over 6% between a piece and the last one like it is pointed out, but counted.
+- A time that means under 0.5 or over 10 meters a second is taken for a slip, and isn't counted. If
+  a piece and the last one like it both count, a gap of more than about 6% is still pointed out.
 
 ## The code
 
 site/src/rules has the rules and their claims, with no vars or views. `outlook.stet` ties them
-together, and is the place to start. `plan.stet` takes a suggestion into the log. site/src/views has
-the screens, `store.stet` saves the book, and `typing.stet` saves a field that's left unfinished. Page
-tests drive each screen and read back its figures and drawings. Nothing about a view is proved, and
-nor is it proved that the rules never panic.
+together, and is the place to start. `plan.stet` takes a suggestion into the log, and `far_out.stet`
+sets times aside. site/src/views has the screens, `store.stet` saves the book, and `typing.stet` saves
+a field that's left unfinished. Page tests drive each screen and read back its figures and drawings.
+Nothing about a view is proved, and nor is it proved that the rules never panic.
 
 The page uses Stet's look, data table, sortable list, undo, file button, icons, dialogs, menus,
 toasts, tooltips, shortcuts and MultiSelect. It leaves out tabs, since each screen is a link that Back
