@@ -11,6 +11,10 @@ fn times_agree(a: Piece, b: Piece) -> Bool {
     result == (100 * (longer - shorter) <= 6 * shorter)
   }
 
+  claim if a.time is some(longer) and b.time is some(shorter) and shorter <= longer {
+    result == (100 * (longer - shorter) <= 6 * shorter)
+  }
+
   (some(one), some(other)) = (a.time, b.time) else return false
   100 * max(one, other) <= (100 + agreeing_percent) * min(one, other)
 }
