@@ -20,9 +20,11 @@ The first visit shows a made-up season. Press **Start my own book** to clear it.
    here, and open it on another device.
 2. **Next swap** says whom to try in whose place, and draws both crews. Name anyone who can't come,
    and take them off again once they can. **Log this trial** sets up four pieces that only need times.
+   Choose **4 trips** or **6 trips** in place of **One swap** to plan a whole practice.
 3. **Log.** Enter each piece's direction, distance and time, as `2:03.4`, `2.03.4` or `123.4`. A piece's
    Crew button takes the keyboard to its boat, where you press a seat to change who sat there. A piece
-   that a ferry spoiled can be left out.
+   that a ferry spoiled can be left out. A piece with no time says how its crew differs from the piece
+   before, going by the crews as they stand.
 4. **Effects** shows each paddler's range and the race crew so far. Press a name for the evidence,
    or **Replay** to watch the season unfold.
 
@@ -33,6 +35,34 @@ tab changes the book. These are tested, and not proved:
   that haven't been added yet are kept too. Text that doesn't read never replaces a saved value.
 - The page asks before it replaces a book, unless that's empty or the untouched sample.
 - A saved book that can't be read is set aside, and can be downloaded from Squad.
+
+## Planning a whole practice
+
+A trip is a piece out and a piece back with one crew, so crews only change at the pontoon. The choice
+of One swap, 4 trips or 6 trips is part of the book: it's saved, goes into a copy and can be undone.
+New and older books start on One swap. With no swap to suggest, there's no choice to make.
+
+- The first swap is the one that One swap would show, and the boat has as many rows as that trial's.
+- The rest are taken from all the close calls, listed or not, by worth. One is skipped if it shares a
+  paddler with a swap that's been taken, or if those who are coming couldn't then fill the rows.
+- 4 trips has room for three swaps, and 6 trips for four. With fewer, the page says so, and keeps
+  every trip.
+- A pair shares one seat. If they can't paddle on the same side, they have a crosser of their own, who
+  paddles every trip. The other seats go to the strongest who are coming and fit, near where they
+  usually sit.
+
+| The reserve paddles these trips, and the holder the rest | Of 4 | Of 6 |
+|-|-|-|
+| First swap | 2, 3 | 2, 3, 5 |
+| Second | 2, 4 | 2, 4, 5 |
+| Third | 3, 4 | 2, 3, 4 |
+| Fourth | | 3, 4, 5 |
+
+**Log this practice** adds one session with all 8 or 12 pieces, and a note that names the swaps.
+
+**This order doesn't cancel tiredness,** as One swap's four pieces do. One of a pair may get the
+fresher crew. The reckoning only estimates how much a crew fades, and takes that to be steady, so
+some tiredness may be put down to a paddler. The page doesn't say what a practice will narrow a range to.
 
 ## The rules that it keeps
 
