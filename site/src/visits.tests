@@ -38,3 +38,10 @@ pub fn open_copy(tab: BrowserTab, bytes: [u8]) {
   tab.click("Open a copy")
   tab.type(css("input[type=file]"), "copy.json")
 }
+
+// What each piece of the open session says about its changes, which may be nothing.
+pub fn changes_by_piece(tab: BrowserTab) -> List<Text> {
+  List.filled_by(tab.count(css(".piece")), at => {
+    tab.texts(css("[aria-label='Changes for piece {at + 1}'] li")).join(" ")
+  })
+}

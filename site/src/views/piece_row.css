@@ -26,6 +26,7 @@ select { width: 5.4rem }
 .problem { flex-basis: 100%; order: 1 }
 .verdict { grid-column: 2 / -1; margin: 0; color: var(--muted-foreground); font-size: 0.88rem }
 .verdict strong { color: var(--foreground) }
+.changeover { grid-column: 2 / -1 }
 .reason { margin-inline-end: 0.3rem }
 
 .shown .position { background: var(--challenger); color: var(--background) }
@@ -43,5 +44,5 @@ select { width: 5.4rem }
   .position { grid-area: 2 / 1 }
   .crew { grid-area: 2 / 2 / 3 / 5 }
   .more { grid-area: 2 / 5 }
-  .verdict, .problem { grid-column: 1 / -1 }
+  .verdict, .problem, .changeover { grid-column: 1 / -1 }
 }

@@ -1,6 +1,7 @@
 // One piece in a session's list: its direction, distance and time, and how it compares.
 import icons { Icon }
 import widgets/menus
+import ../rules/changeover { Changeover }
 import ../rules/far_out { agreeing_percent }
 import ../rules/lineup { Lineup }
 import ../rules/session { Direction, Exclusion, Meters, Piece, PieceId, Session }
@@ -8,6 +9,7 @@ import ../rules/stopwatch { Time, read_time, show_time }
 import ../rules/verdict { Verdict, looks_mistyped, verdict_on }
 import ../store
 import ../wording { crew_change, faster_or_slower, piece_names }
+import ./changes { Changes }
 
 pub fn focus_time(id: PieceId) { Window.focus("time-{Int(id)}") }
 
@@ -82,6 +84,15 @@ pub view PieceRow(session: Session, position: Int, piece: Piece, is_shown: Bool,
       name={@name}
       on.confirm={confirm()}
     />
+    if piece.time is none and session.pieces.get(position - 1) is some(before) {
+      changeover = Changeover(before.lineup, piece.lineup)
+      if not changeover.is_empty() {
+        <div class="changeover">
+          <small class="muted">"Before this piece"</small>
+          <Changes changeover={changeover} label="Changes for {@name}"/>
+        </div>
+      }
+    }
   </div>
 }
 
