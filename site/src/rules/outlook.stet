@@ -20,6 +20,8 @@ pub data Outlook {
   has_rivals: Bool = false,
   // These are only the close ones.
   calls: List<Call> = [],
+  // Those of them that can be tried, with the most informative first.
+  calls_by_worth: List<Call> = [],
   // A few of the best trials, with the most informative first.
   trials: List<Trial> = [],
 }
@@ -76,6 +78,7 @@ pub fn Outlook.new(book: Book) -> Outlook {
     crew,
     has_rivals: not rivalries.is_empty(),
     calls,
+    calls_by_worth: trials.map(trial => trial.call),
     trials: shortlist(trials),
   }
 }

@@ -2,7 +2,8 @@
 // word.
 import ./crew { Crew }
 import ./lineup { all_seats, row_of, seat_count, side_of }
-import ./paddler { Paddler, PaddlerId }
+import ./paddler { Paddler, PaddlerId, Sides }
+import ./selection { Call }
 import ./session { Session }
 
 // The seat that a paddler last had, and how far through the log that was.
@@ -29,35 +30,41 @@ pub fn habits_of(sessions: [Session]) -> Habits {
 }
 
 // The seats that are still free. Those who can paddle on either side go wherever there's room in
-// the end, so `left` and `right` only count down for those who can't.
-data Room { seats: Int, left: Int, right: Int }
+// the end, so `left` and `right` only count down for those who can't. So does `one_sided`, which
+// keeps seats back for the crossers.
+data Room { seats: Int, left: Int, right: Int, one_sided: Int }
 
 // Takes the best paddlers who fill exactly this many rows, or none if there aren't enough for one
-// side. If there are `sharers`, one seat is left over, which any of them could take.
+// side. One seat is left over for each pair of rivals in `shared`, and a pair who need a crosser
+// have one of their own among those who are taken.
 //
 // Going down the ranking and skipping whoever doesn't fit gives the strongest crew, since the sets
 // of paddlers that fit form a matroid.
-pub fn fill(ranked: [Paddler], rows: Int, sharers: [Paddler] = []) -> List<Paddler>? {
+pub fn fill(ranked: [Paddler], rows: Int, shared: [Call] = []) -> List<Paddler>? {
   claim if result is some(chosen) {
     every paddler in chosen { ranked.has(paddler) }
   }
 
   var room = Room {
-    seats: 2 * rows - Int(not sharers.is_empty()),
-    left: rows - Int(sharers.any(paddler => paddler.sides == :left_only)),
-    right: rows - Int(sharers.any(paddler => paddler.sides == :right_only)),
+    seats: 2 * rows - shared.size,
+    left: rows - shared.count(it => it.holder.sides == :left_only or it.challenger.sides == :left_only),
+    right: rows - shared.count(it => it.holder.sides == :right_only or it.challenger.sides == :right_only),
+    one_sided: 2 * rows - shared.size - shared.count(call => call.needs_crosser()),
   }
 
+  if room.left < 0 or room.right < 0 or room.one_sided < 0 { return none }
   var chosen = List<Paddler>()
   for paddler in ranked {
-    if not sharers.has(paddler) and room.admit(paddler) { chosen.push(paddler) }
+    if shared.any(call => call.involves(paddler.id)) { continue }
+    if room.admit(paddler) { chosen.push(paddler) }
   }
 
   if room.seats == 0 { chosen } else { none }
 }
 
 fn Room.admit(edit self, paddler: Paddler) -> Bool {
-  if @seats == 0 { return false }
+  is_one_sided = paddler.sides != :either
+  if @seats == 0 or (is_one_sided and @one_sided == 0) { return false }
   match paddler.sides {
     :left_only if @left == 0 => return false
     :right_only if @right == 0 => return false
@@ -67,24 +74,48 @@ fn Room.admit(edit self, paddler: Paddler) -> Bool {
   }
 
   @seats -= 1
+  @one_sided -= Int(is_one_sided)
   true
+}
+
+// Those who can paddle on either side, and are wanted on just one.
+type KeptTo = Map<PaddlerId, Sides>
+
+// Seats the holders with the `others` that `fill` took for them. Each reserve's side gets their
+// holder, or else someone who can cross.
+pub fn seat_for_swaps(others: [Paddler], shared: [Call], habits: Habits) -> Crew? {
+  var kept_to = KeptTo()
+  var free = others.filter(it => it.sides == :either).sorted_by(it => leaning(it, habits, KeptTo()))
+  for call in shared {
+    sides = call.challenger.sides
+    if call.needs_crosser() {
+      crosser = try if sides == :left_only { free.first() } else { free.last() }
+      kept_to[crosser.id] = sides
+      free.retain(it => not kept_to.has(it.id))
+    } else if call.holder.sides == :either {
+      kept_to[call.holder.id] = sides
+    }
+  }
+
+  seat(others + shared.map(call => call.holder), habits, kept_to: kept_to)
 }
 
 // Seats these paddlers as near as it can to where they last sat, so that the stroke pair stays in
 // front. Returns none if they can't be split evenly between the sides.
-pub fn seat(paddlers: [Paddler], habits: Habits) -> Crew? {
+pub fn seat(paddlers: [Paddler], habits: Habits, kept_to: KeptTo = KeptTo()) -> Crew? {
   claim if result is some(crew) { crew.is_drawn_from(paddlers) }
 
   if paddlers.size % 2 != 0 { return none }
   rows = paddlers.size / 2
-  left_to_right = paddlers.sorted_by(paddler => leaning(paddler, habits))
+  left_to_right = paddlers.sorted_by(paddler => leaning(paddler, habits, kept_to))
   left = bow_to_stern(left_to_right[..rows], habits)
   right = bow_to_stern(left_to_right[rows..], habits)
   Crew.of(List.filled_by(rows, row => row).flat_map(row => [left[row], right[row]]))
 }
 
-fn leaning(paddler: Paddler, habits: Habits) -> Int {
-  match paddler.sides {
+fn leaning(paddler: Paddler, habits: Habits, kept_to: KeptTo) -> Int {
+  sides = kept_to.get(paddler.id) else paddler.sides
+  match sides {
     :left_only => -2
     :right_only => 2
     :either => if side_of(habits.get(paddler.id)?.seat else return 0) == :left { -1 } else { 1 }

@@ -16,6 +16,11 @@ pub data Call {
 
 pub fn Call.involves(self, id: PaddlerId) -> Bool { @holder.id == id or @challenger.id == id }
 
+// Whether there's no side that both can paddle.
+pub fn Call.needs_crosser(self) -> Bool {
+  @holder.sides != :either and @challenger.sides != :either and @holder.sides != @challenger.sides
+}
+
 pub spec fn Call.goes_by(self, estimate: Estimate) -> Bool {
   identical(@advantage, estimate.advantage(@challenger.id, @holder.id))
 }

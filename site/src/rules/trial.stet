@@ -75,7 +75,7 @@ fn starting_crew(call: Call, present: [Paddler], rows: Int, habits: Habits) -> C
   }
 
   for fewer in reverse 1..=rows {
-    others = fill(present, fewer, sharers: [call.holder, call.challenger]) else continue
+    others = fill(present, fewer, shared: [call]) else continue
     if call.holder.sides != :either { return seat(others + [call.holder], habits) }
 
     // The holder goes on the challenger's side, so that nobody has to cross over on the water.

@@ -1,0 +1,60 @@
+// Chooses the swaps for a whole practice, and seats its crew. This only proposes: `Practice.of` has
+// the last word.
+import ./book { Book }
+import ./crew { Crew }
+import ./lineup { all_seats, row_of, side_of }
+import ./outlook { Outlook }
+import ./paddler { Paddler }
+import ./practice { Practice, Swap }
+import ./seating { fill, habits_of, seat_for_swaps }
+import ./selection { Call, ranked }
+import ./trial { Trial }
+import ./trips { Trips }
+
+// The practice that begins with this trial's swap, in a boat of as many rows.
+pub fn practice_for(first: Trial, trips: Trips, book: Book, outlook: Outlook) -> Practice? {
+  present = ranked(book.squad(), outlook.estimate).filter(paddler => not paddler.is_away)
+  rows = first.before.seats.size / 2
+  calls = choose_calls([first.call] + outlook.calls_by_worth, trips, present, rows)
+  habits = habits_of(book.sessions_by_date())
+  start = try seat_for_swaps(try fill(present, rows, shared: calls), calls, habits)
+  Practice.of(trips, start, try swaps_in(start, calls))
+}
+
+fn choose_calls(offered: [Call], trips: Trips, present: [Paddler], rows: Int) -> List<Call> {
+  var taken = List<Call>()
+  for call in offered {
+    if taken.size == trips.max_swaps { break }
+    if not present.has(call.holder) or not present.has(call.challenger) { continue }
+    if taken.any(it => it.involves(call.holder.id) or it.involves(call.challenger.id)) { continue }
+    if fill(present, rows, shared: copy taken + [call]) is not none { taken.push(call) }
+  }
+
+  taken
+}
+
+// A pair who need a crosser get the nearest one who's free.
+fn swaps_in(start: Crew, calls: [Call]) -> List<Swap>? {
+  var free = all_seats.filter(
+    seat => start.seats.get(seat) is some(paddler)
+      and paddler.sides == :either
+      and not calls.any(call => call.involves(paddler.id))
+  )
+
+  var swaps = List<Swap>()
+  for call in calls {
+    holder_seat = try start.seat_of(call.holder.id)
+    reserve_seat = if call.needs_crosser() {
+      try free
+        .filter(seat => side_of(seat) != side_of(holder_seat))
+        .min_by(seat => (row_of(seat) - row_of(holder_seat)).abs())
+    } else {
+      holder_seat
+    }
+
+    free.retain(seat => seat != reserve_seat)
+    swaps.push(Swap { call, holder_seat, reserve_seat })
+  }
+
+  swaps
+}

@@ -1,0 +1,66 @@
+// A whole practice, which tries several swaps at once.
+import ./crew { Crew }
+import ./lineup { side_of }
+import ./paddler { Paddler }
+import ./selection { Call }
+import ./trips { Trips, has_reserve }
+
+// The two seats are the same, unless a crosser has the reserve's seat while the holder is aboard.
+pub data Swap { call: Call, holder_seat: Int, reserve_seat: Int }
+
+fn Swap.uses(self, seat: Int) -> Bool { seat == @holder_seat or seat == @reserve_seat }
+
+fn Swap.can_be_made_in(self, crew: Crew) -> Bool {
+  crew.seats.get(@holder_seat) == @call.holder
+    and not crew.has(@call.challenger.id)
+    and @call.challenger.can_paddle(side_of(@reserve_seat))
+    and crew.seats.get(@reserve_seat)?.can_paddle(side_of(@holder_seat)) == true
+    and (@holder_seat != @reserve_seat) == @call.needs_crosser()
+}
+
+fn Swap.is_apart_from(self, other: Swap) -> Bool {
+  @call.challenger.id != other.call.challenger.id
+    and not other.uses(@holder_seat)
+    and not other.uses(@reserve_seat)
+}
+
+pub type Practice {
+  pub readonly trips: Trips,
+  // The crew of the first trip, which has every holder in it.
+  pub readonly start: Crew,
+  pub readonly swaps: List<Swap>,
+}
+  claim 1 <= @swaps.size <= @trips.max_swaps
+  claim every swap in @swaps { swap.can_be_made_in(@start) }
+  claim every i in 0..@swaps.size {
+    every j in 0..i { @swaps[i].is_apart_from(@swaps[j]) }
+  }
+
+// Returns none if these swaps would break a rule.
+pub fn Practice.of(trips: Trips, start: Crew, swaps: [Swap]) -> Practice? {
+  claim if result is some(it) { it.trips == trips and it.start == start and identical(it.swaps, swaps) }
+
+  if not 1 <= swaps.size <= trips.max_swaps { return none }
+  for at, swap in swaps {
+    if not swap.can_be_made_in(start) { return none }
+    if not swaps[..at].all(earlier => swap.is_apart_from(earlier)) { return none }
+  }
+
+  Practice { trips, start, swaps: swaps.list() }
+}
+
+pub fn Practice.crosser(self, swap: Swap) -> Paddler? {
+  if swap.holder_seat == swap.reserve_seat { none } else { @start.seats[swap.reserve_seat] }
+}
+
+pub fn Practice.crew(self, trip: Int) -> Crew {
+  seats = List.filled_by(@start.seats.size, seat => @paddler_at(seat, trip))
+  Crew.of(seats) else panic("a swap broke the crew")
+}
+
+fn Practice.paddler_at(self, seat: Int, trip: Int) -> Paddler {
+  at = @swaps.find_where(swap => swap.uses(seat)) else return @start.seats[seat]
+  if not has_reserve(@trips, at, trip) { return @start.seats[seat] }
+  swap = @swaps[at]
+  if seat == swap.reserve_seat { swap.call.challenger } else { @start.seats[swap.reserve_seat] }
+}
