@@ -1,3 +1,5 @@
+import random
+import ./belief { Belief }
 import ./book { Rows }
 import ./fixtures { id, letters, log, piece, squad_of }
 import ./paddler { Side }
@@ -82,4 +84,133 @@ test "the sample has three swaps for four trips, and a fourth for six" {
   expect swaps(planned(sample_book(), :four)) == three
   expect swaps(planned(sample_book(), :six)) == three + ["Wai Man for Ka Ho, Grace crossing"]
   expect planned(sample_book(), :six).start == Outlook(sample_book()).trials[0].before
+}
+
+// The rest of this file checks any squad against a slow, plain version of the rules.
+
+fn drawn_book(seed: u32) -> Book {
+  var rng = random.new(seed)
+  kinds = ["LRE", "LLRRE", "LLLRRRE", "LREEE"][rng.below(4)]
+  var sides = List.filled_by(3 + rng.below(12), _ => kinds[rng.below(kinds.size)])
+
+  // In this order, the first holders and the reserves tend to be on opposite sides.
+  if rng.chance(0.5) {
+    sides.sort_by(side => "LER".find(side) else panic("not a side"))
+  }
+
+  var book = book_of(sides.utf8_lossy(), Rows(1 + rng.below(5)))
+  everyone = book.paddlers.map(it => it.id)
+
+  // With no pieces, every call is a tie.
+  log(
+    edit book,
+    List.filled_by(
+      4 * rng.below(3),
+      _ => piece(letters(rng.sample(everyone, 2)), "2:00.{rng.below(10)}"),
+    ),
+  )
+  for paddler in everyone {
+    book.set_away(paddler, rng.chance(0.1))
+    if rng.chance(0.05) { book.remove_paddler(paddler) }
+  }
+
+  book
+}
+
+fn shared_sides(call: Call) -> List<Side> {
+  Side.all.filter(side => call.holder.can_paddle(side) and call.challenger.can_paddle(side))
+}
+
+// A pair with no side in common and their crosser take one seat on each side.
+fn can_fill(others: [Paddler], calls: [Call], rows: Int) -> Bool {
+  crossers = calls.count(call => shared_sides(call).is_empty())
+  others.size + calls.size == 2 * rows
+    and others.count(it => it.sides == :either) >= crossers
+    and Side.all.all(side => {
+      others.count(it => not it.can_paddle(side))
+          + calls.count(call => not shared_sides(call).has(side))
+        <= rows
+    })
+}
+
+// Every choice of paddlers for the other seats, by trying them all.
+fn ways_to_fill(book: Book, calls: [Call], rows: Int) -> List<List<Paddler>> {
+  var choices: List<List<Paddler>> = [[]]
+  for paddler in book.squad() {
+    if paddler.is_away or calls.any(call => call.involves(paddler.id)) { continue }
+    choices.append(choices.map(others => others + [paddler]))
+  }
+
+  choices.filter(others => can_fill(others, calls, rows))
+}
+
+fn plain_worth(call: Call, luck: F64) -> F64 {
+  variance = call.advantage.deviation.powi(2)
+  swing = variance / (variance + luck.powi(2)).sqrt()
+  Belief { mean: -call.advantage.mean.abs(), deviation: swing }.expected_upside().round_to(6)
+}
+
+fn plain_calls(book: Book, outlook: Outlook, first: Trial, limit: Int) -> List<Call> {
+  var taken: List<Call> = [first.call]
+  for call in outlook.calls.sorted_by(it => -plain_worth(it, outlook.estimate.luck)) {
+    tried = copy taken + [call]
+    rivals = tried.flat_map(it => [it.holder, it.challenger])
+    if tried.size <= limit
+        and rivals.all(rival => not rival.is_away and rivals.count(it => it == rival) == 1)
+        and not ways_to_fill(book, tried, first.before.seats.size / 2).is_empty() {
+      taken = tried
+    }
+  }
+
+  taken
+}
+
+fn reserve_trips(trips: Trips) -> List<Text> {
+  if trips == :four { ["23", "24", "34"] } else { ["235", "245", "234", "345"] }
+}
+
+test "in any squad, a practice has the swaps that the rules give, and the strongest of the rest" (
+  seed: u32,
+  trips: Trips,
+) {
+  set_time_limit(120s)
+  book = drawn_book(seed)
+  outlook = Outlook(book)
+  for rank, first in outlook.trials {
+    practice = planned(book, trips, rank)
+    calls = plain_calls(book, outlook, first, reserve_trips(trips).size)
+    expect practice.swaps.map(it => it.call) == calls
+
+    others = practice.start.seats.filter(it => not calls.any(call => call.involves(it.id)))
+    strength = others.sum(it => outlook.estimate.effect(it.id).mean)
+    expect practice.start.seats.size == first.before.seats.size
+    for rest in ways_to_fill(book, calls, first.before.seats.size / 2) {
+      expect rest.sum(it => outlook.estimate.effect(it.id).mean) < strength + 0.0001
+    }
+  }
+}
+
+test "in any squad, each pair takes turns as the table says, and only their own crosser moves" (
+  seed: u32,
+  trips: Trips,
+) {
+  book = drawn_book(seed)
+  for rank, _ in Outlook(book).trials {
+    practice = planned(book, trips, rank)
+    crossers = practice.swaps.filter_map(swap => practice.crosser(swap)?.id)
+    expect Set.of(crossers).size == practice.swaps.count(it => shared_sides(it.call).is_empty())
+    for trip in trips.numbers() {
+      crew = practice.crew(trip)
+      expect crossers.all(crosser => crew.has(crosser))
+      for at, swap in practice.swaps {
+        expect crew.has(swap.call.challenger.id) == reserve_trips(trips)[at].contains("{trip}")
+        expect crew.has(swap.call.holder.id) != crew.has(swap.call.challenger.id)
+      }
+
+      for seat, paddler in crew.seats {
+        expect paddler.can_paddle(side_of(seat)) and not paddler.is_away and not paddler.has_left
+        expect crossers.has(paddler.id) or (practice.start.seat_of(paddler.id) else seat) == seat
+      }
+    }
+  }
 }
