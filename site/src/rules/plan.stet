@@ -5,35 +5,69 @@ import ./crew { Crew }
 import ./lineup { Lineup, row_count }
 import ./outlook { Outlook, can_turn_out }
 import ./paddler { PaddlerId, Sides }
-import ./session { Piece, Session, SessionId }
+import ./practice { Practice }
+import ./session { Meters, Piece, Session, SessionId }
 import ./trial { Trial }
 
-// Adds a session with the trial's four pieces, which only need their times.
-pub fn log_trial(edit book: Book, trial: Trial, today: Date) -> SessionId {
-  // The trial gets a session of its own, and the rest of the book stays as it was.
+pub type Plan = trial(Trial) | practice(Practice)
+
+spec fn Plan.is_laid_out_as(self, pieces: [Piece]) -> Bool {
+  match self {
+    :trial(trial) => trial.is_laid_out_as(pieces)
+    :practice(practice) => practice.is_laid_out_as(pieces)
+  }
+}
+
+fn Plan.is_planned_in(self, session: Session) -> Bool {
+  match self {
+    :trial(trial) => trial.is_planned_in(session)
+    :practice(practice) => practice.is_planned_in(session)
+  }
+}
+
+fn Plan.plan_in(self, edit session: Session, meters: Meters) {
+  proved require session.pieces.is_empty()
+
+  match self {
+    :trial(trial) => trial.plan_in(edit session, meters)
+    :practice(practice) => practice.plan_in(edit session, meters)
+  }
+}
+
+fn Plan.note(self) -> Text {
+  match self {
+    :trial(trial) => "{trial.call.challenger.name} or {trial.call.holder.name}?"
+    :practice(practice) =>
+      practice.swaps.map(it => "{it.call.challenger.name} for {it.call.holder.name}").join(", ")
+  }
+}
+
+// Adds a session with the plan's pieces, which only need their times.
+pub fn log_plan(edit book: Book, plan: Plan, today: Date) -> SessionId {
+  // The plan gets a session of its own, and the rest of the book stays as it was.
   claim book.sessions.size == old book.sessions.size + 1
   claim identical(book.sessions[..old book.sessions.size], old book.sessions)
   claim identical(book.paddlers, old book.paddlers)
   claim book.session(result) == book.sessions.last()
   claim book.session(result) is some(session)
     and session.date == today
-    and trial.is_laid_out_as(session.pieces)
+    and plan.is_laid_out_as(session.pieces)
     and every piece in session.pieces { piece.time is none and not piece.is_left_out }
 
   meters = book.usual_meters()
   id = book.add_session(today)
   book.change_session(id, session => {
-    session.note = "{trial.call.challenger.name} or {trial.call.holder.name}?"
-    trial.plan_in(edit session, meters)
+    session.note = plan.note()
+    plan.plan_in(edit session, meters)
   })
 
   id
 }
 
-// The latest session in which today's times for this trial can be entered.
-pub fn waiting_plan(book: Book, trial: Trial, today: Date) -> Session? {
+// The latest session in which today's times for this plan can be entered.
+pub fn waiting_plan(book: Book, plan: Plan, today: Date) -> Session? {
   claim if result is some(session) {
-    book.sessions.has(session) and trial.is_laid_out_as(session.pieces)
+    book.sessions.has(session) and plan.is_laid_out_as(session.pieces)
   }
 
   // Today's times never land beside a time from another day.
@@ -43,25 +77,25 @@ pub fn waiting_plan(book: Book, trial: Trial, today: Date) -> Session? {
 
   // A plan that's still untouched is found, so it isn't logged twice.
   claim every session in book.sessions {
-    if trial.is_laid_out_as(session.pieces)
+    if plan.is_laid_out_as(session.pieces)
         and session.pieces.all(piece => piece.time is none and not piece.is_left_out) {
       result is not none
     }
   }
 
-  book.sessions.last_where(session => trial.is_planned_in(session) and is_open(session, today))
+  book.sessions.last_where(session => plan.is_planned_in(session) and is_open(session, today))
 }
 
-// Gives the session in which to enter today's times for this trial, which is a new one if no plan
-// is waiting.
-pub fn resume_trial(edit book: Book, trial: Trial, today: Date) -> SessionId {
+// Gives the session in which to enter today's times for this plan, which is a new one if none is
+// waiting.
+pub fn resume_plan(edit book: Book, plan: Plan, today: Date) -> SessionId {
   // Today's times are filed under today.
   claim book.session(result)?.date == today
 
-  // The session is the trial's, and no time is moved to another day. This takes it that no two
+  // The session is the plan's, and no time is moved to another day. This takes it that no two
   // sessions share an id, which `add_session` and `read_backup` see to.
   claim if has_distinct_ids(old book.sessions) {
-    book.session(result) is some(session) and trial.is_laid_out_as(session.pieces)
+    book.session(result) is some(session) and plan.is_laid_out_as(session.pieces)
   }
 
   claim if has_distinct_ids(old book.sessions) {
@@ -70,9 +104,9 @@ pub fn resume_trial(edit book: Book, trial: Trial, today: Date) -> SessionId {
     }
   }
 
-  plan = waiting_plan(book, trial, today) else return log_trial(edit book, trial, today)
-  book.change_session(plan.id, session => session.date = today)
-  plan.id
+  waiting = waiting_plan(book, plan, today) else return log_plan(edit book, plan, today)
+  book.change_session(waiting.id, session => session.date = today)
+  waiting.id
 }
 
 spec fn has_distinct_ids(sessions: [Session]) -> Bool {

@@ -2,13 +2,16 @@ import random
 import ./book { Rows }
 import ./fixtures { letters, lineup_of, log, march, piece, squad_of }
 import ./outlook { Outlook }
+import ./planner { practice_for }
+import ./sample { sample_book }
+import ./trips { Trips }
 
 // A book with the trial of C for A planned on March 1, and then changed.
 fn is_waiting_on(day: Int, change: fn(edit Session)) -> Bool {
   var book = squad_of("LRL")
   trial = Outlook(book).trials[0]
-  book.change_session(log_trial(edit book, trial, march(1)), change)
-  waiting_plan(book, trial, march(day)) is not none
+  book.change_session(log_plan(edit book, :trial(trial), march(1)), change)
+  waiting_plan(book, :trial(trial), march(day)) is not none
 }
 
 test "a plan waits for as long as it has no times" {
@@ -47,7 +50,7 @@ test "logging one of several equal swaps doesn't put another at the top" {
   var book = squad_of("EER")
   book.race_rows = 1
   trial = Outlook(book).trials[0]
-  _ = log_trial(edit book, trial, march(9))
+  _ = log_plan(edit book, :trial(trial), march(9))
   expect Outlook(book).trials[0].call == trial.call
 }
 
@@ -68,17 +71,17 @@ test "in any squad, a trial that has just been logged is still suggested, and le
   book = drawn_book(seed, rows)
   for at, trial in Outlook(book).trials {
     var logged = copy book
-    session = log_trial(edit logged, trial, march(9))
-    expect waiting_plan(logged, Outlook(logged).trials[at], march(9))?.id == session
+    session = log_plan(edit logged, :trial(trial), march(9))
+    expect waiting_plan(logged, :trial(Outlook(logged).trials[at]), march(9))?.id == session
   }
 }
 
 test "logging a second trial doesn't lose the way back to the first" {
   var book = squad_of("EEELL")
   book.race_rows = 2
-  first = log_trial(edit book, Outlook(book).trials[0], march(9))
-  _ = log_trial(edit book, Outlook(book).trials[1], march(9))
-  expect waiting_plan(book, Outlook(book).trials[0], march(9))?.id == first
+  first = log_plan(edit book, :trial(Outlook(book).trials[0]), march(9))
+  _ = log_plan(edit book, :trial(Outlook(book).trials[1]), march(9))
+  expect waiting_plan(book, :trial(Outlook(book).trials[0]), march(9))?.id == first
 }
 
 fn crews_drawn(book: Book) -> List<Crew?> {
@@ -93,7 +96,7 @@ test "in any squad, no crew that the page draws changes until a plan has a time"
   var book = drawn_book(seed, rows)
   crews = crews_drawn(book)
   for trial in Outlook(book).trials {
-    _ = log_trial(edit book, trial, march(9))
+    _ = log_plan(edit book, :trial(trial), march(9))
     expect crews_drawn(book) == crews
   }
 }
@@ -106,10 +109,62 @@ test "in any squad, a trial that was half timed today is still suggested, and le
   book = drawn_book(seed, rows)
   for at, trial in Outlook(book).trials {
     var logged = copy book
-    session = log_trial(edit logged, trial, march(9))
+    session = log_plan(edit logged, :trial(trial), march(9))
     for timed in 0..2 {
       logged.change_session(session, it => it.pieces[timed].time = 12_000)
-      expect waiting_plan(logged, Outlook(logged).trials[at], march(9))?.id == session
+      expect waiting_plan(logged, :trial(Outlook(logged).trials[at]), march(9))?.id == session
+    }
+  }
+}
+
+fn practice_of(book: Book, trips: Trips, rank: Int = 0) -> Plan {
+  outlook = Outlook(book)
+  :practice(practice_for(outlook.trials[rank], trips, book, outlook) else panic("no practice"))
+}
+
+test "a practice is logged as one session, in which each crew goes out and then back" {
+  var book = squad_of("LRLR")
+  book.race_rows = 1
+  _ = log_plan(edit book, practice_of(book, :four), march(9))
+  expect book.sessions.map(it => (it.date, it.note)) == [(march(9), "C for A, D for B")]
+  expect book.sessions[0].pieces.map(it => "{letters(it.lineup.aboard())} {it.direction.name}")
+    == ["AB out", "AB back", "CD out", "CD back", "CB out", "CB back", "AD out", "AD back"]
+}
+
+// The sample with four trips planned on March 1, and then changed.
+fn is_practice_waiting_on(day: Int, change: fn(edit Session)) -> Bool {
+  var book = sample_book()
+  plan = practice_of(book, :four)
+  book.change_session(log_plan(edit book, plan, march(1)), change)
+  waiting_plan(book, plan, march(day)) is not none
+}
+
+test "a practice waits by a trial's rules, for a session with exactly its pieces" {
+  expect is_practice_waiting_on(8, _ => {})
+  expect is_practice_waiting_on(1, it => it.pieces[7].time = 12_000)
+  expect not is_practice_waiting_on(2, it => it.pieces[7].time = 12_000)
+  expect not is_practice_waiting_on(1, it => it.pieces[7].lineup.vacate(19))
+  expect not is_practice_waiting_on(1, it => it.pieces[7].direction = :out)
+  expect not is_practice_waiting_on(1, it => it.pieces.truncate(6))
+  expect not is_practice_waiting_on(1, it => _ = it.add_return_piece())
+}
+
+// One trip's two times don't yet say who is faster, but they do make its seats a habit.
+test "in any squad, a practice leads to its plan once it's logged, and once any trip is timed" (
+  seed: u32,
+  rows: Rows,
+  trips: Trips,
+) {
+  set_time_limit(120s)
+  book = drawn_book(seed, rows)
+  for rank, _ in Outlook(book).trials {
+    var logged = copy book
+    session = log_plan(edit logged, practice_of(book, trips, rank), march(9))
+    expect waiting_plan(logged, practice_of(logged, trips, rank), march(9))?.id == session
+    for timed in 0..2 {
+      at = 2 * (Int(seed) % trips.count) + timed
+      logged.change_session(session, it => it.pieces[at].time = 12_000)
+      expect waiting_plan(logged, practice_of(logged, trips, rank), march(9))?.id == session
     }
   }
 }

@@ -79,6 +79,14 @@ test "everyone starts where they usually sit, and the nearest who can cross does
   expect letters(practice.crew(2).lineup().aboard()) == "CDEFBG"
 }
 
+test "a crosser's usual seat is the one that they began their trips in, or else the last that they had" {
+  for (crews, start) in [(["CDAB", "CDAB", "CBAD", "CBAD"], "CDAB"), (["CDAB", "CBAD"], "CBAD")] {
+    var book = book_of("LELEL", 2)
+    log(edit book, crews.map(crew => piece(crew, "2:00")))
+    expect letters(planned(book, :four).start.lineup().aboard()) == start
+  }
+}
+
 test "the sample has three swaps for four trips, and a fourth for six" {
   three: List<Text> = ["Ivy for Ho Yin", "Hei for Lok Yi, Bikash crossing", "Yan for Nok"]
   expect swaps(planned(sample_book(), :four)) == three

@@ -1,8 +1,9 @@
 // A whole practice, which tries several swaps at once.
 import ./crew { Crew }
-import ./lineup { side_of }
+import ./lineup { Lineup, side_of }
 import ./paddler { Paddler }
 import ./selection { Call }
+import ./session { Direction, Meters, Piece, Session }
 import ./trips { Trips, has_reserve }
 
 // The two seats are the same, unless a crosser has the reserve's seat while the holder is aboard.
@@ -63,4 +64,38 @@ fn Practice.paddler_at(self, seat: Int, trip: Int) -> Paddler {
   if not has_reserve(@trips, at, trip) { return @start.seats[seat] }
   swap = @swaps[at]
   if seat == swap.reserve_seat { swap.call.challenger } else { @start.seats[swap.reserve_seat] }
+}
+
+// The pieces that the coach is told to paddle: each trip's crew goes out, and then comes back.
+pub spec fn Practice.is_laid_out_as(self, pieces: [Piece]) -> Bool {
+  pieces.size == 2 * @trips.count and every at, piece in pieces {
+    (piece.direction == :out) == (at % 2 == 0) and @crew(at / 2 + 1).is_seated_in(piece.lineup)
+  }
+}
+
+// Adds the trips to a new session, as pieces that only need their times.
+pub fn Practice.plan_in(self, edit session: Session, meters: Meters) {
+  proved require session.pieces.is_empty()
+  claim @is_laid_out_as(session.pieces)
+  claim every piece in session.pieces {
+    piece.meters == meters and piece.time is none and not piece.is_left_out
+  }
+
+  claim identical(session, Session { ..old session, pieces: session.pieces })
+
+  for (direction, lineup) in @legs() { session.add_piece(direction, meters, lineup) }
+}
+
+// Whether the session has just the trips, with everyone in the seat that the practice gives them.
+pub fn Practice.is_planned_in(self, session: Session) -> Bool {
+  claim result == @is_laid_out_as(session.pieces)
+
+  session.pieces.size == 2 * @trips.count
+    and session.pieces.map(piece => (piece.direction, piece.lineup)) == @legs()
+}
+
+fn Practice.legs(self) -> List<(Direction, Lineup)> {
+  List.filled_by(2 * @trips.count, at => {
+    (if at % 2 == 0 { Direction.out } else { Direction.back }, @crew(at / 2 + 1).lineup())
+  })
 }

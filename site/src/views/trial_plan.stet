@@ -4,7 +4,7 @@ import locale
 import router
 import widgets/toasts
 import ../rules/paddler { Paddler }
-import ../rules/plan { log_trial, resume_trial, waiting_plan }
+import ../rules/plan { Plan, log_plan, resume_plan, waiting_plan }
 import ../rules/trial { Leg, Trial }
 import ../screens
 import ../store
@@ -61,25 +61,25 @@ view Legs(trial: Trial) {
       <p class="muted">
         "In this order each goes once each way, and neither gets the fresher crew."
       </p>
-      <WaysToLog trial={trial}/>
+      <WaysToLog plan={:trial(trial)}/>
     </div>
   </section>
 }
 
-view WaysToLog(trial: Trial) {
+view WaysToLog(plan: Plan) {
   var drawn_on = store.today()
 
   <div class="row">
-    if waiting_plan(store.book, trial, @drawn_on) is some(session) {
-      <button class="primary" on.click={resume(trial)}>
+    if waiting_plan(store.book, plan, @drawn_on) is some(session) {
+      <button class="primary" on.click={resume(plan)}>
         <Icon name={icons.timer}/>"Enter the times"
       </button>
       // Only the coach knows whether this is a second practice on the same day.
       if session.pieces.any(piece => piece.time is not none) {
-        <button on.click={plan(trial)}>"Start a new session"</button>
+        <button on.click={start(plan)}>"Start a new session"</button>
       }
     } else {
-      <button class="primary" on.click={plan(trial)}>
+      <button class="primary" on.click={start(plan)}>
         <Icon name={icons.timer}/>"Log this trial"
       </button>
     }
@@ -87,18 +87,18 @@ view WaysToLog(trial: Trial) {
 }
 
 // The page may have been open for days, so this looks again by the date on which it's pressed.
-fn resume(trial: Trial) {
+fn resume(plan: Plan) {
   today = store.today()
-  if waiting_plan(store.book, trial, today) is some(session) and session.date != today {
+  if waiting_plan(store.book, plan, today) is some(session) and session.date != today {
     toasts.show("Moved the plan from {locale.date(session.date, :month_and_day)} to today.")
   }
 
-  router.push(screens.address_of(store.change(book => resume_trial(edit book, trial, today))))
+  router.push(screens.address_of(store.change(book => resume_plan(edit book, plan, today))))
 }
 
-fn plan(trial: Trial) {
+fn start(plan: Plan) {
   today = store.today()
-  router.push(screens.address_of(store.change(book => log_trial(edit book, trial, today))))
+  router.push(screens.address_of(store.change(book => log_plan(edit book, plan, today))))
 }
 
 view Odds(trial: Trial) {
