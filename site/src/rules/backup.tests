@@ -17,6 +17,11 @@ test "a copy from before times could be confirmed opens with nothing confirmed" 
     == [(some(12_000), false)]
 }
 
+test "a copy from before a whole practice could be planned opens on One swap" {
+  book = read_backup(`{"paddlers":[],"sessions":[],"race_rows":10,"is_sample":false}`)
+  expect book is some(it) and it.trips is none
+}
+
 test "some other JSON isn't taken for an empty book" {
   for text in ["", "\{}", "[]", `{"name":"a package"}`] { expect read_backup(text) is none }
 }

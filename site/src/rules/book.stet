@@ -7,6 +7,7 @@ import ./ids { unused_id }
 import ./lineup { Lineup, row_count }
 import ./paddler { Paddler, PaddlerId, Sides }
 import ./session { Meters, Piece, Session, SessionId }
+import ./trips { Trips }
 
 pub type Rows = Int where 1 <= it <= row_count
 pub type NameProblem = blank | taken(name: Text)
@@ -16,6 +17,8 @@ pub type Book {
   pub readonly sessions: List<Session>,
   // How many rows the coach wants to fill in the race.
   pub race_rows: Rows = row_count,
+  // How many trips Next swap plans, or none for one swap.
+  pub trips: Trips? = none,
   pub is_sample: Bool = false,
 }
   // allow(slow-guard): A squad has a few dozen paddlers.

@@ -9,7 +9,7 @@ import ./trips { Trips, has_reserve }
 // The two seats are the same, unless a crosser has the reserve's seat while the holder is aboard.
 pub data Swap { call: Call, holder_seat: Int, reserve_seat: Int }
 
-fn Swap.uses(self, seat: Int) -> Bool { seat == @holder_seat or seat == @reserve_seat }
+pub fn Swap.uses(self, seat: Int) -> Bool { seat == @holder_seat or seat == @reserve_seat }
 
 fn Swap.can_be_made_in(self, crew: Crew) -> Bool {
   crew.seats.get(@holder_seat) == @call.holder
@@ -39,7 +39,9 @@ pub type Practice {
 
 // Returns none if these swaps would break a rule.
 pub fn Practice.of(trips: Trips, start: Crew, swaps: [Swap]) -> Practice? {
-  claim if result is some(it) { it.trips == trips and it.start == start and identical(it.swaps, swaps) }
+  claim if result is some(it) {
+    it.trips == trips and it.start == start and identical(it.swaps, swaps)
+  }
 
   if not 1 <= swaps.size <= trips.max_swaps { return none }
   for at, swap in swaps {

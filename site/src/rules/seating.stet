@@ -47,8 +47,10 @@ pub fn fill(ranked: [Paddler], rows: Int, shared: [Call] = []) -> List<Paddler>?
 
   var room = Room {
     seats: 2 * rows - shared.size,
-    left: rows - shared.count(it => it.holder.sides == :left_only or it.challenger.sides == :left_only),
-    right: rows - shared.count(it => it.holder.sides == :right_only or it.challenger.sides == :right_only),
+    left: rows
+      - shared.count(it => it.holder.sides == :left_only or it.challenger.sides == :left_only),
+    right: rows
+      - shared.count(it => it.holder.sides == :right_only or it.challenger.sides == :right_only),
     one_sided: 2 * rows - shared.size - shared.count(call => call.needs_crosser()),
   }
 

@@ -16,6 +16,8 @@ pub data Call {
 
 pub fn Call.involves(self, id: PaddlerId) -> Bool { @holder.id == id or @challenger.id == id }
 
+pub fn Call.label(self) -> Text { "{@challenger.name} for {@holder.name}" }
+
 // Whether there's no side that both can paddle.
 pub fn Call.needs_crosser(self) -> Bool {
   @holder.sides != :either and @challenger.sides != :either and @holder.sides != @challenger.sides

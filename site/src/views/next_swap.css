@@ -1,4 +1,7 @@
 .why { margin-top: 0.6rem; font-size: 1.05rem }
+.what-to-plan { display: flex; width: min(100%, 24rem) }
+.what-to-plan button { flex: 1 }
+.what-to-plan + .beside-water { margin-top: 1rem }
 .calls-heading { display: flex; align-items: baseline; justify-content: space-between; padding-inline-end: 0.75rem }
 .calls { display: grid; gap: 0.15rem; margin: 0; padding: 0; list-style: none }
 .calls li { margin: 0 }

@@ -2,10 +2,13 @@
 import text_search
 import widgets/combobox
 import ../rules/paddler { Paddler, PaddlerId }
+import ../rules/planner { practice_for }
 import ../rules/trial { Trial }
+import ../rules/trips { Trips }
 import ../screens { Screen }
 import ../store
 import ../wording { percent }
+import ./practice_plan { PracticeBoat, PracticePlan }
 import ./race_boat { RaceBoat }
 import ./trial_plan { TrialBoat, TrialPlan, caveats_about }
 
@@ -14,14 +17,23 @@ pub view NextSwap() {
   var picked: (PaddlerId, PaddlerId)? = none
   live trials = store.outlook.trials
   live shown = @trials.find_where(trial => rivals(trial) == @picked) else 0
+  live practice = if store.book.trips is some(trips) and @trials.get(@shown) is some(first) {
+    practice_for(first, trips, store.book, store.outlook)
+  } else {
+    none
+  }
 
   fn pick(trial: Trial) {
     @picked = rivals(trial)
     Window.focus("suggestion")
   }
 
+  if not @trials.is_empty() { <WhatToPlan/> }
   <div class="beside-water">
-    if @trials.get(@shown) is some(trial) {
+    if @practice is some(practice) {
+      <PracticePlan practice={practice}/>
+      <PracticeBoat practice={practice} key={(practice.trips, @picked)}/>
+    } else if @trials.get(@shown) is some(trial) {
       <TrialPlan trial={trial} is_best={@shown == 0}/>
       <TrialBoat trial={trial} key={rivals(trial)}/>
     } else {
@@ -41,6 +53,19 @@ fn rivals(trial: Trial) -> (PaddlerId, PaddlerId) {
   (trial.call.holder.id, trial.call.challenger.id)
 }
 
+view WhatToPlan() {
+  fn choose(trips: Trips?) { store.change(book => book.trips = trips) }
+
+  <div class="segmented what-to-plan" role="group" aria-label="What to plan">
+    <button aria-pressed={store.book.trips is none} on.click={choose(none)}>"One swap"</button>
+    for trips in Trips.all {
+      <button aria-pressed={store.book.trips == trips} on.click={choose(trips)}>
+        "{trips.count} trips"
+      </button>
+    }
+  </div>
+}
+
 view CloseCalls(trials: List<Trial>, shown: Int, on.pick: Trial) {
   <section class="stack">
     <div class="calls-heading">
@@ -50,14 +75,14 @@ view CloseCalls(trials: List<Trial>, shown: Int, on.pick: Trial) {
       for at, trial in trials key rivals(trial) {
         <li>
           <button class="plain call" aria-pressed={at == shown} on.click={on.pick(trial)}>
-            <strong>"{trial.call.challenger.name} for {trial.call.holder.name}"</strong>
+            <strong>{trial.call.label()}</strong>
             <small>
               " {percent(trial.call.advantage.chance_above_zero())} likely to be faster"
             </small>
             <span class="worth" aria-hidden="true">
               <span style.width="{(100.0 * (trial.worth() / trials[0].worth())).ceil()}%"></span>
             </span>
-            for caveat in caveats_about(trial) { <span class="proviso">" {caveat}"</span> }
+            for caveat in caveats_about(trial.call) { <span class="proviso">" {caveat}"</span> }
           </button>
         </li>
       }

@@ -3,8 +3,11 @@ import icons { Icon }
 import locale
 import router
 import widgets/toasts
+import ../rules/crew { Crew }
+import ../rules/lineup { Seat, all_seats }
 import ../rules/paddler { Paddler }
 import ../rules/plan { Plan, log_plan, resume_plan, waiting_plan }
+import ../rules/selection { Call }
 import ../rules/trial { Leg, Trial }
 import ../screens
 import ../store
@@ -66,7 +69,7 @@ view Legs(trial: Trial) {
   </section>
 }
 
-view WaysToLog(plan: Plan) {
+pub view WaysToLog(plan: Plan) {
   var drawn_on = store.today()
 
   <div class="row">
@@ -80,7 +83,8 @@ view WaysToLog(plan: Plan) {
       }
     } else {
       <button class="primary" on.click={start(plan)}>
-        <Icon name={icons.timer}/>"Log this trial"
+        <Icon name={icons.timer}/>
+        if plan is :trial(_) { "Log this trial" } else { "Log this practice" }
       </button>
     }
   </div>
@@ -103,27 +107,32 @@ fn start(plan: Plan) {
 
 view Odds(trial: Trial) {
   live advantage = trial.call.advantage
-  live chance = (100.0 * @advantage.chance_above_zero()).round() / 100.0
 
   <section class="card stack odds">
     <h2>"Who is faster?"</h2>
-    <div class="sides">
-      <p><strong>{percent(1.0 - @chance)}</strong> " {trial.call.holder.name}"</p>
-      <p>"{trial.call.challenger.name} " <strong>{percent(@chance)}</strong></p>
-    </div>
-    <div class="tug" aria-hidden="true"><div style.width="{100.0 * (1.0 - @chance)}%"></div></div>
+    <TugOfWar call={trial.call}/>
     <p class="muted doubt">
       "So far this swap looks worth {signed(@advantage.mean)} s in a two-minute race, give or take "
       "{@advantage.margin().to_fixed(1)}. The trial should narrow that to {trial.margin_after().to_fixed(1)}."
     </p>
-    for caveat in caveats_about(trial) { <p class="muted caveat">{caveat}</p> }
+    for caveat in caveats_about(trial.call) { <p class="muted caveat">{caveat}</p> }
   </section>
+}
+
+pub view TugOfWar(call: Call) {
+  live chance = (100.0 * call.advantage.chance_above_zero()).round() / 100.0
+
+  <div class="sides">
+    <p><strong>{percent(1.0 - @chance)}</strong> " {call.holder.name}"</p>
+    <p>"{call.challenger.name} " <strong>{percent(@chance)}</strong></p>
+  </div>
+  <div class="tug" aria-hidden="true"><div style.width="{100.0 * (1.0 - @chance)}%"></div></div>
 }
 
 // Odds are about two single paddlers, so wherever they're given, say when there's no evidence about
 // one of them alone.
-pub fn caveats_about(trial: Trial) -> List<Text> {
-  [trial.call.holder, trial.call.challenger].filter_map(rival => caveat_about(rival))
+pub fn caveats_about(call: Call) -> List<Text> {
+  [call.holder, call.challenger].filter_map(rival => caveat_about(rival))
 }
 
 fn caveat_about(paddler: Paddler) -> Text? {
@@ -147,19 +156,24 @@ pub view TrialBoat(trial: Trial) {
         "With {trial.call.challenger.name}"
       </button>
     </div>
-    <Boat label="The crew for the trial">
-      view seat(number) {
-        if @crew.seats.get(number) is some(paddler) {
-          <div
-            class="seat taken"
-            class.marked={trial.before.seats[number] != trial.after.seats[number]}
-          >
-            <span>{paddler.name}</span>
-          </div>
-        } else {
-          <div class="seat"></div>
-        }
-      }
-    </Boat>
+    <CrewBoat
+      label="The crew for the trial"
+      crew={@crew}
+      marked={all_seats.filter(seat => trial.before.seats.get(seat) != trial.after.seats.get(seat))}
+    />
   </aside>
+}
+
+pub view CrewBoat(label: Str, crew: Crew, marked: List<Seat>) {
+  <Boat label={label}>
+    view seat(number) {
+      if crew.seats.get(number) is some(paddler) {
+        <div class="seat taken" class.marked={marked.has(number)}>
+          <span>{paddler.name}</span>
+        </div>
+      } else {
+        <div class="seat"></div>
+      }
+    }
+  </Boat>
 }
