@@ -1,8 +1,8 @@
-import test_tabs { BrowserTab, css, open_tab, role }
+import test_tabs { BrowserTab, css, open_tab, role, wait }
 import ../rules/book { Book, Rows }
 import ../rules/fixtures { id, squad_of }
 import ../rules/sample { sample_book }
-import ../visits { open_book, open_copy }
+import ../visits { changes_by_piece, enter, open_book, open_copy }
 
 with test_tabs
 
@@ -195,4 +195,127 @@ test "with no swap to try, the screen is the same whatever was chosen" {
   screen = open_book(book, "swap").screen()
   book.trips = :six
   expect open_book(book, "swap").screen() == screen and not screen.contains("trips")
+}
+
+fn enter_times(tab: BrowserTab, first: Int, times: [Str]) {
+  for at, time in times { enter(tab, "Time of piece {first + at}", time) }
+}
+
+test "half of a practice leaves groups, and the whole of it tells everyone in its swaps apart" {
+  set_time_limit(120s)
+  var book = Book()
+  for number in 1..=24 { book.add_paddler("P{number}", :either) }
+  tab = open_book(book, "swap")
+  tab.click("4 trips")
+  expect swaps(tab) == ["P21 for P1", "P22 for P2", "P23 for P3"]
+  tab.click("Log this practice")
+  enter_times(tab, 1, ["2:00", "2:10", "1:59", "2:09"])
+  tab.click("Effects")
+  expect tab.texts(css(".who, .effect")) == ["P21 & P22", "+0.2", "P1 & P2", "−0.2"]
+  expect tab.count(css(".grouped")) == 2
+
+  tab.back()
+  enter_times(tab, 5, ["2:01.5", "2:11.5", "2:01", "2:11"])
+  tab.click("Effects")
+  expect tab.texts(css(".who, .effect")).join(" ")
+    == "P22 +0.5 P3 +0.4 P21 +0.1 P1 −0.1 P23 −0.4 P2 −0.5"
+  expect tab.count(css(".grouped")) == 0
+  expect tab.texts(css(".untested")) == ["{List.filled_by(17, at => "P{at + 4}").join(", ")} & P24"]
+}
+
+test "a practice is logged as one session for today, in the seats that were drawn" {
+  set_time_limit(120s)
+  (count, note) = each([
+    (4, "Ivy for Ho Yin, Hei for Lok Yi, Yan for Nok"),
+    (6, "Ivy for Ho Yin, Hei for Lok Yi, Yan for Nok, Wai Man for Ka Ho"),
+  ])
+
+  tab = sample_with("{count} trips")
+  crews = List.filled_by(count, at => boat(tab, at + 1))
+  tab.click("Log this practice")
+  expect tab.value("Date") == "2027-03-01" and tab.value("Note") == note
+  expect tab.count(css(".piece")) == 2 * count
+  for at in 0..2 * count {
+    tab.focus("Time of piece {at + 1}")
+    expect tab.value("Direction of piece {at + 1}") == ["out", "back"][at % 2]
+    expect tab.texts(css(".seat.taken > span")) == crews[at / 2]
+  }
+
+  tab.click("All sessions")
+  expect tab.count(css(".session")) == 11
+}
+
+test "the session gives Next swap's changes until a piece is timed, and follows an edit" {
+  set_time_limit(120s)
+  tab = sample_with("4 trips")
+  told =
+    [2, 3, 4].map(trip => tab.texts(css("[aria-label='Changes for trip {trip}'] li")).join(" "))
+  expect told.all(changes => changes.contains("Bikash crosses"))
+  tab.click("Log this practice")
+  expect changes_by_piece(tab) == ["", "", told[0], "", told[1], "", told[2], ""]
+  enter_times(tab, 1, ["2:00", "2:10", "1:59", "2:09"])
+  expect changes_by_piece(tab) == ["", "", "", "", told[1], "", told[2], ""]
+
+  tab.focus("Time of piece 5")
+  tab.click("row 1 left: Ka Ho")
+  tab.click("Kelvin ashore")
+  expect changes_by_piece(tab)[4..] == [
+    "Ka Ho, Nok & Hei get out. Bikash crosses to row 7 left. Kelvin gets in at row 1 left. Yan gets in at row 4 right. Lok Yi gets in at row 8 right.",
+    "Kelvin gets out. Ka Ho gets in at row 1 left.",
+    told[2],
+    "",
+  ]
+}
+
+fn ways_to_log(tab: BrowserTab) -> List<Text> {
+  ["Log this trial", "Log this practice", "Enter the times", "Start a new session"]
+    .filter(label => tab.is_visible(label))
+    .map(label => "{label}")
+}
+
+test "a practice with no times waits for its own choice, until a seat in it is changed" {
+  set_time_limit(120s)
+  tab = sample_with("4 trips")
+  plan = tab.texts(css(".odds, .paddler, .stop, .seat"))
+  tab.click("Log this practice")
+  tab.click("Next swap")
+  expect tab.texts(css(".odds, .paddler, .stop, .seat")) == plan
+  for (each, way) in [
+    ("6 trips", "Log this practice"),
+    ("One swap", "Log this trial"),
+    ("4 trips", "Enter the times"),
+  ] {
+    tab.click(each)
+    expect ways_to_log(tab) == [way]
+  }
+
+  wait(7 * 24h)
+  tab.click("Enter the times")
+  expect tab.value("Date") == "2027-03-08" and tab.address() == "/?screen=log&session=11"
+  tab.focus("Time of piece 8")
+  tab.click("row 1 left: Ka Ho")
+  tab.click("Kelvin ashore")
+  tab.click("All sessions")
+  expect tab.count(css(".session")) == 11
+  tab.click("Next swap")
+  expect ways_to_log(tab) == ["Log this practice"]
+}
+
+test "a practice whose first trip is timed can be finished or begun again, on that day only" {
+  set_time_limit(120s)
+  tab = sample_with("4 trips")
+  tab.click("Log this practice")
+  enter_times(tab, 1, ["2:00", "2:10"])
+  tab.click("Next swap")
+  expect ways_to_log(tab) == ["Enter the times", "Start a new session"]
+  tab.click("Enter the times")
+  expect tab.value("Time of piece 2") == "2:10.0"
+
+  tab.back()
+  tab.click("Start a new session")
+  expect tab.address() == "/?screen=log&session=12" and tab.count(css(".piece")) == 8
+  tab.click("Delete the session")
+  wait(24h)
+  tab.click("Next swap")
+  expect ways_to_log(tab) == ["Log this practice"]
 }
