@@ -15,6 +15,11 @@ pub type Crew { pub readonly seats: List<Paddler> } where seats.size <= seat_cou
 // Returns none if these seats would break a rule.
 pub fn Crew.of(seats: [Paddler]) -> Crew? {
   claim if result is some(crew) { crew.seats == seats }
+  claim (result is not none)
+    == (seats.size <= seat_count and seats.size % 2 == 0 and every seat, paddler in seats {
+      paddler.can_paddle(side_of(seat))
+        and every earlier in 0..seat { seats[earlier].id != paddler.id }
+    })
 
   if seats.size > seat_count or seats.size % 2 != 0 { return none }
   for seat, paddler in seats {

@@ -50,6 +50,7 @@ pub fn Outlook.new(book: Book) -> Outlook {
 
   // The close calls, and the odds that a suggestion shows, come from that same estimate.
   claim every call in result.calls { call.goes_by(result.estimate) and call.is_close() }
+  claim every call in result.calls_by_worth { call.goes_by(result.estimate) and call.is_close() }
   claim every trial in result.trials {
     trial.call.goes_by(result.estimate) and trial.call.is_close()
   }

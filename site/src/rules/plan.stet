@@ -5,9 +5,11 @@ import ./crew { Crew }
 import ./lineup { Lineup, row_count }
 import ./outlook { Outlook, can_turn_out }
 import ./paddler { PaddlerId, Sides }
+import ./planner { practice_for }
 import ./practice { Practice }
 import ./session { Meters, Piece, Session, SessionId }
 import ./trial { Trial }
+import ./trips { Trips }
 
 pub type Plan = trial(Trial) | practice(Practice)
 
@@ -156,6 +158,26 @@ pub proof fn a_suggested_plan_is_fit_to_paddle(book: Book, rank: Int, pieces: [P
 
     // The second and third pieces have the other crew.
     a_crew_is_fit_to_paddle(trial.after, piece.lineup, book)
+  }
+}
+
+// The same goes for a whole practice, whichever swap comes first.
+pub proof fn a_suggested_practice_is_fit_to_paddle(
+  first: Trial,
+  trips: Trips,
+  book: Book,
+  outlook: Outlook,
+  pieces: [Piece],
+) {
+  claim if practice_for(first, trips, book, outlook) is some(practice)
+      and practice.is_laid_out_as(pieces) {
+    every piece in pieces { is_fit_to_paddle(piece.lineup, book) }
+  }
+
+  practice = practice_for(first, trips, book, outlook) else return
+  if not practice.is_laid_out_as(pieces) { return }
+  prove every at, piece in pieces { is_fit_to_paddle(piece.lineup, book) } by {
+    if practice.crew(at / 2 + 1) returns crew { a_crew_is_fit_to_paddle(crew, piece.lineup, book) }
   }
 }
 

@@ -3,7 +3,7 @@
 import ./book { Book }
 import ./crew { Crew }
 import ./lineup { all_seats, row_of, side_of }
-import ./outlook { Outlook }
+import ./outlook { Outlook, can_turn_out }
 import ./paddler { Paddler }
 import ./practice { Practice, Swap }
 import ./seating { fill, habits_of, seat_for_swaps }
@@ -14,7 +14,23 @@ import ./trips { Trips }
 
 // The practice that begins with this trial's swap, in a boat of as many rows.
 pub fn practice_for(first: Trial, trips: Trips, book: Book, outlook: Outlook) -> Practice? {
+  // Every trip goes by the sides that are in the book today, and needs nobody who won't be there.
+  claim if result is some(practice) {
+    every trip in 1..=trips.count { can_turn_out(practice.crew(trip), book) }
+  }
+
+  claim if result is some(practice) {
+    practice.trips == trips and every swap in practice.swaps {
+      identical(swap.call, first.call)
+        or any call in outlook.calls_by_worth { identical(swap.call, call) }
+    }
+  }
+
   present = ranked(book.squad(), outlook.estimate).filter(paddler => not paddler.is_away)
+  prove every paddler in present {
+    book.paddlers.has(paddler) and not paddler.is_away and not paddler.has_left
+  }
+
   rows = first.before.seats.size / 2
   calls = choose_calls([first.call] + outlook.calls_by_worth, trips, present, rows)
   habits = habits_of(book.sessions_by_date().map(session => first_trip_last(session)))
@@ -32,6 +48,12 @@ fn first_trip_last(session: Session) -> Session {
 }
 
 fn choose_calls(offered: [Call], trips: Trips, present: [Paddler], rows: Int) -> List<Call> {
+  claim every call in result {
+    present.has(call.holder)
+      and present.has(call.challenger)
+      and any given in offered { identical(call, given) }
+  }
+
   var taken = List<Call>()
   for call in offered {
     if taken.size == trips.max_swaps { break }
@@ -45,6 +67,12 @@ fn choose_calls(offered: [Call], trips: Trips, present: [Paddler], rows: Int) ->
 
 // A pair who need a crosser get the nearest one who's free.
 fn swaps_in(start: Crew, calls: [Call]) -> List<Swap>? {
+  claim if result is some(swaps) {
+    every swap in swaps {
+      any call in calls { identical(swap.call, call) }
+    }
+  }
+
   var free = all_seats.filter(
     seat => start.seats.get(seat) is some(paddler)
       and paddler.sides == :either

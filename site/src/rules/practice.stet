@@ -57,21 +57,73 @@ pub fn Practice.crosser(self, swap: Swap) -> Paddler? {
 }
 
 pub fn Practice.crew(self, trip: Int) -> Crew {
+  claim never panics
+  claim result.seats.size == @start.seats.size
+  claim every seat, paddler in result.seats { @may_seat(paddler, seat) }
+
+  // Just one of each pair is aboard, and everyone else paddles every trip.
+  claim every at, swap in @swaps {
+    result.has(swap.call.challenger.id) == has_reserve(@trips, at, trip)
+      and result.has(swap.call.holder.id) != has_reserve(@trips, at, trip)
+  }
+
+  claim every paddler in @start.seats {
+    result.seats.has(paddler) or @swaps.any(swap => swap.call.holder == paddler)
+  }
+
+  claim every paddler in result.seats {
+    @start.seats.has(paddler) or @swaps.any(swap => swap.call.challenger == paddler)
+  }
+
   seats = List.filled_by(@start.seats.size, seat => @paddler_at(seat, trip))
   Crew.of(seats) else panic("a swap broke the crew")
 }
 
+// A seat is for whoever starts in it, or for a reserve, or for a crosser in their holder's place.
+spec fn Practice.may_seat(self, paddler: Paddler, seat: Int) -> Bool {
+  @start.seats.get(seat) == paddler or any swap in @swaps {
+    (seat == swap.reserve_seat and paddler == swap.call.challenger)
+      or (seat == swap.holder_seat and @crosser(swap) == paddler)
+  }
+}
+
 fn Practice.paddler_at(self, seat: Int, trip: Int) -> Paddler {
+  require 0 <= seat < @start.seats.size
+
   at = @swaps.find_where(swap => swap.uses(seat)) else return @start.seats[seat]
   if not has_reserve(@trips, at, trip) { return @start.seats[seat] }
   swap = @swaps[at]
   if seat == swap.reserve_seat { swap.call.challenger } else { @start.seats[swap.reserve_seat] }
 }
 
+// Anyone who has two seats in the course of a practice is the crosser that one of its swaps names.
+pub proof fn only_a_crosser_changes_seat(practice: Practice, one: Int, another: Int) {
+  claim every seat, paddler in practice.crew(one).seats {
+    every other_seat, other in practice.crew(another).seats {
+      if other.id == paddler.id and other_seat != seat {
+        any swap in practice.swaps { practice.crosser(swap) == paddler }
+      }
+    }
+  }
+}
+
+// No two swaps have a paddler in common, whether as a rival or as a crosser.
+pub proof fn swaps_share_nobody(practice: Practice, a: Int, b: Int) {
+  claim if practice.swaps.get(a) is some(one) and practice.swaps.get(b) is some(other) and a != b {
+    not other.call.involves(one.call.holder.id)
+      and not other.call.involves(one.call.challenger.id)
+      and if practice.crosser(one) is some(crosser) {
+        not other.call.involves(crosser.id) and practice.crosser(other)?.id != crosser.id
+      }
+  }
+}
+
 // The pieces that the coach is told to paddle: each trip's crew goes out, and then comes back.
 pub spec fn Practice.is_laid_out_as(self, pieces: [Piece]) -> Bool {
   pieces.size == 2 * @trips.count and every at, piece in pieces {
-    (piece.direction == :out) == (at % 2 == 0) and @crew(at / 2 + 1).is_seated_in(piece.lineup)
+    (piece.direction == :out) == (at % 2 == 0)
+      and @crew(at / 2 + 1) returns _
+      and @crew(at / 2 + 1).is_seated_in(piece.lineup)
   }
 }
 

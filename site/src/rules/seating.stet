@@ -86,6 +86,12 @@ type KeptTo = Map<PaddlerId, Sides>
 // Seats the holders with the `others` that `fill` took for them. Each reserve's side gets their
 // holder, or else someone who can cross.
 pub fn seat_for_swaps(others: [Paddler], shared: [Call], habits: Habits) -> Crew? {
+  claim if result is some(crew) {
+    every paddler in crew.seats {
+      others.has(paddler) or shared.any(call => call.holder == paddler)
+    }
+  }
+
   var kept_to = KeptTo()
   var free = others.filter(it => it.sides == :either).sorted_by(it => leaning(it, habits, KeptTo()))
   for call in shared {
