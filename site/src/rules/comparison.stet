@@ -21,7 +21,7 @@ pub type Comparison {
 }
 
 // Whether the pieces at these two positions may be set beside each other.
-spec fn are_comparable(session: Session, first: Int, second: Int) -> Bool {
+pub spec fn are_comparable(session: Session, first: Int, second: Int) -> Bool {
   are_alike(session.pieces[first], session.pieces[second])
     and not is_set_aside(session, first)
     and not is_set_aside(session, second)
@@ -129,7 +129,7 @@ spec fn has_like_pair(
   }
 }
 
-spec fn shift_of(paddler: PaddlerId, earlier: Piece, later: Piece) -> Int {
+pub spec fn shift_of(paddler: PaddlerId, earlier: Piece, later: Piece) -> Int {
   match (earlier.lineup.has(paddler), later.lineup.has(paddler)) {
     (false, true) => 1
     (true, false) => -1

@@ -24,7 +24,7 @@ fn are_inseparable(a: PaddlerId, b: PaddlerId, comparisons: [Comparison]) -> Boo
 }
 
 // Whether some session has two pieces to compare between which the one did what the other didn't.
-spec fn were_told_apart(a: PaddlerId, b: PaddlerId, sessions: [Session]) -> Bool {
+pub spec fn were_told_apart(a: PaddlerId, b: PaddlerId, sessions: [Session]) -> Bool {
   any_like_pair(sessions, a, b, (shift_a, shift_b) => shift_a != shift_b)
 }
 

@@ -168,3 +168,22 @@ test "in any squad, a practice leads to its plan once it's logged, and once any 
     }
   }
 }
+
+test "in any squad, a practice that's timed leaves each of its rivals in a group of their own" (
+  seed: u32,
+  rows: Rows,
+  trips: Trips,
+) {
+  var book = drawn_book(seed, rows)
+  if Outlook(book).trials.is_empty() { return }
+  plan = practice_of(book, trips)
+  :practice(practice) = plan else panic("not a practice")
+  book.change_session(log_plan(edit book, plan, march(9)), session => {
+    for edit each in session.pieces { each.time = 12_000 }
+  })
+
+  groups = Outlook(book).groups
+  for rival in practice.swaps.flat_map(swap => [swap.call.holder.id, swap.call.challenger.id]) {
+    expect groups.any(group => group.is_tested and group.members == [rival])
+  }
+}

@@ -1,7 +1,7 @@
 // A whole practice, which tries several swaps at once.
 import ./crew { Crew }
 import ./lineup { Lineup, side_of }
-import ./paddler { Paddler }
+import ./paddler { Paddler, PaddlerId }
 import ./selection { Call }
 import ./session { Direction, Meters, Piece, Session }
 import ./trips { Trips, has_reserve }
@@ -67,6 +67,7 @@ pub fn Practice.crew(self, trip: Int) -> Crew {
       and result.has(swap.call.holder.id) != has_reserve(@trips, at, trip)
   }
 
+  claim every id: PaddlerId { result.has(id) == @paddles(id, trip) }
   claim every paddler in @start.seats {
     result.seats.has(paddler) or @swaps.any(swap => swap.call.holder == paddler)
   }
@@ -77,6 +78,11 @@ pub fn Practice.crew(self, trip: Int) -> Crew {
 
   seats = List.filled_by(@start.seats.size, seat => @paddler_at(seat, trip))
   Crew.of(seats) else panic("a swap broke the crew")
+}
+
+pub spec fn Practice.paddles(self, id: PaddlerId, trip: Int) -> Bool {
+  at = @swaps.find_where(swap => swap.call.involves(id)) else return @start.has(id)
+  has_reserve(@trips, at, trip) == (id == @swaps[at].call.challenger.id)
 }
 
 // A seat is for whoever starts in it, or for a reserve, or for a crosser in their holder's place.
