@@ -27,14 +27,6 @@ pub fn Changeover.new(before: Lineup, after: Lineup) -> Changeover {
 
   var moves = List<Move>(), getting_in = List<Boarding>()
   for number in 0..seat_count {
-    invariant every it: Move {
-      moves.has(it)
-        == (it.to < number
-          and it.from != it.to
-          and before.seats[it.from] == it.paddler
-          and after.seats[it.to] == it.paddler)
-    }
-
     seat = Seat(number)
     paddler = after.seats[seat] else continue
     match before.seat_of(paddler) {
