@@ -40,7 +40,8 @@ tab changes the book. These are tested, and not proved:
 
 A trip is a piece out and a piece back with one crew, so crews only change at the pontoon. The choice
 of One swap, 4 trips or 6 trips is part of the book: it's saved, goes into a copy and can be undone.
-New and older books start on One swap. With no swap to suggest, there's no choice to make.
+So a sample in which it's been changed is no longer untouched. New and older books start on One swap.
+With no swap to suggest, the choice isn't shown.
 
 - The first swap is the one that One swap would show, and the boat has as many rows as that trial's.
 - The rest are taken from all the close calls, listed or not, by worth. One is skipped if it shares a
@@ -49,7 +50,8 @@ New and older books start on One swap. With no swap to suggest, there's no choic
   every trip.
 - A pair shares one seat. If they can't paddle on the same side, they have a crosser of their own, who
   paddles every trip. The other seats go to the strongest who are coming and fit, near where they
-  usually sit.
+  usually sit. That's their last seat, except after a session paddled in trips, when it's the seat
+  that they began in. One swap and the race crew still go by the last seat, even a crosser's.
 
 | The reserve paddles these trips, and the holder the rest | Of 4 | Of 6 |
 |-|-|-|
@@ -133,12 +135,35 @@ If the two rivals paddle on opposite sides, someone who can paddle on both cross
   most, and that the race crew is the strongest that fits.
 - The log itself takes uneven sides or a wrong side, with a warning, since it records what happened.
 
+**Every trip of a practice keeps those rules too. Crews change only between trips, and nobody changes
+seat but a named crosser.**
+
+- Proved: every trip is even, with nobody twice, on a wrong side, away or gone from the squad. Just one
+  of each pair is aboard, and everyone else in the boat paddles every trip. Anyone who has two seats
+  is a swap's crosser, and no two swaps share a rival or a crosser. The trips are proved outright from
+  the first trip's seating. That's checked on every call, and One swap is shown if it fails.
+- Proved: logging a practice adds a session in which each trip's crew goes out and then back, seat for
+  seat, and changes no other session.
+- Proved: the changes between any two crews have exactly those who get out, get in or change seat.
+  Following them gives the next crew, and sends nobody to a seat that stays taken. Their wording is
+  only tested.
+- Only tested, against a plain version: that a practice is always found, which swaps it takes, the
+  number of rows, the table of trips, and that the other seats go to the strongest. Where they sit is
+  tested by examples.
+
+**Once every piece of a practice counts, each paddler in its swaps has been told apart from everyone
+else.** The pieces have to keep the plan's crews, and all be over one distance, as they are when
+they're logged. Pieces over different distances are never compared.
+
+- Proved, for any practice and whatever else is in the log.
+
 **A suggestion never leads to other crews, or to another day's times.** Next swap offers **Enter the
-times** only for a session that has just the four pieces that it draws, with some still to time. A plan
+times** only for a session that has just the pieces that it draws, with some still to time. A plan
 with no times waits for as long as you like, and that button moves it to today, with a notice. If
 you're writing up an earlier day, change the date back. Once a plan has a time, it's only offered on
 its own date, beside **Start a new session** for a second practice.
-Otherwise you get **Log this trial** again. The old plan stays in the Log, for its own day's times only.
+Otherwise you get **Log this trial** or **Log this practice** again. The old plan stays in the Log, for
+its own day's times only. The suggestion moves on as times come in, so finish a practice from the Log.
 
 - Proved: the session that's found has the suggestion's crews, seat for seat, and has no time unless
   it's dated today. An untouched plan with those crews is always found.
@@ -171,13 +196,15 @@ form of the regression, and on simulated seasons. It hasn't been tried on a real
 ## The code
 
 site/src/rules has the rules and their claims, with no vars or views. `outlook.stet` ties them
-together, and is the place to start. `plan.stet` takes a suggestion into the log, and `far_out.stet`
-sets times aside. site/src/views has the screens, `store.stet` saves the book, and `typing.stet` saves
-a field that's left unfinished. Page tests drive each screen and read back its figures and drawings.
-Nothing about a view is proved, and nor is it proved that the rules never panic.
+together, and is the place to start. `planner.stet` proposes a whole practice, and `practice.stet` has
+its rules. `plan.stet` takes a trial or a practice into the log, and `far_out.stet` sets times aside.
+site/src/views has the screens, `store.stet` saves the book, and `typing.stet` saves a field that's
+left unfinished. Page tests drive each screen and read back its figures and drawings. Nothing about a
+view is proved, and nor is it proved that the rules never panic.
 
 The page uses Stet's look, data table, sortable list, undo, file button, icons, dialogs, menus,
 toasts, tooltips, shortcuts and MultiSelect. It leaves out tabs, since each screen is a link that Back
-should return from. The seats are menus and not a sortable list, since a paddler trades places with
-one other, where a sortable list would shift everyone in between. The names that are
-waiting to be added are in a storage slot and not a draft, since they're one text with nothing to send.
+should return from. The choice of what to plan is a saved setting, so it's a row of buttons, like the
+other choices on the page. The seats are menus and not a sortable list, since a paddler trades places
+with one other, where a sortable list would shift everyone in between. The names that are waiting to
+be added are in a storage slot and not a draft, since they're one text with nothing to send.
