@@ -16,8 +16,8 @@ experimental, and it has only been tried in Chromium.
 
 The first visit shows a made-up season. Press **Start my own book** to clear it.
 
-1. **Squad.** Paste in your paddlers, and say which side each can paddle. You can download the book
-   here, and open it on another device.
+1. **Squad.** Paste in your paddlers, say which side each can paddle, and name your strokes. You can
+   download the book here, and open it on another device.
 2. **Next swap** says whom to try in whose place, and draws both crews. Name anyone who can't come,
    and take them off again once they can. **Log this trial** sets up four pieces that only need times.
    Choose **4 trips** or **6 trips** in place of **One swap** to plan a whole practice.
@@ -36,6 +36,24 @@ tab changes the book. These are tested, and not proved:
 - The page asks before it replaces a book, unless that's empty or the untouched sample.
 - A saved book that can't be read is set aside, and can be downloaded from Squad.
 
+## Naming your strokes
+
+In Squad, under The race, **Left stroke** and **Right stroke** are each a paddler from the squad, or
+Nobody. New books, older books and the sample start with Nobody. The choice is part of the book: it's
+saved, goes into a copy and can be undone.
+
+- A stroke has that seat in row 1 of the race crew, whatever their effect, even during a replay. The
+  other seats go to the strongest who fit. A stroke is in no close call, so their place is safe.
+- They have that seat in One swap and in every trip, so they never cross over, even if they can paddle
+  on either side. That can leave fewer close calls, or fewer rows, or no crew if nobody else can paddle
+  on the other side.
+- If they can't come, Next swap fills the seat like any other, and the race crew keeps them.
+- Naming one stroke as the other leaves Nobody in their first seat. So does removing a stroke from the
+  squad, even if they're brought back.
+- Nobody is put on a side they can't paddle, so each list has only those who can paddle on that side.
+  Changing a stroke's side to the opposite one leaves Nobody, with a notice that offers to undo it.
+- The Log still seats anyone anywhere.
+
 ## Planning a whole practice
 
 A trip is a piece out and a piece back with one crew, so crews only change at the pontoon. The choice
@@ -51,7 +69,7 @@ With no swap to suggest, the choice isn't shown.
 - A pair shares one seat. If they can't paddle on the same side, they have a crosser of their own, who
   paddles every trip. The other seats go to the strongest who are coming and fit, near where they
   usually sit. That's their last seat, except after a session paddled in trips, when it's the seat
-  that they began in. One swap and the race crew still go by the last seat, even a crosser's.
+  that they began in. One swap and the race crew go by the same seats.
 
 | The reserve paddles these trips, and the holder the rest | Of 4 | Of 6 |
 |-|-|-|
