@@ -8,7 +8,6 @@ import ./paddler { Paddler }
 import ./practice { Practice, Swap }
 import ./seating { fill, habits_of, seat_for_swaps }
 import ./selection { Call, ranked }
-import ./session { Session }
 import ./trial { Trial }
 import ./trips { Trips }
 
@@ -33,18 +32,9 @@ pub fn practice_for(first: Trial, trips: Trips, book: Book, outlook: Outlook) ->
 
   rows = first.before.seats.size / 2
   calls = choose_calls([first.call] + outlook.calls_by_worth, trips, present, rows)
-  habits = habits_of(book.sessions_by_date().map(session => first_trip_last(session)))
+  habits = habits_of(book.sessions_by_date())
   start = try seat_for_swaps(try fill(present, rows, shared: calls), calls, habits)
   Practice.of(trips, start, try swaps_in(start, calls))
-}
-
-// Four trips can end with a crosser in a holder's seat. So after a session of trips, everyone's
-// usual seat is the one that they began in. A plan would otherwise change its seats at its first
-// time.
-fn first_trip_last(session: Session) -> Session {
-  is_in_trips =
-    session.pieces.chunks(2).all(trip => trip.size == 2 and trip[0].lineup == trip[1].lineup)
-  if is_in_trips { Session { ..session, pieces: session.pieces.reversed() } } else { session }
 }
 
 fn choose_calls(offered: [Call], trips: Trips, present: [Paddler], rows: Int) -> List<Call> {

@@ -4,9 +4,9 @@ import ./crew { Crew }
 import ./lineup { all_seats, row_of, seat_count, side_of }
 import ./paddler { Paddler, PaddlerId, Sides }
 import ./selection { Call }
-import ./session { Session }
+import ./session { Piece, Session }
 
-// The seat that a paddler last had, and how far through the log that was.
+// The seat that a paddler usually has, and how far through the log they had it.
 pub data Habit { seat: Int, piece_number: Int }
 pub type Habits = Map<PaddlerId, Habit>
 
@@ -16,7 +16,7 @@ pub fn habits_of(sessions: [Session]) -> Habits {
   var habits = Habits(), piece_number = 0
   for session in sessions {
     if session.pieces.all(piece => piece.time is none) { continue }
-    for piece in session.pieces {
+    for piece in first_trip_last(session.pieces) {
       piece_number += 1
       for seat in all_seats {
         if piece.lineup.seats[seat] is some(paddler) {
@@ -27,6 +27,14 @@ pub fn habits_of(sessions: [Session]) -> Habits {
   }
 
   habits
+}
+
+// Four trips can end with a crosser in a holder's seat. So after a session of trips, everyone's
+// usual seat is the one that they began in. A plan would otherwise change its seats at its first
+// time.
+fn first_trip_last(pieces: [Piece]) -> List<Piece> {
+  is_in_trips = pieces.chunks(2).all(trip => trip.size == 2 and trip[0].lineup == trip[1].lineup)
+  if is_in_trips { pieces.reversed() } else { pieces.list() }
 }
 
 // The seats that are still free. Those who can paddle on either side go wherever there's room in

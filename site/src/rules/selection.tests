@@ -28,6 +28,13 @@ test "paddlers are seated as they last sat" {
   expect letters(crew.lineup().aboard()) == "DCBA"
 }
 
+test "after a session paddled in trips, paddlers are seated as they began it" {
+  var book = squad_of("EEEE")
+  log(edit book, ["ABCD", "ABCD", "DCBA", "DCBA"].map(seats => piece(seats, "2:00")))
+  crew = best_crew(book.paddlers, 2, habits_of(book.sessions)) else panic("no crew")
+  expect letters(crew.lineup().aboard()) == "ABCD"
+}
+
 test "a reserve who is selected takes the seat that came free, and nobody else moves" {
   var book = squad_of("ELRLRLR")
   log(edit book, [piece("BCDEAG", "2:00"), piece("BCDEFG", "2:00")])

@@ -319,3 +319,20 @@ test "a practice whose first trip is timed can be finished or begun again, on th
   tab.click("Next swap")
   expect ways_to_log(tab) == ["Log this practice"]
 }
+
+test "after 4 trips, One swap and the race crew have a crosser in the seat that they began in" {
+  set_time_limit(120s)
+  tab = sample_with("4 trips")
+  tab.type("Away next practice", "Yan")
+  tab.click(role(:option, "Yan"))
+  tab.press("escape")
+  expect boat(tab, 4)[0] == "Nok"
+  tab.click("Log this practice")
+  enter_times(tab, 1, ["2:00", "2:10"])
+  tab.click("Next swap")
+  for place in ["One swap", "Effects"] {
+    tab.click(place)
+    crew = tab.texts(css(".seat.taken > span"))
+    expect [0, 7, 12, 15].map(seat => crew[seat]) == ["Ka Ho", "Nok", "Bikash", "Lok Yi"]
+  }
+}
