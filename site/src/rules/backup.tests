@@ -1,4 +1,4 @@
-import ./fixtures { log, march, piece, squad_of }
+import ./fixtures { id, log, march, piece, squad_of }
 import ./lineup { Lineup }
 import ./sample { sample_book }
 
@@ -20,6 +20,26 @@ test "a copy from before times could be confirmed opens with nothing confirmed" 
 test "a copy from before a whole practice could be planned opens on One swap" {
   book = read_backup(`{"paddlers":[],"sessions":[],"race_rows":10,"is_sample":false}`)
   expect book is some(it) and it.trips is none
+}
+
+test "a copy from before strokes could be named opens with none" {
+  book = read_backup(`{"paddlers":[{"id":1,"name":"A","sides":"left_only"}],"sessions":[]}`)
+  expect book == squad_of("L")
+}
+
+test "a copy keeps its strokes, and is refused if they couldn't have been named" {
+  var book = squad_of("LE")
+  book.name_stroke(:left, id("A"))
+  book.name_stroke(:right, id("B"))
+  text = write_backup(book)
+  expect read_backup(text) == book
+  damage = [
+    (`"stroke":"right"`, `"stroke":"left"`),
+    ("left_only", "right_only"),
+    (`"has_left":false`, `"has_left":true`),
+  ]
+
+  for (sound, damaged) in damage { expect read_backup(text.replace(sound, damaged)) is none }
 }
 
 test "some other JSON isn't taken for an empty book" {

@@ -5,7 +5,7 @@ import unicode
 import ./far_out { is_set_aside }
 import ./ids { unused_id }
 import ./lineup { Lineup, row_count }
-import ./paddler { Paddler, PaddlerId, Sides }
+import ./paddler { Paddler, PaddlerId, Side, Sides }
 import ./session { Meters, Piece, Session, SessionId }
 import ./trips { Trips }
 
@@ -24,6 +24,14 @@ pub type Book {
   // allow(slow-guard): A squad has a few dozen paddlers.
   claim every i in 0..@paddlers.size {
     every j in 0..i { @paddlers[i].id != @paddlers[j].id }
+  }
+
+  // A side has one stroke at most, who is in the squad and can paddle there.
+  // allow(slow-guard): A squad has a few dozen paddlers.
+  claim every i, paddler in @paddlers {
+    if paddler.stroke is some(side) {
+      paddler.can_be_stroke(side) and every j in 0..i { @paddlers[j].stroke != side }
+    }
   }
 
 pub Book is Json
@@ -69,8 +77,46 @@ pub fn Book.rename(edit self, id: PaddlerId, name: Str) {
   if @position_of(id) is some(at) { @paddlers[at].name = checked }
 }
 
+// A stroke who can no longer paddle on their side stops being one.
 pub fn Book.set_sides(edit self, id: PaddlerId, sides: Sides) {
-  if @position_of(id) is some(at) { @paddlers[at].sides = sides }
+  at = @position_of(id) else return
+  var paddler = Paddler { ..@paddlers[at], sides }
+  if paddler.stroke is some(side) and not paddler.can_paddle(side) { paddler.stroke = none }
+  @paddlers[at] = paddler
+}
+
+pub fn Book.stroke(self, side: Side) -> Paddler? { @paddlers.first_where(it => it.stroke == side) }
+
+// Does nothing if they can't have that seat, as may happen after a change in another tab.
+pub fn Book.name_stroke(edit self, side: Side, id: PaddlerId?) {
+  // Nothing changes but who the strokes are.
+  claim identical(self, Book { ..old self, paddlers: @paddlers })
+  claim @paddlers.size == old @paddlers.size and every at, paddler in old @paddlers {
+    identical(@paddlers[at], Paddler { ..paddler, stroke: @paddlers[at].stroke })
+  }
+
+  claim if id is none or old @paddlers.any(it => it.id == id and it.can_be_stroke(side)) {
+    @stroke(side)?.id == id
+  } else {
+    identical(self, old self)
+  }
+
+  // The other stroke stays, unless they're the one who's named.
+  claim every at, paddler in old @paddlers {
+    if paddler.id != id and paddler.stroke != side { @paddlers[at].stroke == paddler.stroke }
+  }
+
+  if id is some(named) and @paddler(named)?.can_be_stroke(side) != true { return }
+  @paddlers = @paddlers.map(paddler => Paddler {
+    ..paddler,
+    stroke: if paddler.id == id {
+      side
+    } else if paddler.stroke == side {
+      none
+    } else {
+      paddler.stroke
+    },
+  })
 }
 
 pub fn Book.set_away(edit self, id: PaddlerId, is_away: Bool) {
@@ -85,10 +131,16 @@ pub fn Book.remove_paddler(edit self, id: PaddlerId) {
   claim if old @has_seated(id) { @paddlers.size == old @paddlers.size }
 
   at = @position_of(id) else return
-  if @has_seated(id) { @paddlers[at].has_left = true } else { @paddlers.remove(at) }
+  if @has_seated(id) {
+    @paddlers[at] = Paddler { ..@paddlers[at], has_left: true, stroke: none }
+  } else {
+    @paddlers.remove(at)
+  }
 }
 
 pub fn Book.bring_back(edit self, id: PaddlerId) {
+  claim every side: Side { @stroke(side)?.id == old @stroke(side)?.id }
+
   if @position_of(id) is some(at) { @paddlers[at].has_left = false }
 }
 

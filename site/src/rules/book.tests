@@ -32,6 +32,51 @@ test "a paddler who has been in the boat is kept when they leave, and can come b
   expect book.squad().map(it => it.name) == ["A", "B"]
 }
 
+// Gives "A." for A on the left, and nobody on the right.
+fn strokes(book: Book) -> Text {
+  Side.all.map(side => book.stroke(side)?.name else ".").join("")
+}
+
+test "a side has one stroke, and a stroke who's named as the other gives up their first seat" {
+  var book = squad_of("LRE")
+  expect strokes(book) == ".."
+  book.name_stroke(:left, id("A"))
+  book.name_stroke(:right, id("B"))
+  expect strokes(book) == "AB"
+  book.name_stroke(:left, id("C"))
+  expect strokes(book) == "CB"
+  book.name_stroke(:right, id("C"))
+  expect strokes(book) == ".C"
+  book.name_stroke(:right, none)
+  expect book == squad_of("LRE")
+}
+
+test "a stroke has to be in the squad, and able to paddle on that side" {
+  var book = squad_of("LRL")
+  log(edit book, [piece("CB", "2:00")])
+  book.remove_paddler(id("C"))
+  book.name_stroke(:left, id("A"))
+  book.name_stroke(:left, id(each("B", "C", "D")))
+  book.set_sides(id("A"), :either)
+  expect strokes(book) == "A."
+  book.set_sides(id("A"), :right_only)
+  book.set_sides(id("A"), :left_only)
+  expect strokes(book) == ".."
+}
+
+test "a stroke who's removed leaves nobody, even if they come back or their id is used again" {
+  var book = squad_of("LR")
+  log(edit book, [piece("A", "2:00")])
+  for (side, letter) in [(Side.left, "A"), (Side.right, "B")] {
+    book.name_stroke(side, id(letter))
+    book.remove_paddler(id(letter))
+  }
+
+  book.bring_back(id("A"))
+  expect book.add_paddler("Mei", :right_only) == id("B")
+  expect strokes(book) == ".."
+}
+
 test "sessions are sorted by date, however they were entered" {
   var book = Book()
   ids = [9, 2, 9].map(day => book.add_session(march(day)))

@@ -21,6 +21,8 @@ pub data Paddler {
   is_away: Bool = false,
   // Someone who has left is never selected. Their pieces still say something about the others.
   has_left: Bool = false,
+  // The side of row 1 that the coach has kept for them, if any.
+  stroke: Side? = none,
 }
 
 pub fn Paddler.can_paddle(self, side: Side) -> Bool {
@@ -33,3 +35,5 @@ pub fn Paddler.can_paddle(self, side: Side) -> Bool {
     :right => @sides != :left_only
   }
 }
+
+pub fn Paddler.can_be_stroke(self, side: Side) -> Bool { not @has_left and @can_paddle(side) }
