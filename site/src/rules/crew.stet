@@ -1,5 +1,5 @@
 // A boatload that the page may suggest. Every function that makes a Crew has to keep its claims, so
-// no suggestion can be lopsided or put someone on the wrong side.
+// no suggestion can be lopsided, put someone on the wrong side, or move a stroke.
 import ./lineup { Lineup, Seat, all_seats, row_of, seat_count, side_of }
 import ./paddler { Paddler, PaddlerId }
 
@@ -8,22 +8,30 @@ pub type Crew { pub readonly seats: List<Paddler> } where seats.size <= seat_cou
   // Every row that's used has a paddler on each side.
   claim @seats.size % 2 == 0
   claim every seat, paddler in @seats { paddler.can_paddle(side_of(seat)) }
+  claim every seat, paddler in @seats {
+    (paddler.stroke != :left or seat == 0) and (paddler.stroke != :right or seat == 1)
+  }
+
   claim every i in 0..@seats.size {
     every j in 0..i { @seats[i].id != @seats[j].id }
   }
+
+pub fn can_sit(paddler: Paddler, seat: Int) -> Bool {
+  paddler.can_paddle(side_of(seat))
+    and (not paddler.is_stroke() or (row_of(seat) == 1 and paddler.stroke == side_of(seat)))
+}
 
 // Returns none if these seats would break a rule.
 pub fn Crew.of(seats: [Paddler]) -> Crew? {
   claim if result is some(crew) { crew.seats == seats }
   claim (result is not none)
     == (seats.size <= seat_count and seats.size % 2 == 0 and every seat, paddler in seats {
-      paddler.can_paddle(side_of(seat))
-        and every earlier in 0..seat { seats[earlier].id != paddler.id }
+      can_sit(paddler, seat) and every earlier in 0..seat { seats[earlier].id != paddler.id }
     })
 
   if seats.size > seat_count or seats.size % 2 != 0 { return none }
   for seat, paddler in seats {
-    if not paddler.can_paddle(side_of(seat)) { return none }
+    if not can_sit(paddler, seat) { return none }
     if seats[..seat].any(other => other.id == paddler.id) { return none }
   }
 
@@ -39,7 +47,7 @@ pub spec fn Crew.is_drawn_from(self, paddlers: [Paddler]) -> Bool {
 }
 
 // Puts `incoming` in the boat in place of whoever has `seat`. If they can't paddle on that side,
-// someone who can paddle on both crosses over to make room.
+// someone who can paddle on both crosses over to make room. A stroke is never swapped in or out.
 pub fn Crew.swapped(self, seat: Int, incoming: Paddler) -> Crew? {
   require 0 <= seat < @seats.size
 
@@ -62,11 +70,13 @@ pub fn Crew.swapped(self, seat: Int, incoming: Paddler) -> Crew? {
     }
   }
 
-  claim if incoming.can_paddle(side_of(seat)) and not @has(incoming.id) {
+  claim if incoming.is_stroke() or @seats[seat].is_stroke() {
+    result is none
+  } else if incoming.can_paddle(side_of(seat)) and not @has(incoming.id) {
     result?.seats == @seats.with_item_at(seat, incoming)
   }
 
-  if @has(incoming.id) { return none }
+  if @has(incoming.id) or incoming.is_stroke() or @seats[seat].is_stroke() { return none }
   var seats = @seats
   if incoming.can_paddle(side_of(seat)) {
     seats[seat] = incoming
@@ -88,7 +98,7 @@ fn Crew.nearest_to_cross(self, seat: Int) -> Int? {
 }
 
 fn Crew.can_cross(self, from: Int, to: Int) -> Bool {
-  0 <= from < @seats.size and side_of(from) != side_of(to) and @seats[from].sides == :either
+  0 <= from < @seats.size and side_of(from) != side_of(to) and @seats[from].open_sides() == :either
 }
 
 pub spec fn Crew.is_seated_in(self, lineup: Lineup) -> Bool {

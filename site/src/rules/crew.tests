@@ -1,4 +1,5 @@
-import ./fixtures { letters, squad_of }
+import ./fixtures { id, letters, squad_of }
+import ./paddler { Side }
 
 // Seats all but the last of the squad in order, and then swaps the last into `seat`.
 fn after_swap(sides: Str, seat: Int) -> Text? {
@@ -15,6 +16,18 @@ test "a crew can't be lopsided, on the wrong side, too large, or have someone tw
   }
 
   expect Crew.of(squad_of("E").paddlers.repeat(2)) is none
+}
+
+test "a crew can only have a stroke in their own seat" {
+  for (letter, side, is_in_place) in [
+    ("B", Side.right, true),
+    ("B", Side.left, false),
+    ("D", Side.right, false),
+  ] {
+    var book = squad_of("EEEE")
+    book.name_stroke(side, id(letter))
+    expect (Crew.of(book.paddlers) is not none) == is_in_place
+  }
 }
 
 test "a paddler takes the very seat, if it's on a side that they can paddle" {

@@ -1,9 +1,10 @@
 // Short ways for a test to write a book. Each paddler's name is one letter: "A" has id 1, and so
 // on.
+import random
 import time { Date }
 import ./book { Book }
 import ./lineup { Lineup, Seat }
-import ./paddler { PaddlerId, Sides }
+import ./paddler { PaddlerId, Side, Sides }
 import ./session { Direction, Meters, Piece, PieceId }
 import ./stopwatch { read_time }
 
@@ -59,4 +60,15 @@ pub fn trial(first: Str, second: Str) -> List<Piece> {
     piece(second, "2:00"),
     piece(first, "2:01", direction: :back),
   ]
+}
+
+// Names two strokes, one or none.
+pub fn draw_strokes(edit book: Book, edit rng: random.Rng) {
+  if rng.chance(0.4) { return }
+  for side in Side.all {
+    able = book.squad().filter(it => it.can_paddle(side))
+    if not able.is_empty() and rng.chance(0.75) {
+      book.name_stroke(side, able[rng.below(able.size)].id)
+    }
+  }
 }

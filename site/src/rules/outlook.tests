@@ -1,8 +1,8 @@
 import random
 import ./book { Rows }
-import ./fixtures { id, letters, log, march, piece, squad_of }
+import ./fixtures { draw_strokes, id, letters, log, march, piece, squad_of }
 import ./lineup { Lineup, all_seats }
-import ./paddler { Paddler, PaddlerId, Sides }
+import ./paddler { Paddler, PaddlerId, Side, Sides }
 
 fn book_of(sides: Str, rows: Rows) -> Book {
   var book = squad_of(sides)
@@ -60,6 +60,33 @@ test "someone crosses over when the two rivals paddle on opposite sides" {
   expect Outlook(book).trials[0].crosser()?.name == "B"
 }
 
+test "a stroke has row 1 whatever their effect or usual seat, until they can't come" {
+  var book = book_of("LRLRLL", 2)
+  log(edit book, [piece("ABFD", "2:03"), piece("ABCD", "2:00")])
+  book.name_stroke(:left, id("F"))
+  expect suggestions(book) == ["FBCD then FBAD", "FBCD then FBED"]
+  book.set_away(id("F"), true)
+  expect suggestions(book) == ["EBCD then EBAD", "ABCD then ABED"]
+  expect Outlook(book).crew?.lineup().aboard() == ["F", "B", "C", "D"].map(id)
+}
+
+test "a stroke who can paddle on either side doesn't cross over, even to make up a row" {
+  var book = book_of("LER", 1)
+  book.name_stroke(:right, id("B"))
+  expect not Outlook(book).has_rivals
+
+  book = book_of("LELE", 2)
+  book.name_stroke(:left, id("B"))
+  expect Outlook(book).crew?.lineup().aboard() == [id("B"), id("D")]
+}
+
+test "a swap isn't tried if the only row that can be filled has no room for it beside the stroke" {
+  var book = book_of("LRLRL", 2)
+  book.name_stroke(:left, id("A"))
+  book.set_away(id("D"), true)
+  expect Outlook(book).calls.size == 1 and suggestions(book) == []
+}
+
 data Member { sides: Sides, is_away: Bool, has_left: Bool }
 
 // This checks a lineup against the squad list, without going through Crew.
@@ -97,9 +124,16 @@ test "in any squad, a suggestion is balanced, and seats only those who can sit t
     has_left: rng.chance(0.1),
   })
 
-  outlook = Outlook(book_with(members, rows))
+  var book = book_with(members, rows)
+  draw_strokes(edit book, edit rng)
+  outlook = Outlook(book)
   for trial in outlook.trials {
     expect is_safe(trial.lineup(false), members) and is_safe(trial.lineup(true), members)
+    for seat, side in Side.all {
+      if book.stroke(side) is some(stroke) and not stroke.is_away {
+        expect trial.before.seats[seat] == stroke and trial.after.seats[seat] == stroke
+      }
+    }
   }
 
   if not members.any(it => it.is_away) {
@@ -107,13 +141,23 @@ test "in any squad, a suggestion is balanced, and seats only those who can sit t
   }
 }
 
-// The smallest trial is one row, with a third paddler who can sit beside either rival.
+// The smallest trial is one row, with a third paddler who can sit beside either rival. It may take
+// two rows to have the strokes aboard as well.
 fn can_be_tried(call: Call, book: Book) -> Bool {
   rivals = [call.holder, call.challenger]
-  rivals.all(rival => not rival.is_away) and book.squad().any(third => {
-    not third.is_away
-      and not call.involves(third.id)
-      and rivals.all(rival => third.sides == :either or third.sides != rival.sides)
+  coming = book.squad().filter(it => not it.is_away and not call.involves(it.id))
+  strokes = coming.filter(it => it.stroke is not none)
+  var choices = coming.map(third => [third].list())
+  if book.race_rows > 1 {
+    for at, first in coming {
+      for next, second in coming[..at] {
+        for third in coming[..next] { choices.push([first, second, third]) }
+      }
+    }
+  }
+
+  rivals.all(rival => not rival.is_away) and choices.any(others => {
+    strokes.all(it => others.has(it)) and rivals.all(rival => fits_in_boat(others + [rival]))
   })
 }
 
@@ -146,6 +190,7 @@ test "whoever is away, the suggestion is the close call that's worth most of tho
     edit book,
     List.filled_by(8, _ => piece(letters(rng.sample(everyone, 2)), "2:00.{rng.below(10)}")),
   )
+  draw_strokes(edit book, edit rng)
   outlook = Outlook(book)
   worths = outlook.calls
     .filter(call => can_be_tried(call, book))
@@ -188,8 +233,9 @@ test "following the suggestions finds a faster crew than swapping by lot" {
 
 // This goes by the sides alone, without seating anyone.
 fn fits_in_boat(paddlers: [Paddler]) -> Bool {
-  [Sides.left_only, Sides.right_only].all(
-    sides => 2 * paddlers.count(it => it.sides == sides) <= paddlers.size
+  [(Sides.left_only, Side.left), (Sides.right_only, Side.right)].all(
+    ((sides, side)) => 2 * paddlers.count(it => it.sides == sides or it.stroke == side)
+      <= paddlers.size
   )
 }
 
@@ -214,12 +260,56 @@ test "in any squad, a place is safe exactly when everyone who could take it is v
     piece(letters(aboard), (120.0 + 0.2 * F64(aboard.sum(it => Int(it)))).to_fixed(1))
   }))
 
+  draw_strokes(edit book, edit rng)
   outlook = Outlook(book)
   crew = outlook.crew else return
   for holder in crew.seats {
     others = crew.seats.filter(it => it != holder)
-    rivals = book.squad().filter(it => not crew.has(it.id) and fits_in_boat(others + [it]))
+    rivals = book.squad()
+      .filter(it => holder.stroke is none and not crew.has(it.id) and fits_in_boat(others + [it]))
     expect rivals.all(rival => outlook.estimate.advantage(rival.id, holder.id).high() < 0.0)
       == not outlook.calls.any(call => call.involves(holder.id))
+  }
+}
+
+test "in any squad, the race crew has its strokes, and the most and strongest who fit with them" (
+  seed: u32,
+) {
+  var rng = random.new(seed)
+  var book = book_with(
+    List.filled_by(2 + rng.below(8), _ => Member {
+      sides: Sides.all[rng.below(3)],
+      is_away: rng.chance(0.3),
+      has_left: false,
+    }),
+    Rows(1 + rng.below(4)),
+  )
+
+  everyone = book.paddlers.map(it => it.id)
+  log(
+    edit book,
+    List.filled_by(8, _ => piece(letters(rng.sample(everyone, 2)), "2:00.{rng.below(10)}")),
+  )
+  draw_strokes(edit book, edit rng)
+
+  var choices: List<List<Paddler>> = [book.paddlers.filter(it => it.stroke is not none)]
+  for paddler in book.paddlers {
+    if paddler.stroke is none { choices.append(choices.map(others => others + [paddler])) }
+  }
+
+  choices.retain(it => 2 <= it.size <= 2 * book.race_rows and it.size % 2 == 0 and fits_in_boat(it))
+  outlook = Outlook(book)
+  expect (outlook.crew is none) == choices.is_empty()
+  seats = outlook.crew?.seats else return
+  for seat, side in Side.all {
+    if book.stroke(side) is some(stroke) { expect seats[seat] == stroke }
+  }
+
+  strength = seats.sum(it => outlook.estimate.effect(it.id).mean)
+  for other in choices {
+    expect other.size <= seats.size
+    if other.size == seats.size {
+      expect other.sum(it => outlook.estimate.effect(it.id).mean) < strength + 0.0001
+    }
   }
 }

@@ -37,3 +37,14 @@ pub fn Paddler.can_paddle(self, side: Side) -> Bool {
 }
 
 pub fn Paddler.can_be_stroke(self, side: Side) -> Bool { not @has_left and @can_paddle(side) }
+
+pub fn Paddler.is_stroke(self) -> Bool { @stroke is not none }
+
+// The sides that a suggestion may put them on. A stroke keeps to one, so they never cross over.
+pub fn Paddler.open_sides(self) -> Sides {
+  match @stroke {
+    none => @sides
+    some(:left) => :left_only
+    some(:right) => :right_only
+  }
+}

@@ -1,6 +1,6 @@
 import random
 import ./book { Rows }
-import ./fixtures { letters, lineup_of, log, march, piece, squad_of }
+import ./fixtures { draw_strokes, letters, lineup_of, log, march, piece, squad_of }
 import ./outlook { Outlook }
 import ./planner { practice_for }
 import ./sample { sample_book }
@@ -61,6 +61,7 @@ fn drawn_book(seed: u32, rows: Rows) -> Book {
   everyone = book.paddlers.map(it => it.id)
   log(edit book, [piece(letters(rng.sample(everyone, min(everyone.size, 20))), "2:00")])
   for paddler in everyone { book.set_away(paddler, rng.chance(0.1)) }
+  draw_strokes(edit book, edit rng)
   book
 }
 

@@ -65,7 +65,7 @@ fn swaps_in(start: Crew, calls: [Call]) -> List<Swap>? {
 
   var free = all_seats.filter(
     seat => start.seats.get(seat) is some(paddler)
-      and paddler.sides == :either
+      and paddler.open_sides() == :either
       and not calls.any(call => call.involves(paddler.id))
   )
 

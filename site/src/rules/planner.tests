@@ -1,7 +1,7 @@
 import random
 import ./belief { Belief }
 import ./book { Rows }
-import ./fixtures { id, letters, log, piece, squad_of }
+import ./fixtures { draw_strokes, id, letters, log, piece, squad_of }
 import ./paddler { Side }
 import ./sample { sample_book }
 
@@ -87,6 +87,14 @@ test "a crosser's usual seat is the one that they began their trips in, or else 
   }
 }
 
+test "a stroke who could cross doesn't, even when they're the nearest" {
+  var book = book_of("LELER", 2)
+  log(edit book, [piece("ABCD", "2:00")])
+  expect swaps(planned(book, :four)) == ["E for A, B crossing"]
+  book.name_stroke(:right, id("B"))
+  expect swaps(planned(book, :four)) == ["E for A, D crossing"]
+}
+
 test "the sample has three swaps for four trips, and a fourth for six" {
   three: List<Text> = ["Ivy for Ho Yin", "Hei for Lok Yi, Bikash crossing", "Yan for Nok"]
   expect swaps(planned(sample_book(), :four)) == three
@@ -122,6 +130,7 @@ fn drawn_book(seed: u32) -> Book {
     if rng.chance(0.05) { book.remove_paddler(paddler) }
   }
 
+  draw_strokes(edit book, edit rng)
   book
 }
 
@@ -129,13 +138,14 @@ fn shared_sides(call: Call) -> List<Side> {
   Side.all.filter(side => call.holder.can_paddle(side) and call.challenger.can_paddle(side))
 }
 
-// A pair with no side in common and their crosser take one seat on each side.
+// A pair with no side in common and their crosser take one seat on each side. A stroke takes one on
+// their own side.
 fn can_fill(others: [Paddler], calls: [Call], rows: Int) -> Bool {
   crossers = calls.count(call => shared_sides(call).is_empty())
   others.size + calls.size == 2 * rows
-    and others.count(it => it.sides == :either) >= crossers
+    and others.count(it => it.sides == :either and it.stroke is none) >= crossers
     and Side.all.all(side => {
-      others.count(it => not it.can_paddle(side))
+      others.count(it => not it.can_paddle(side) or (it.stroke else side) != side)
           + calls.count(call => not shared_sides(call).has(side))
         <= rows
     })
@@ -149,7 +159,8 @@ fn ways_to_fill(book: Book, calls: [Call], rows: Int) -> List<List<Paddler>> {
     choices.append(choices.map(others => others + [paddler]))
   }
 
-  choices.filter(others => can_fill(others, calls, rows))
+  strokes = book.squad().filter(it => it.stroke is not none and not it.is_away)
+  choices.filter(others => strokes.all(it => others.has(it)) and can_fill(others, calls, rows))
 }
 
 fn plain_worth(call: Call, luck: F64) -> F64 {
@@ -210,6 +221,10 @@ test "in any squad, each pair takes turns as the table says, and only their own 
     for trip in trips.numbers() {
       crew = practice.crew(trip)
       expect crossers.all(crosser => crew.has(crosser))
+      for seat, side in Side.all {
+        if book.stroke(side) is some(it) and not it.is_away { expect crew.seats[seat] == it }
+      }
+
       for at, swap in practice.swaps {
         expect crew.has(swap.call.challenger.id) == reserve_trips(trips)[at].contains("{trip}")
         expect crew.has(swap.call.holder.id) != crew.has(swap.call.challenger.id)

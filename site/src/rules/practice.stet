@@ -1,6 +1,6 @@
 // A whole practice, which tries several swaps at once.
-import ./crew { Crew }
-import ./lineup { Lineup, side_of }
+import ./crew { Crew, can_sit }
+import ./lineup { Lineup }
 import ./paddler { Paddler, PaddlerId }
 import ./selection { Call }
 import ./session { Direction, Meters, Piece, Session }
@@ -13,9 +13,11 @@ pub fn Swap.uses(self, seat: Int) -> Bool { seat == @holder_seat or seat == @res
 
 fn Swap.can_be_made_in(self, crew: Crew) -> Bool {
   crew.seats.get(@holder_seat) == @call.holder
+    and not @call.holder.is_stroke()
     and not crew.has(@call.challenger.id)
-    and @call.challenger.can_paddle(side_of(@reserve_seat))
-    and crew.seats.get(@reserve_seat)?.can_paddle(side_of(@holder_seat)) == true
+    and can_sit(@call.challenger, @reserve_seat)
+    and crew.seats.get(@reserve_seat) is some(other)
+    and can_sit(other, @holder_seat)
     and (@holder_seat != @reserve_seat) == @call.needs_crosser()
 }
 

@@ -43,7 +43,7 @@ fn first_trip_last(pieces: [Piece]) -> List<Piece> {
 data Room { seats: Int, left: Int, right: Int, one_sided: Int }
 
 // Takes the best paddlers who fill exactly this many rows, or none if there aren't enough for one
-// side. One seat is left over for each pair of rivals in `shared`, and a pair who need a crosser
+// side or a stroke doesn't fit. One seat is left over for each pair of rivals in `shared`, and a pair who need a crosser
 // have one of their own among those who are taken.
 //
 // Going down the ranking and skipping whoever doesn't fit gives the strongest crew, since the sets
@@ -66,16 +66,16 @@ pub fn fill(ranked: [Paddler], rows: Int, shared: [Call] = []) -> List<Paddler>?
   var chosen = List<Paddler>()
   for paddler in ranked {
     if shared.any(call => call.involves(paddler.id)) { continue }
-    if room.admit(paddler) { chosen.push(paddler) }
+    if room.admit(paddler) { chosen.push(paddler) } else if paddler.is_stroke() { return none }
   }
 
   if room.seats == 0 { chosen } else { none }
 }
 
 fn Room.admit(edit self, paddler: Paddler) -> Bool {
-  is_one_sided = paddler.sides != :either
+  is_one_sided = paddler.open_sides() != :either
   if @seats == 0 or (is_one_sided and @one_sided == 0) { return false }
-  match paddler.sides {
+  match paddler.open_sides() {
     :left_only if @left == 0 => return false
     :right_only if @right == 0 => return false
     :left_only => @left -= 1
@@ -101,7 +101,7 @@ pub fn seat_for_swaps(others: [Paddler], shared: [Call], habits: Habits) -> Crew
   }
 
   var kept_to = KeptTo()
-  var free = others.filter(it => it.sides == :either).sorted_by(it => leaning(it, habits, KeptTo()))
+  var free = others.filter(it => it.open_sides() == :either).sorted_by(it => leaning(it, habits, KeptTo()))
   for call in shared {
     sides = call.challenger.sides
     if call.needs_crosser() {
@@ -116,8 +116,8 @@ pub fn seat_for_swaps(others: [Paddler], shared: [Call], habits: Habits) -> Crew
   seat(others + shared.map(call => call.holder), habits, kept_to: kept_to)
 }
 
-// Seats these paddlers as near as it can to where they last sat, so that the stroke pair stays in
-// front. Returns none if they can't be split evenly between the sides.
+// Seats any strokes in row 1, and the others as near as it can to where they usually sit. Returns
+// none if they can't be split evenly between the sides.
 pub fn seat(paddlers: [Paddler], habits: Habits, kept_to: KeptTo = KeptTo()) -> Crew? {
   claim if result is some(crew) { crew.is_drawn_from(paddlers) }
 
@@ -130,7 +130,7 @@ pub fn seat(paddlers: [Paddler], habits: Habits, kept_to: KeptTo = KeptTo()) -> 
 }
 
 fn leaning(paddler: Paddler, habits: Habits, kept_to: KeptTo) -> Int {
-  sides = kept_to.get(paddler.id) else paddler.sides
+  sides = kept_to.get(paddler.id) else paddler.open_sides()
   match sides {
     :left_only => -2
     :right_only => 2
@@ -138,13 +138,14 @@ fn leaning(paddler: Paddler, habits: Habits, kept_to: KeptTo) -> Int {
   }
 }
 
-// Whoever sat in a row most recently keeps it, and the rest fill the gaps.
+// A stroke has row 1. Otherwise whoever sat in a row most recently keeps it, and the rest fill the
+// gaps.
 fn bow_to_stern(side: [Paddler], habits: Habits) -> List<Paddler> {
   claim is_permutation(result, side)
 
   var rows: List<PaddlerId?> = List.filled(side.size, none), displaced = List<PaddlerId>()
-  for paddler in side.sorted_by(it => -(habits.get(it.id)?.piece_number else 0)) {
-    at = row_of(habits.get(paddler.id)?.seat else seat_count) - 1
+  for paddler in side.sorted_by(it => (not it.is_stroke(), -(habits.get(it.id)?.piece_number else 0))) {
+    at = if paddler.is_stroke() { 0 } else { row_of(habits.get(paddler.id)?.seat else seat_count) - 1 }
     if at < rows.size and rows[at] is none {
       rows[at] = paddler.id
     } else {

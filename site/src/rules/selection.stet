@@ -30,11 +30,14 @@ pub spec fn Call.goes_by(self, estimate: Estimate) -> Bool {
 // A call is close if the range of doubt leaves it open who is the faster.
 pub fn Call.is_close(self) -> Bool { @advantage.could_be_zero() }
 
-// The strongest comes first. Rounding keeps paddlers whom nothing tells apart in the squad's order.
+// The strokes come first, whatever their effect, and then the strongest. Rounding keeps paddlers
+// whom nothing tells apart in the squad's order.
 pub fn ranked(paddlers: [Paddler], estimate: Estimate) -> List<Paddler> {
   claim is_permutation(result, paddlers)
 
-  paddlers.sorted_by(paddler => -estimate.effect(paddler.id).mean.round_to(6))
+  paddlers.sorted_by(
+    paddler => (not paddler.is_stroke(), -estimate.effect(paddler.id).mean.round_to(6))
+  )
 }
 
 // Fills as many of the rows as the squad's sides allow. Returns none if that's not even one.
@@ -52,12 +55,14 @@ pub fn best_crew(ranking: [Paddler], rows: Int, habits: Habits) -> Crew? {
 pub fn all_calls(crew: Crew, squad: [Paddler], estimate: Estimate) -> List<Call> {
   claim every call in result { call.goes_by(estimate) }
 
-  // Nobody who could take a seat as it stands is overlooked.
+  // Nobody who could take a seat as it stands is overlooked, but a stroke's isn't to be had.
   claim every challenger in squad {
     every holder in squad {
       if crew.seat_of(holder.id) is some(at)
           and challenger.can_paddle(side_of(at))
-          and not crew.has(challenger.id) {
+          and not crew.has(challenger.id)
+          and not challenger.is_stroke()
+          and not crew.seats[at].is_stroke() {
         any call in result { call.holder == holder and call.challenger == challenger }
       }
     }

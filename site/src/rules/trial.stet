@@ -38,7 +38,7 @@ pub type Trial {
   }
 
 // Gives a trial for each call that can be tried, with the most informative first. `present` has
-// those who are coming, from the strongest down.
+// those who are coming, in the order of `ranked`.
 pub fn trials_for(
   calls: [Call],
   present: [Paddler],
