@@ -6,7 +6,7 @@ import extra/data_table
 import widgets/toasts
 import ../rules/book { NameProblem, Rows }
 import ../rules/lineup { row_count }
-import ../rules/paddler { PaddlerId, Sides }
+import ../rules/paddler { Paddler, PaddlerId, Side, Sides }
 import ../store
 import ./safekeeping { Safekeeping }
 
@@ -99,8 +99,24 @@ view RaceSeats() {
       </select>
     </label>
     <small class="muted">"A standard boat has 20, a small one 10."</small>
+    for side in Side.all { <StrokeChoice side={side}/> }
+    <small class="muted">"A stroke keeps their seat in row 1, whatever their effect."</small>
   </div>
 }
+
+view StrokeChoice(side: Side) {
+  live able = store.book.squad().filter(paddler => paddler.can_be_stroke(side))
+
+  <label class="{side.name}-stroke">
+    "{side.label} stroke"
+    <select value={store.book.stroke(side)?.id} on.change={name_stroke(side, value)}>
+      <option value="">"Nobody"</option>
+      for paddler in @able { <option value="{Int(paddler.id)}">{paddler.name}</option> }
+    </select>
+  </label>
+}
+
+fn name_stroke(side: Side, id: PaddlerId?) { store.change(book => book.name_stroke(side, id)) }
 
 view SquadTable() {
   live lineups = store.book.counted_lineups()
@@ -147,24 +163,29 @@ view SquadTable() {
 }
 
 view SideChoice(member: Member) {
-  fn choose(sides: Sides) {
-    id = PaddlerId(member.id)
-    store.change(book => book.set_sides(id, sides))
-  }
-
   <div class="segmented" role="group" aria-label="Side of {member.name}">
     for sides in Sides.all {
       <button
         class="small"
         aria-label="{member.name}: {sides.label}"
         aria-pressed={member.sides == sides}
-        on.click={choose(sides)}
+        on.click={set_sides(PaddlerId(member.id), sides)}
       >
         <span class="wide-only">{sides.label}</span>
         <span class="narrow-only">{sides.label.first_bytes(1)}</span>
       </button>
     }
   </div>
+}
+
+fn set_sides(id: PaddlerId, sides: Sides) {
+  paddler = copy (store.book.paddler(id) else return)
+  if paddler.stroke is some(side) and not Paddler { ..paddler, sides }.can_paddle(side) {
+    notice = "{paddler.name} is no longer the {side.name} stroke."
+    store.change_with_notice(notice, book => book.set_sides(id, sides))
+  } else {
+    store.change(book => book.set_sides(id, sides))
+  }
 }
 
 fn rename(id: PaddlerId, name: Str) {
