@@ -146,6 +146,11 @@ view NothingToTry() {
       }
     </hgroup>
     if not store.outlook.has_rivals {
+      if store.book.paddlers.any(it => it.is_stroke()) {
+        <p class="muted about-strokes">
+          "A stroke keeps their seat, and never crosses over. You can change your strokes in Squad."
+        </p>
+      }
       <p><a class="button primary" href={Screen.squad.address()}>"Go to the squad"</a></p>
     }
   </div>
