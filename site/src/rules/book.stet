@@ -127,6 +127,7 @@ pub fn Book.set_away(edit self, id: PaddlerId, is_away: Bool) {
 pub fn Book.remove_paddler(edit self, id: PaddlerId) {
   claim not @is_in_squad(id)
   claim every paddler in old @paddlers { paddler.id == id or @paddlers.has(paddler) }
+  claim every side: Side { @stroke(side)?.id != id }
   claim identical(@sessions, old @sessions)
   claim if old @has_seated(id) { @paddlers.size == old @paddlers.size }
 

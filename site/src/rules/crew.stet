@@ -46,6 +46,12 @@ pub spec fn Crew.is_drawn_from(self, paddlers: [Paddler]) -> Bool {
   every paddler in @seats { paddlers.has(paddler) }
 }
 
+// If this paddler is a stroke, they're aboard and have their side of row 1.
+pub spec fn Crew.keeps_seat_for(self, paddler: Paddler) -> Bool {
+  (paddler.stroke != :left or @seats.get(0) == paddler)
+    and (paddler.stroke != :right or @seats.get(1) == paddler)
+}
+
 // Puts `incoming` in the boat in place of whoever has `seat`. If they can't paddle on that side,
 // someone who can paddle on both crosses over to make room. A stroke is never swapped in or out.
 pub fn Crew.swapped(self, seat: Int, incoming: Paddler) -> Crew? {
@@ -61,6 +67,10 @@ pub fn Crew.swapped(self, seat: Int, incoming: Paddler) -> Crew? {
 
   claim if result is some(crew) {
     every paddler in crew.seats { paddler == incoming or @seats.has(paddler) }
+  }
+
+  claim if result is some(crew) {
+    every paddler in @seats { crew.keeps_seat_for(paddler) }
   }
 
   // Nobody is moved without need.

@@ -4,6 +4,7 @@ import ./comparison { all_comparisons }
 import ./crew { Crew }
 import ./estimate { Estimate }
 import ./groups { Group, groups_of }
+import ./paddler { PaddlerId, Side }
 import ./seating { habits_of }
 import ./selection { Call, all_calls, best_crew, ranked }
 import ./session { Session }
@@ -44,6 +45,10 @@ pub spec fn can_turn_out(crew: Crew, book: Book) -> Bool {
   }
 }
 
+pub spec fn seats_the_strokes_who_come(crew: Crew, book: Book) -> Bool {
+  every paddler in book.paddlers { paddler.is_away or crew.keeps_seat_for(paddler) }
+}
+
 pub fn Outlook.new(book: Book) -> Outlook {
   claim identical(result.estimate, within_sessions(book, book.sessions))
   claim result.groups == groups_of(book.paddlers.map(paddler => paddler.id), book.sessions)
@@ -58,6 +63,20 @@ pub fn Outlook.new(book: Book) -> Outlook {
   // A trial goes by the sides that are in the book today, and needs nobody who won't be there.
   claim every trial in result.trials {
     can_turn_out(trial.before, book) and can_turn_out(trial.after, book)
+  }
+
+  // A stroke has their seat in the race crew, and in a trial unless they're away. No close call is
+  // about them.
+  claim if result.crew is some(crew) {
+    every paddler in book.paddlers { crew.keeps_seat_for(paddler) }
+  }
+
+  claim every trial in result.trials {
+    seats_the_strokes_who_come(trial.before, book) and seats_the_strokes_who_come(trial.after, book)
+  }
+
+  claim every paddler in book.paddlers {
+    not paddler.is_stroke() or every call in result.calls { not call.involves(paddler.id) }
   }
 
   estimate = estimate_from(book, book.sessions)
@@ -82,6 +101,26 @@ pub fn Outlook.new(book: Book) -> Outlook {
     calls_by_worth: trials.map(trial => trial.call),
     trials: shortlist(trials),
   }
+}
+
+// Naming a stroke changes no effect, no group and no logged piece.
+pub proof fn naming_a_stroke_changes_no_evidence(book: Book, side: Side, id: PaddlerId?) {
+  spec named = with_stroke(book, side, id)
+  claim identical(named.sessions, book.sessions)
+  claim if Outlook(book) returns before and Outlook(named) returns after {
+    identical(after.estimate, before.estimate) and after.groups == before.groups
+  }
+
+  prove identical(
+    named.paddlers.map(paddler => paddler.id),
+    book.paddlers.map(paddler => paddler.id),
+  )
+}
+
+spec fn with_stroke(book: Book, side: Side, id: PaddlerId?) -> Book {
+  var named = book
+  named.name_stroke(side, id)
+  named
 }
 
 // One untested paddler could otherwise fill the whole list.

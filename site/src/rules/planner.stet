@@ -3,7 +3,7 @@
 import ./book { Book }
 import ./crew { Crew }
 import ./lineup { all_seats, row_of, side_of }
-import ./outlook { Outlook, can_turn_out }
+import ./outlook { Outlook, can_turn_out, seats_the_strokes_who_come }
 import ./paddler { Paddler }
 import ./practice { Practice, Swap }
 import ./seating { fill, habits_of, seat_for_swaps }
@@ -16,6 +16,10 @@ pub fn practice_for(first: Trial, trips: Trips, book: Book, outlook: Outlook) ->
   // Every trip goes by the sides that are in the book today, and needs nobody who won't be there.
   claim if result is some(practice) {
     every trip in 1..=trips.count { can_turn_out(practice.crew(trip), book) }
+  }
+
+  claim if result is some(practice) {
+    every trip in 1..=trips.count { seats_the_strokes_who_come(practice.crew(trip), book) }
   }
 
   claim if result is some(practice) {
@@ -34,6 +38,15 @@ pub fn practice_for(first: Trial, trips: Trips, book: Book, outlook: Outlook) ->
   calls = choose_calls([first.call] + outlook.calls_by_worth, trips, present, rows)
   habits = habits_of(book.sessions_by_date())
   start = try seat_for_swaps(try fill(present, rows, shared: calls), calls, habits)
+  prove every paddler in book.paddlers {
+    paddler.is_away or not paddler.is_stroke() or present.has(paddler)
+  }
+
+  prove every paddler in present { not paddler.is_stroke() or start.seats.has(paddler) }
+  prove every paddler in book.paddlers {
+    paddler.is_away or not paddler.is_stroke() or start.seats.has(paddler)
+  }
+
   Practice.of(trips, start, try swaps_in(start, calls))
 }
 

@@ -78,6 +78,8 @@ pub fn Practice.crew(self, trip: Int) -> Crew {
     @start.seats.has(paddler) or @swaps.any(swap => swap.call.challenger == paddler)
   }
 
+  claim every paddler in @start.seats { result.keeps_seat_for(paddler) }
+
   seats = List.filled_by(@start.seats.size, seat => @paddler_at(seat, trip))
   Crew.of(seats) else panic("a swap broke the crew")
 }

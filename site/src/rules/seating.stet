@@ -43,14 +43,18 @@ fn first_trip_last(pieces: [Piece]) -> List<Piece> {
 data Room { seats: Int, left: Int, right: Int, one_sided: Int }
 
 // Takes the best paddlers who fill exactly this many rows, or none if there aren't enough for one
-// side or a stroke doesn't fit. One seat is left over for each pair of rivals in `shared`, and a pair who need a crosser
-// have one of their own among those who are taken.
+// side or a stroke doesn't fit. One seat is left over for each pair of rivals in `shared`, and a
+// pair who need a crosser have one of their own among those who are taken.
 //
 // Going down the ranking and skipping whoever doesn't fit gives the strongest crew, since the sets
 // of paddlers that fit form a matroid.
 pub fn fill(ranked: [Paddler], rows: Int, shared: [Call] = []) -> List<Paddler>? {
   claim if result is some(chosen) {
     every paddler in chosen { ranked.has(paddler) }
+  }
+
+  claim if result is some(chosen) {
+    every paddler in ranked { not paddler.is_stroke() or chosen.has(paddler) }
   }
 
   var room = Room {
@@ -64,9 +68,14 @@ pub fn fill(ranked: [Paddler], rows: Int, shared: [Call] = []) -> List<Paddler>?
 
   if room.left < 0 or room.right < 0 or room.one_sided < 0 { return none }
   var chosen = List<Paddler>()
-  for paddler in ranked {
-    if shared.any(call => call.involves(paddler.id)) { continue }
-    if room.admit(paddler) { chosen.push(paddler) } else if paddler.is_stroke() { return none }
+  for at, paddler in ranked {
+    invariant every earlier in ranked[..at] { not earlier.is_stroke() or chosen.has(earlier) }
+
+    if not shared.any(call => call.involves(paddler.id)) and room.admit(paddler) {
+      chosen.push(paddler)
+    } else if paddler.is_stroke() {
+      return none
+    }
   }
 
   if room.seats == 0 { chosen } else { none }
@@ -100,8 +109,13 @@ pub fn seat_for_swaps(others: [Paddler], shared: [Call], habits: Habits) -> Crew
     }
   }
 
+  claim if result is some(crew) {
+    every paddler in others { crew.seats.has(paddler) }
+  }
+
   var kept_to = KeptTo()
-  var free = others.filter(it => it.open_sides() == :either).sorted_by(it => leaning(it, habits, KeptTo()))
+  var free =
+    others.filter(it => it.open_sides() == :either).sorted_by(it => leaning(it, habits, KeptTo()))
   for call in shared {
     sides = call.challenger.sides
     if call.needs_crosser() {
@@ -120,13 +134,24 @@ pub fn seat_for_swaps(others: [Paddler], shared: [Call], habits: Habits) -> Crew
 // none if they can't be split evenly between the sides.
 pub fn seat(paddlers: [Paddler], habits: Habits, kept_to: KeptTo = KeptTo()) -> Crew? {
   claim if result is some(crew) { crew.is_drawn_from(paddlers) }
+  claim if result is some(crew) {
+    every paddler in paddlers { crew.seats.has(paddler) }
+  }
 
   if paddlers.size % 2 != 0 { return none }
   rows = paddlers.size / 2
   left_to_right = paddlers.sorted_by(paddler => leaning(paddler, habits, kept_to))
   left = bow_to_stern(left_to_right[..rows], habits)
   right = bow_to_stern(left_to_right[rows..], habits)
-  Crew.of(List.filled_by(rows, row => row).flat_map(row => [left[row], right[row]]))
+  seats = List.filled_by(2 * rows, at => if at % 2 == 0 { left[at / 2] } else { right[at / 2] })
+  prove every row in 0..rows {
+    seats[2 * row] == left[row] and seats[2 * row + 1] == right[row]
+  }
+
+  prove every paddler in left { seats.has(paddler) }
+  prove every paddler in right { seats.has(paddler) }
+  prove every paddler in left_to_right { left.has(paddler) or right.has(paddler) }
+  Crew.of(seats)
 }
 
 fn leaning(paddler: Paddler, habits: Habits, kept_to: KeptTo) -> Int {
@@ -144,8 +169,15 @@ fn bow_to_stern(side: [Paddler], habits: Habits) -> List<Paddler> {
   claim is_permutation(result, side)
 
   var rows: List<PaddlerId?> = List.filled(side.size, none), displaced = List<PaddlerId>()
-  for paddler in side.sorted_by(it => (not it.is_stroke(), -(habits.get(it.id)?.piece_number else 0))) {
-    at = if paddler.is_stroke() { 0 } else { row_of(habits.get(paddler.id)?.seat else seat_count) - 1 }
+  for paddler in side.sorted_by(
+    it => (not it.is_stroke(), -(habits.get(it.id)?.piece_number else 0))
+  ) {
+    at = if paddler.is_stroke() {
+      0
+    } else {
+      row_of(habits.get(paddler.id)?.seat else seat_count) - 1
+    }
+
     if at < rows.size and rows[at] is none {
       rows[at] = paddler.id
     } else {

@@ -42,6 +42,10 @@ pub fn ranked(paddlers: [Paddler], estimate: Estimate) -> List<Paddler> {
 
 // Fills as many of the rows as the squad's sides allow. Returns none if that's not even one.
 pub fn best_crew(ranking: [Paddler], rows: Int, habits: Habits) -> Crew? {
+  claim if result is some(crew) {
+    crew.is_drawn_from(ranking) and every paddler in ranking { crew.keeps_seat_for(paddler) }
+  }
+
   for fewer in reverse 1..=rows {
     if fill(ranking, fewer) is some(chosen) { return seat(chosen, habits) }
   }
@@ -54,6 +58,11 @@ pub fn best_crew(ranking: [Paddler], rows: Int, habits: Habits) -> Crew? {
 // same.
 pub fn all_calls(crew: Crew, squad: [Paddler], estimate: Estimate) -> List<Call> {
   claim every call in result { call.goes_by(estimate) }
+  claim every call in result {
+    not call.challenger.is_stroke()
+      and squad.has(call.holder)
+      and every paddler in crew.seats { not paddler.is_stroke() or not call.involves(paddler.id) }
+  }
 
   // Nobody who could take a seat as it stands is overlooked, but a stroke's isn't to be had.
   claim every challenger in squad {

@@ -51,6 +51,12 @@ pub fn trials_for(
   }
 
   claim every trial in result {
+    every paddler in present {
+      trial.before.keeps_seat_for(paddler) and trial.after.keeps_seat_for(paddler)
+    }
+  }
+
+  claim every trial in result {
     any call in calls { identical(trial.call, call) }
   }
 
@@ -72,6 +78,10 @@ fn trial_of(call: Call, before: Crew, luck: F64) -> Trial? {
 fn starting_crew(call: Call, present: [Paddler], rows: Int, habits: Habits) -> Crew? {
   claim if present.has(call.holder) and present.has(call.challenger) and result is some(crew) {
     crew.is_drawn_from(present)
+  }
+
+  claim if result is some(crew) {
+    every paddler in present { crew.keeps_seat_for(paddler) }
   }
 
   for fewer in reverse 1..=rows {
