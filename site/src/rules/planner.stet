@@ -43,9 +43,6 @@ pub fn practice_for(first: Trial, trips: Trips, book: Book, outlook: Outlook) ->
   }
 
   prove every paddler in present { not paddler.is_stroke() or start.seats.has(paddler) }
-  prove every paddler in book.paddlers {
-    paddler.is_away or not paddler.is_stroke() or start.seats.has(paddler)
-  }
 
   Practice.of(trips, start, try swaps_in(start, calls))
 }

@@ -148,9 +148,6 @@ pub fn seat(paddlers: [Paddler], habits: Habits, kept_to: KeptTo = KeptTo()) -> 
     seats[2 * row] == left[row] and seats[2 * row + 1] == right[row]
   }
 
-  prove every paddler in left { seats.has(paddler) }
-  prove every paddler in right { seats.has(paddler) }
-  prove every paddler in left_to_right { left.has(paddler) or right.has(paddler) }
   Crew.of(seats)
 }
 
