@@ -175,6 +175,21 @@ they're logged. Pieces over different distances are never compared.
 
 - Proved, for any practice and whatever else is in the log.
 
+**A named stroke who's coming has their seat in every crew that Next swap draws.**
+
+- Proved: each stroke has their side of row 1 in the race crew, and in both crews of One swap and in
+  every trip unless they're away. No close call is about a stroke. That a stroke is aboard is proved
+  outright. That they start in their own seat is checked on every call, and the crew isn't drawn if
+  they don't.
+- Proved: a side has one stroke at most, who is in the squad and can paddle there. A saved book or a
+  copy is checked for that as it's opened. Bringing someone back changes neither stroke.
+- Only tested, against plain versions: that a crew and a swap are still found whenever there is one,
+  and that the other seats go to the strongest. A replay is tested by an example.
+
+**Naming a stroke changes no effect, no group and no logged piece.**
+
+- Proved, for any book. It changes nothing in the book but who the strokes are.
+
 **A suggestion never leads to other crews, or to another day's times.** Next swap offers **Enter the
 times** only for a session that has just the pieces that it draws, with some still to time. A plan
 with no times waits for as long as you like, and that button moves it to today, with a notice. If
@@ -223,6 +238,8 @@ view is proved, and nor is it proved that the rules never panic.
 The page uses Stet's look, data table, sortable list, undo, file button, icons, dialogs, menus,
 toasts, tooltips, shortcuts and MultiSelect. It leaves out tabs, since each screen is a link that Back
 should return from. The choice of what to plan is a saved setting, so it's a row of buttons, like the
-other choices on the page. The seats are menus and not a sortable list, since a paddler trades places
-with one other, where a sortable list would shift everyone in between. The names that are waiting to
-be added are in a storage slot and not a draft, since they're one text with nothing to send.
+other choices on the page. The strokes are plain selects, like Seats to fill beside them, and not
+comboboxes, since each is one name from a short list. The seats are menus and not a sortable list,
+since a paddler trades places with one other, where a sortable list would shift everyone in between.
+The names that are waiting to be added are in a storage slot and not a draft, since they're one text
+with nothing to send.
