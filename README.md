@@ -86,20 +86,30 @@ some tiredness may be put down to a paddler. The page doesn't say what a practic
 
 ## The rules that it keeps
 
-The proofs stop at the screens. That a screen passes the book and today's date to the rules, and
-draws what comes back, is only tested.
+The proofs below share three limits:
 
-**Raw times from different sessions are never compared directly.** Two pieces are compared only if
-they're from one session, and have the same direction, distance and number of paddlers. Two sessions
-on one date are still two sessions.
+- **They stop at the screens.** It's only tested that a screen draws what the rules work out, and
+  passes on what you chose and today's date. REVIEWS.md lists the faults that are known there.
+- **They don't promise a suggestion, or the best one.** It's only tested that a race crew, a swap and a
+  practice are found whenever there is one, that the swaps are those worth most, and that the other
+  seats go to the strongest who fit. Many of those tests compare with a slow, simple version of the rules.
+- **A crew's first seating is checked on every call,** that is, each time the page works one out. A
+  crew with uneven sides, someone on a wrong side or a stroke out of their seat fails the check, and
+  isn't drawn. If that's a practice, One swap is shown instead. Given a seating that has passed, the
+  swaps and trips that follow from it are proved.
 
-- Proved: both pieces of every comparison are from one session and alike in those ways, and neither
-  is untimed, left out or set aside. Every such pair of pieces that count is compared, just once.
-- Proved: the estimate is made from those comparisons and no others. So are the effects in the table
-  and its replay, the odds on a swap, a paddler's plot, and what a session showed. "Faster than
-  piece 1" is one of those comparisons, and each of the swaps behind an effect is from one session.
-- Only tested: the arithmetic, which times no boat could do, that the race crew goes by that
-  estimate, and that slowing down a whole session, or one direction of it, changes no effect.
+**Raw times from different sessions are never compared directly.** Only *like pieces* are compared.
+Those are from one session, and have the same direction, distance and number of paddlers. Two sessions
+on one date are still two sessions. A piece *counts* unless it's untimed, left out or set aside, or has
+an empty boat or a time that no boat could do.
+
+- Proved: every comparison is of two like pieces, and neither is untimed, left out or set aside. Every
+  two like pieces that count are compared, just once.
+- Proved: the effects, their replay, the odds on a swap, a paddler's plot and what a session showed are
+  made from those comparisons and no others. "Faster than piece 1" is one of those comparisons, and
+  each of the swaps behind an effect is from one session.
+- Only tested: the arithmetic, that just the impossible times and empty boats are dropped, that the race
+  crew goes by the effects, and that slowing down a whole session, or one direction of it, changes none.
 - The page can't know when a piece was paddled, so it never asks or refuses, and whatever is typed
   into one session is compared. Times from any other day belong in a new session. A session that's
   dated before today and has a time says so above its pieces, with its date. That's only tested.
@@ -115,14 +125,15 @@ A piece that's set aside is in no comparison, tells no group apart, and isn't am
 in Squad. Its row says why, and **That time is right** makes it count until its time is changed. That's
 saved, goes into a copy, and can be undone. Older books and copies open with nothing confirmed. Next
 swap and Effects say how many times in the whole book are set aside, even during a replay, and link to
-each session that has one.
+each session that has one. **That notice leaves out a time that no boat could do,** such as `2.03` typed
+for 2:03. Only its own row says that it isn't counted.
 
 - Proved: a time that's set aside is in no comparison. Each time that is compared has been confirmed,
   or agrees with another like piece in its session. No time is set aside if it's confirmed, or if
   every like piece agrees with it.
-- Proved: what's worked out for the notice counts every time that's set aside, and has exactly the
-  sessions that have one. Setting a different time ends a confirmation, and the same time doesn't.
-- Only tested: the rule of "fewer than half", against a plain version, and that a confirmation is kept.
+- Proved: the notice counts every time that's set aside, and lists exactly the sessions that have one.
+  Entering a different time ends a confirmation, and entering the same time doesn't.
+- Only tested: the rule of "fewer than half", and that a confirmation is saved.
 
 **Paddlers who have always been in or out together are reported as a group.** The page goes a little
 further, and keeps them together until a comparison has told them apart. So missing a whole session
@@ -131,60 +142,53 @@ doesn't split a group. Everyone who has never been swapped is in one group, "Not
 - Proved: every paddler is in just one group, and those who have always been together are in the same
   one. Two are in different groups exactly when, between two pieces that are compared, one of them
   got in or out and the other didn't do the same.
-- Proved: what's worked out for Effects names everyone in the squad just once. They're in a row for
-  their whole group if they've been swapped, and under "Not tested yet" if they haven't. What a
-  session showed has one line for each group that it tested, as the groups stood after that session.
+- Proved: Effects names everyone in the squad just once. They're in a row for their whole group if
+  they've been swapped, and under "Not tested yet" if they haven't. "What this session showed" has one
+  line for each group that the session tested, as the groups stood after it.
 - Only tested: the order of the rows, who is marked as in the race crew, and whose place is safe.
 - A selection is between two people, so a close call can name one member of a group. Wherever the
   page gives odds, it says if either rival has only been tested in a group, and with whom, or hasn't
   been tested yet. That's only tested.
 
 **A suggested swap keeps both sides equally filled, and puts nobody on a side they can't paddle.**
-If the two rivals paddle on opposite sides, someone who can paddle on both crosses over.
+Its two *rivals* are a reserve and the holder of a place. If they paddle on opposite sides, a *crosser*
+who can paddle on both changes sides to make room.
 
-- Proved: both crews of a suggestion are even, with nobody twice and nobody on a wrong side, going
-  by the sides in the book. Nobody in them is away or has left, and they differ by just the two
-  rivals. Everyone else keeps their seat, apart from the one who's named as crossing over. The swap
-  is proved outright. The seating that it starts from is checked on every call, and isn't suggested
-  if it fails.
-- Proved: logging a trial adds a session with those two crews, seat for seat, in the four pieces
-  described, and changes no other session.
-- Only tested: that a suggestion is found when there is one, that it's the close call that's worth
-  most, and that the race crew is the strongest that fits.
+- Proved: both crews of a suggestion have even sides, with nobody twice and nobody on a side that Squad
+  says they can't paddle. Nobody in them is away or has left. They differ by just the two rivals, and
+  everyone else keeps their seat, apart from the crosser who's named.
+- Proved: logging a trial adds a session with those two crews, seat for seat, and changes no other
+  session. Its four pieces are out with the holder, back with the reserve, out with the reserve, and
+  back with the holder.
 - The log itself takes uneven sides or a wrong side, with a warning, since it records what happened.
 
 **Every trip of a practice keeps those rules too. Crews change only between trips, and nobody changes
 seat but a named crosser.**
 
-- Proved: every trip is even, with nobody twice, on a wrong side, away or gone from the squad. Just one
-  of each pair is aboard, and everyone else in the boat paddles every trip. Anyone who has two seats
-  is a swap's crosser, and no two swaps share a rival or a crosser. The trips are proved outright from
-  the first trip's seating. That's checked on every call, and One swap is shown if it fails.
+- Proved: every trip has even sides, with nobody twice, on a wrong side, away or gone from the squad.
+  Just one rival from each swap is aboard, and everyone else in the boat paddles every trip. Only a
+  swap's crosser ever changes seat, and no two swaps share a rival or a crosser.
 - Proved: logging a practice adds a session in which each trip's crew goes out and then back, seat for
   seat, and changes no other session.
-- Proved: the changes between any two crews have exactly those who get out, get in or change seat.
-  Following them gives the next crew, and sends nobody to a seat that stays taken. Their wording is
-  only tested.
-- Only tested, against a plain version: that a practice is always found, which swaps it takes, the
-  number of rows, the table of trips, and that the other seats go to the strongest. Where they sit is
-  tested by examples.
+- Proved: the list of changes between two crews names exactly those who get out, get in or change seat.
+  Following it gives the next crew, and sends nobody to a seat that stays taken.
+- Only tested: the number of rows, that the trips follow the table above, and that people sit near
+  their usual seats.
 
 **Once every piece of a practice counts, each paddler in its swaps has been told apart from everyone
-else.** The pieces have to keep the plan's crews, and all be over one distance, as they are when
-they're logged. Pieces over different distances are never compared.
+else.** So each has a row of their own in Effects, though their call may still be close.
 
-- Proved, for any practice and whatever else is in the log.
+- Proved, whatever else is in the log, if the session still has just the plan's pieces, with the same
+  order, directions and crews, and all over one distance. That's how they're logged.
 
 **A named stroke who's coming has their seat in every crew that Next swap draws.**
 
 - Proved: each stroke has their side of row 1 in the race crew, and in both crews of One swap and in
-  every trip unless they're away. No close call is about a stroke. That a stroke is aboard is proved
-  outright. That they start in their own seat is checked on every call, and the crew isn't drawn if
-  they don't.
+  every trip unless they're away. No close call is about a stroke.
 - Proved: a side has one stroke at most, who is in the squad and can paddle there. A saved book or a
   copy is checked for that as it's opened. Bringing someone back changes neither stroke.
-- Only tested, against plain versions: that a crew and a swap are still found whenever there is one,
-  and that the other seats go to the strongest. A replay is tested by an example.
+- Only tested: that a stroke stays named through a change of name, an absence or a change of side that
+  still fits, and keeps their seat during a replay.
 
 **Naming a stroke changes no effect, no group and no logged piece.**
 
@@ -198,12 +202,12 @@ its own date, beside **Start a new session** for a second practice.
 Otherwise you get **Log this trial** or **Log this practice** again. The old plan stays in the Log, for
 its own day's times only. The suggestion moves on as times come in, so finish a practice from the Log.
 
-- Proved: the session that's found has the suggestion's crews, seat for seat, and has no time unless
-  it's dated today. An untouched plan with those crews is always found.
-- Proved: **Enter the times** leads to a session that's dated today. Given that no two sessions share
-  an id, it has the suggestion's crews, and no session that has a time is changed. A new session is
-  proved to get a new id, and a copy is checked as it's opened.
-- Only tested: that today's half-timed plan is found, that a page left open overnight goes by the new
+- Proved: the session that's offered has the suggestion's crews, seat for seat, and has no time unless
+  it's dated today. If the Log has an untouched plan with those crews, **Enter the times** is offered.
+- Proved: that button leads to a session that's dated today and has those crews, and changes no session
+  that has a time. This assumes that no two sessions share an id. A new session is proved to get a new
+  one, and a copy is checked as it's opened.
+- Only tested: that today's half-timed plan is offered, that a page left open overnight goes by the new
   date, and that logging trials changes no suggestion or seat until one of them has a time.
 
 ## How it reckons
