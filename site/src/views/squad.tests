@@ -1,6 +1,8 @@
-import test_tabs { css, open_tab, role }
+import test_tabs { BrowserTab, css, open_tab, role }
+import ../rules/backup { write_backup }
 import ../rules/fixtures { log, piece, squad_of }
-import ../visits { open_book }
+import ../rules/sample { sample_book }
+import ../visits { enter, open_book, open_copy }
 
 with test_tabs
 
@@ -80,4 +82,54 @@ test "two tabs share the book, and neither can undo the other's work" {
   second.click("B: Either")
   expect first.texts(css(".tally")) == ["2 paddlers: 0 left, 2 either, 0 right"]
   expect first.is_disabled("Undo the last change")
+}
+
+fn has_paddlers(tab: BrowserTab, count: Int) -> Bool {
+  tab.texts(css(".tally"))[0].starts_with("{count} paddlers")
+}
+
+test "a name with other spaces between its words is taken, whether it's added or renamed to" {
+  set_time_limit(120s)
+  tab = open_tab("/?screen=squad")
+  for names in ["Ka  Ho", "Mei\u{a0}Ling", "Ho\u{3000}Yin", "Amy Lau\nAmy  Lau"] {
+    tab.type("Names", names)
+    tab.click("Add to the squad")
+    expect has_paddlers(tab, 25) and tab.has_text(css("form"), "would be in the book twice")
+  }
+
+  enter(tab, "Name of Winnie", "Ka  Ho")
+  expect tab.value("Name of Winnie") == "Winnie"
+  expect tab.has_text(css(".toast"), "would be in the book twice")
+  tab.type("Names", "KaHo, Ka Ho C")
+  tab.click("Add to the squad")
+  expect has_paddlers(tab, 27)
+}
+
+test "a book or a copy that already has Ka Ho twice still opens, and can be put right" {
+  set_time_limit(120s)
+  twin = `{"id":26,"name":"Ka  Ho","sides":"either","is_away":false,"has_left":false}`
+  text = write_backup(sample_book()).replace(`],"sessions"`, ",{twin}],\"sessions\"")
+  tab = open_tab("/?screen=squad")
+  if each("copy", "saved book") == "copy" {
+    open_copy(tab, text.bytes)
+  } else {
+    tab.store(:unsent, "book", text)
+    tab.reload()
+  }
+
+  tab.click("Log")
+  expect tab.count(css(".session")) == 10
+  tab.click("Effects")
+  expect tab.texts(css(".seat.taken > span")) == [
+    "Ka Ho", "Winnie", "Mei Ling", "Chun Kit", "Tsz Hin", "Carmen", "Fai", "Nok", "Bikash",
+    "Marcus", "Jasmine", "Siu Ming", "Priya", "Grace", "Ah Keung", "Lok Yi", "Tom", "Sze Wai",
+    "Ka Ho", "Desmond",
+  ]
+
+  tab.click("Squad")
+  enter(tab, css("#name-26"), "Ka Ho C")
+  expect has_paddlers(tab, 26) and tab.value("Name of Ka Ho C") == "Ka Ho C"
+  tab.click("Undo the last change")
+  tab.click(css("tr:has(#name-26) .ghost"))
+  expect has_paddlers(tab, 25) and tab.value("Name of Ka Ho") == "Ka Ho"
 }
