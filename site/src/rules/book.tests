@@ -1,3 +1,4 @@
+import random
 import ./fixtures { id, log, march, piece, squad_of }
 
 test "a name is trimmed, and can't be blank or someone else's" {
@@ -11,6 +12,55 @@ test "a name is trimmed, and can't be blank or someone else's" {
 
   book.rename(mei, "MEI")
   expect book.paddlers.map(it => it.name) == ["MEI", "Ka Ho"]
+}
+
+// Every kind of space in Unicode, and a tab.
+const spaces = "\t \u{a0}\u{1680}\u{2000}\u{2001}\u{2002}\u{2003}\u{2004}\u{2005}\u{2006}\u{2007}\u{2008}\u{2009}\u{200a}\u{202f}\u{205f}\u{3000}"
+
+// With so few words, two names often have the same ones, or the same letters.
+fn draw_words(edit rng: random.Rng) -> List<Text> {
+  words: List<Text> = ["Ka", "Ho", "KaHo"]
+  List.filled_by(1 + rng.below(3), _ => words[rng.below(words.size)])
+}
+
+fn draw_spelling(words: [Text], edit rng: random.Rng) -> Text {
+  kinds = spaces.chars.list()
+  var name = ""
+  for word in words {
+    name.add(if rng.chance(0.2) { word.lower_ascii() } else { word })
+    for _ in 0..=rng.below(3) { name.push_char(kinds[rng.below(kinds.size)]) }
+  }
+
+  name
+}
+
+test "however a name is spaced, it's taken exactly when someone else has the same words" (
+  seed: u32,
+) {
+  var rng = random.new(seed), book = squad_of("E")
+  var words_of: List<List<Text>> = [["A"]]
+  for _ in 0..20 {
+    words = draw_words(edit rng)
+    name = draw_spelling(words, edit rng)
+
+    // This is the paddler to rename, or else one past the last, to add.
+    at = if rng.chance(0.5) { rng.below(words_of.size) } else { words_of.size }
+    is_taken = words_of.find(words) is some(other) and other != at
+    before = copy book
+    {
+      if at < words_of.size {
+        book.rename(PaddlerId(at + 1), name)
+      } else {
+        book.add_paddlers(name, :either)
+      }
+    } catch _ {
+      expect is_taken and book == before
+      continue
+    }
+
+    expect not is_taken
+    if at < words_of.size { words_of[at] = words } else { words_of.push(words) }
+  }
 }
 
 test "a list of names can be split by lines or by any kind of comma" {
