@@ -35,6 +35,9 @@ tab changes the book. These are tested, and not proved:
   that haven't been added yet are kept too. Text that doesn't read never replaces a saved value.
 - The page asks before it replaces a book, unless that's empty or the untouched sample.
 - A saved book that can't be read is set aside, and can be downloaded from Squad.
+- A name that's in the book already is refused, whatever its case, and whatever the number or kind of
+  spaces between its words. An older book or copy in which two names differ only in their spaces still
+  opens, with both paddlers, and either can be renamed or removed.
 
 ## Naming your strokes
 

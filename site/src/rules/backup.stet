@@ -9,6 +9,8 @@ pub fn write_backup(book: Book) -> Text { json.encode(book) }
 pub fn read_backup(text: Str) -> Book? {
   book = try json.try_decode<Book>(text)
   pieces = book.sessions.flat_map(session => session.pieces)
+
+  // Names that differ only in their spaces are let through, since an older book may have them.
   is_sound = are_distinct(book.paddlers.map(paddler => unicode.name_key(paddler.name)))
     and are_distinct(book.sessions.map(session => session.id))
     and book.sessions.all(session => are_distinct(session.pieces.map(piece => piece.id)))

@@ -164,13 +164,16 @@ fn Book.position_of(self, id: PaddlerId) -> Int? { @paddlers.find_where(it => it
 fn Book.checked_name(self, typed: Str, owner: PaddlerId) -> Text {
   name = unicode.trim(typed)
   if name.is_empty() { fail NameProblem.blank }
-  key = unicode.name_key(name)
-  if @paddlers.any(it => it.id != owner and unicode.name_key(it.name) == key) {
+  key = as_read(name)
+  if @paddlers.any(it => it.id != owner and as_read(it.name) == key) {
     fail NameProblem.taken(name)
   }
 
   name
 }
+
+// Names are the same if they differ only in case, or in the number or kind of their spaces.
+fn as_read(name: Str) -> Text { unicode.name_key(unicode.words(name).join(" ")) }
 
 pub fn Book.session(self, id: SessionId) -> Session? { @sessions.first_where(it => it.id == id) }
 
