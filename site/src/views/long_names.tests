@@ -1,5 +1,7 @@
+import random
 import test_tabs { BrowserTab, css, open_tab }
-import ../visits { enter }
+import ../rules/book { Book }
+import ../visits { enter, open_book }
 
 with test_tabs
 
@@ -48,4 +50,37 @@ test "ordinary Hong Kong names read in full, in every boat and in Squad" {
   }
 
   expect_every_name_in_full(tab)
+}
+
+// README.md gives this limit.
+const longest_name = 25
+
+fn squad_of_long_names() -> Book {
+  words = ["Au", "Yeung", "Kwok", "Cheung", "Wong", "Ming", "Kwong", "Christopher", "Gurung-Limbu"]
+  var book = Book(), rng = random.new(1)
+  while book.paddlers.size < 24 {
+    var name = ""
+    while name.size < longest_name { name.add("{words[rng.below(words.size)]} ") }
+    book.add_paddler(name.first_bytes(longest_name), :either)
+  }
+
+  book
+}
+
+test "any name up to the limit reads in full, at any width" {
+  set_time_limit(5m)
+  tab = open_book(squad_of_long_names(), "squad")
+  for width in 320..=1400 by 20 {
+    tab.resize(width, 900)
+    expect_squad_in_full(tab)
+  }
+
+  for width in [320, 390, 950, 1280] {
+    tab.resize(width, 900)
+    expect_every_name_in_full(tab)
+    tab.click("Delete the session")
+    tab.click("Next swap")
+    tab.click("One swap")
+    tab.click("Squad")
+  }
 }
