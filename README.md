@@ -38,6 +38,9 @@ tab changes the book. These are tested, and not proved:
 - A name that's in the book already is refused, whatever its case, and whatever the number or kind of
   spaces between its words. An older book or copy in which two names differ only in their spaces still
   opens, with both paddlers, and either can be renamed or removed.
+- **A name of up to 25 letters and spaces reads in full** in Squad's list, on a screen of 320 pixels or
+  more. A longer one may be cut there, as may one that's all in capitals or has over 14 Chinese
+  characters. A boat wraps a name of any length. A piece's Crew button is one line, and may be cut.
 
 ## Naming your strokes
 

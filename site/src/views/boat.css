@@ -28,31 +28,30 @@ svg { display: block; width: 100%; overflow: visible }
 .thwart {
   display: grid;
   grid-template-columns: minmax(0, 1fr) 1.3rem minmax(0, 1fr);
-  align-items: center;
 }
 
-.row-number { color: var(--gold); font-size: 0.7rem; text-align: center }
+.row-number { align-self: center; color: var(--gold); font-size: 0.7rem; text-align: center }
 
 .hull :global(.seat) {
   position: relative;
   display: grid;
   grid-template-columns: minmax(0, 1fr);
   align-content: center;
-  height: 2rem;
-  min-height: 0;
-  padding: 0 0.3rem;
+  height: auto;
+  min-height: 2rem;
+  padding: 0.05rem 0.2rem;
   border: 1px dashed rgb(255 255 255 / 0.35);
   border-radius: 0.45rem;
   background: none;
   color: var(--ivory);
   font-size: 0.82rem;
   font-weight: 550;
-  line-height: 1.25;
+  line-height: 1.1;
   text-align: center;
+  white-space: normal;
   transition: background-color 0.2s;
 }
 
-.hull :global(.seat > span) { overflow: hidden; text-overflow: ellipsis; white-space: nowrap }
 .hull :global(.seat.taken) { border: 0; background: var(--ivory); color: var(--soot) }
 .hull :global(.seat.safe) { background: #12774f; color: var(--ivory) }
 .hull :global(.seat.marked) { background: var(--gold); box-shadow: 0 0 0 2px var(--teak), 0 0 0 4px var(--gold) }

@@ -36,4 +36,4 @@ h1 em:first-child { color: var(--challenger) }
 
 .follow-up { display: flex; flex-wrap: wrap; align-items: center; justify-content: space-between; gap: 0.5rem 1rem }
 .segmented { width: 100% }
-.segmented button { display: block; min-width: 0; overflow: hidden; text-overflow: ellipsis }
+.segmented button { height: auto; min-width: 0; white-space: normal }
