@@ -1,14 +1,8 @@
 // Fields in which the keys pass through other values on the way to the one that's meant.
 import test_tabs { BrowserTab, css, open_tab, role }
-import ./visits { log_sample_trial }
+import ./visits { log_sample_trial, press_keys }
 
 with test_tabs
-
-// Unlike `tab.type`, this goes through each value on the way.
-fn press_keys(tab: BrowserTab, field: Str, keys: Str) {
-  tab.focus(field)
-  for key in keys.words() { tab.press(key) }
-}
 
 fn type_date(tab: BrowserTab, digits: Str) {
   press_keys(tab, "Date", digits.chars.list().map(digit => "{digit}").join(" "))

@@ -25,6 +25,12 @@ pub fn enter(tab: BrowserTab, field: Str, text: Str) {
   tab.press("enter")
 }
 
+// Unlike `tab.type`, this goes through each value on the way, in a date or a select.
+pub fn press_keys(tab: BrowserTab, field: Str, keys: Str) {
+  tab.focus(field)
+  for key in keys.words() { tab.press(key) }
+}
+
 // Logs the sample's suggested trial, which becomes session 11, and times its first pieces.
 pub fn log_sample_trial(times: [Str], browser: Str = "tab") -> BrowserTab {
   tab = open_tab("/", browser: browser)

@@ -1,6 +1,6 @@
 import test_tabs { BrowserTab, css, open_tab, role }
 import ../rules/fixtures { squad_of }
-import ../visits { enter, open_book, open_copy }
+import ../visits { enter, open_book, open_copy, press_keys }
 
 with test_tabs
 
@@ -104,6 +104,22 @@ fn has_safe_places(tab: BrowserTab, count: Int) -> Bool {
 fn suggestion(tab: BrowserTab) -> Text {
   tab.click("Next swap")
   tab.texts(css("h1")).join("")
+}
+
+test "a name that the keys only pass isn't named, and the one that they end on takes one Undo" {
+  set_time_limit(120s)
+  tab = sample_with_strokes("Tsz Hin", "Nobody")
+  press_keys(tab, "Right stroke", "down down down down tab")
+  expect strokes(tab) == ["Tsz Hin", "Carmen"] and race_crew(tab)[..2] == ["Tsz Hin", "Carmen"]
+  tab.click("Undo the last change")
+  expect strokes(tab) == ["Tsz Hin", "Nobody"]
+
+  press_keys(tab, "Right stroke", "down down down tab")
+  expect strokes(tab) == ["Nobody", "Tsz Hin"]
+  press_keys(tab, "Left stroke", "T o m tab")
+  expect strokes(tab) == ["Tom", "Tsz Hin"]
+  tab.reload()
+  expect strokes(tab) == ["Tom", "Tsz Hin"]
 }
 
 test "naming the sample's own strokes makes their places safe, and changes nothing else on Effects" {
