@@ -1,6 +1,9 @@
 // Fields in which the keys pass through other values on the way to the one that's meant.
 import test_tabs { BrowserTab, css, open_tab, role }
-import ./visits { log_sample_trial, press_keys }
+import ./rules/backup { read_backup }
+import ./rules/book { Book }
+import ./rules/fixtures { id, log, march, piece, squad_of }
+import ./visits { log_sample_trial, open_book, press_keys }
 
 with test_tabs
 
@@ -42,4 +45,105 @@ test "a date with a short year leaves the session dated today" {
   tab.click(undo)
   tab.click("Log")
   expect tab.count(css(".session")) == 10
+}
+
+fn first_book() -> Book {
+  var book = squad_of("EEE")
+  log(edit book, [piece("AB", "2:01")])
+  book.name_stroke(:left, id("B"))
+  book
+}
+
+// Every date and select that's saved in the book, with keys that pass at least one other value.
+table Entry       | field: Str             | keys: Str {
+  date            | "Date"                 | "0 3 1 5 2 0 2 6"
+  impossible_date | "Date"                 | "0 2 3 0"
+  short_year      | "Date"                 | "1 2 2 0 2 6"
+  long_year       | "Date"                 | "1 2 2 0 2 0 2 6 6"
+  no_day          | "Date"                 | "0 4 backspace"
+  same_date       | "Date"                 | "up down"
+  direction       | "Direction of piece 1" | "down up down"
+  seats           | "Seats to fill"        | "down down"
+  left_stroke     | "Left stroke"          | "up up"
+  right_stroke    | "Right stroke"         | "down down down"
+  same_stroke     | "Right stroke"         | "end up home"
+}
+
+fn Entry.is_in_squad(self) -> Bool { self is :seats | :left_stroke | :right_stroke | :same_stroke }
+
+// The book with just the value that the keys end on, unless that's refused.
+fn Entry.book_after(self) -> Book {
+  var book = first_book()
+  session = book.sessions[0].id
+  match self {
+    :date => book.change_session(session, it => it.date = march(15))
+    :direction => book.change_session(session, it => it.pieces[0].direction = :back)
+    :seats => book.race_rows = 8
+    :left_stroke => book.name_stroke(:left, none)
+    :right_stroke => book.name_stroke(:right, id("C"))
+    :impossible_date | :short_year | :long_year | :no_day | :same_date | :same_stroke => {}
+  }
+
+  book
+}
+
+fn open_for(entry: Entry) -> BrowserTab {
+  tab = open_book(first_book(), "log")
+  tab.click(if entry.is_in_squad() { "Squad" } else { css(".session") })
+  tab
+}
+
+fn saved(tab: BrowserTab) -> Book? { read_backup(tab.stored(:unsent, "book") else "") }
+
+test "the list of dates and selects here is complete" {
+  set_time_limit(120s)
+  fields = css("main :is(select, input[type=date]):not(form *, .members *)")
+  expect open_for(:date).count(fields) + open_for(:seats).count(fields)
+    == Set.of(Entry.all.map(entry => Text(entry.field))).size
+}
+
+test "only the value that the keys end on changes the book, and it takes one Undo" {
+  set_time_limit(5m)
+  entry = each(Entry.all)
+  tab = open_for(entry)
+  for leave in ["enter", "press", "another field"] {
+    before = tab.value(entry.field)
+    always(() => saved(tab) == first_book(), () => press_keys(tab, entry.field, entry.keys))
+    match leave {
+      "enter" => tab.press("enter")
+      "press" => tab.click(css("h1"))
+      else => tab.focus(if entry.is_in_squad() { "Names" } else { "Note" })
+    }
+
+    expect saved(tab) == entry.book_after()
+    if entry.book_after() != first_book() { tab.click(undo) }
+    expect saved(tab) == first_book() and tab.value(entry.field) == before and tab.is_disabled(undo)
+  }
+}
+
+test "the value that the keys end on is saved however the coach leaves the page" {
+  set_time_limit(5m)
+  entry = each(Entry.date, Entry.impossible_date, Entry.right_stroke)
+  tab = open_for(entry)
+  press_keys(tab, entry.field, entry.keys)
+  match each("back", "reload", "close", "other app") {
+    "back" => tab.back()
+    "reload" => tab.reload()
+    "close" => tab.close()
+    else => tab.hide()
+  }
+
+  expect saved(open_tab("/")) == entry.book_after()
+}
+
+test "Undo straight from a select takes back that choice, and not the change before it" {
+  set_time_limit(120s)
+  tab = open_for(:right_stroke)
+  tab.type("Seats to fill", "16 seats")
+  expect saved(tab) == Entry.seats.book_after()
+  for is_shortcut in [true, false] {
+    press_keys(tab, "Right stroke", "down down")
+    if is_shortcut { tab.press("control+z") } else { tab.click(undo) }
+    expect saved(tab) == Entry.seats.book_after() and tab.value("Right stroke") == ""
+  }
 }
