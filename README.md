@@ -33,6 +33,10 @@ tab changes the book. These are tested, and not proved:
 
 - What's typed in a field is saved on leaving it in any way, including Back and closing the tab. Names
   that haven't been added yet are kept too. Text that doesn't read never replaces a saved value.
+- **Only the value that you end on can change the book.** A date that you type, or a choice that you
+  reach by keys without opening its list, is saved when you press Enter or leave the field, and takes
+  one Undo. A pick from an open list or the calendar is saved at once. A date that's refused gets a
+  notice, and the field goes back to the saved one.
 - The page asks before it replaces a book, unless that's empty or the untouched sample.
 - A saved book that can't be read is set aside, and can be downloaded from Squad.
 - A name that's in the book already is refused, whatever its case, and whatever the number or kind of

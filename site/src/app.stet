@@ -32,10 +32,15 @@ view Page() {
 
   <div
     class="shell"
-    on.keydown={match @listener.press(event, commands) else return {
-      :undo => store.undo()
-      :redo => store.redo()
-    }}
+    on.keydown={
+      shortcut = @listener.press(event, commands) else return
+      await typing.finish()
+      match shortcut {
+        :undo => store.undo()
+        :redo => store.redo()
+      }
+    }
+    on.mount={typing.save_only_the_last_value()}
     on.input={typing.begin()}
     on.change={typing.end()}
     on.focusout={typing.end()}

@@ -1,6 +1,10 @@
-// A field is saved by its `on.change`, which the browser doesn't send if the coach goes back,
-// reloads or closes the tab while still in the field. This sends it, for any field that has an id.
+// Decides when a field is saved. Its `on.change` does that, but the browser sends it too soon in
+// some cases, and never in others. This puts those right, for any field that has an id.
+import browser
 import router
+
+// The browser sends a change for these at each key, and not just for the value that they end on.
+const hasty_fields = "select, input[type=date]"
 
 // The id of the field that has been typed in since it was last saved. An untouched field is left
 // alone, since another tab may have saved something newer.
@@ -11,13 +15,53 @@ live leaving = router.hold_before_leaving(@unsaved is not none, "Leave without s
 
 // What's typed in a combobox is only a search.
 pub fn begin() {
-  @unsaved = Window.find("input[id]:not([role=combobox]):focus", "id").first()?.0
+  @unsaved = Window.find(":is(input, select)[id]:not([role=combobox]):focus", "id").first()?.0
 }
 
 pub fn end() { @unsaved = none }
 
 fn save() {
   if @unsaved.take() is some(id) { Window.report_change(id) }
+}
+
+// Saves the field, and waits until the book has its value.
+pub fn finish() {
+  if @unsaved is none { return }
+  save()
+  await sleep(0ms)
+}
+
+// Holds back the changes that keys make, until Enter is pressed or the field is left. A pick from
+// an open list or a calendar doesn't come with a key, so it's saved at once.
+pub fn save_only_the_last_value() {
+  window.on_keydown(event => hear_key(event), capture: true)
+  window.on_keypress(_ => key_stroke(), capture: true)
+  window.on_change(event => hold_back(event), capture: true)
+  window.on_blur(event => if is_unfinished(event) { save() }, capture: true)
+}
+
+fn is_unfinished(event: Event) -> Bool {
+  @unsaved is not none and event.target_element?.matches(hasty_fields) == true
+}
+
+// This runs for as long as the browser is acting on one key.
+action key_stroke() {
+  restart if running
+
+  await sleep(0ms)
+}
+
+fn hear_key(event: KeyboardEvent) {
+  key_stroke()
+  if event.key == "Enter" and is_unfinished(event) {
+    // Enter would also open a select's list.
+    event.prevent_default()
+    save()
+  }
+}
+
+fn hold_back(change: Event) {
+  if key_stroke.running and is_unfinished(change) { change.stop_propagation() }
 }
 
 task save_before_going_back {

@@ -7,7 +7,7 @@ with test_tabs
 const session_screen = "/?screen=log&session=1"
 const squad_screen = "/?screen=squad"
 
-// Every field that takes typing, apart from a date, which is saved at each key.
+// Every field that takes typing, apart from a date, which is in last_value.tests.
 table Field | address: Str   | selector: Str                | typed: Str {
   note      | session_screen | ".details input:not([type])" | "Ebb tide"
   meters    | session_screen | ".meters input"              | "250"

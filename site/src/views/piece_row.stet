@@ -43,6 +43,7 @@ pub view PieceRow(session: Session, position: Int, piece: Piece, is_shown: Bool,
     <b class="position">"{position + 1}"</b>
     <div class="fields">
       <select
+        id="direction-{Int(piece.id)}"
         aria-label="Direction of {@name}"
         value={piece.direction}
         on.change={set_direction(value)}

@@ -134,7 +134,7 @@ view SessionDetails(session: Session) {
     </button>
   </div>
   <div class="details">
-    <label>"Date" <input type="date" value={session.date} on.change={set_date(value)}/></label>
+    <DateField date={session.date} on.set={set_date(value)}/>
     <label>
       "Note"
       <input
@@ -145,4 +145,32 @@ view SessionDetails(session: Session) {
       />
     </label>
   </div>
+}
+
+view DateField(date: Date, on.set: Date) {
+  // A date that's refused, such as April 31, would stay in the field, so the field starts over.
+  var refusals = 0
+
+  fn start_over_if_refused() -> ignorable Bool {
+    // A date is only judged when its change has been sent, which is just after this event.
+    await sleep(0ms)
+    is_refused = not Window.find("#date:invalid", "id").is_empty()
+    if is_refused { @refusals += 1 }
+    is_refused
+  }
+
+  // The notice takes the field's name from its aria-label, as the field has left its label by then.
+  <label>
+    "Date"
+    <input
+      id="date"
+      type="date"
+      aria-label="Date"
+      key={@refusals}
+      value={date}
+      on.change={on.set(value)}
+      on.focusout={await start_over_if_refused()}
+      on.keydown.enter={if await start_over_if_refused() { Window.focus("date") }}
+    />
+  </label>
 }

@@ -94,7 +94,7 @@ view RaceSeats() {
     <h2>"The race"</h2>
     <label>
       "Seats to fill"
-      <select value={store.book.race_rows} on.change={set_rows(value)}>
+      <select id="seats" value={store.book.race_rows} on.change={set_rows(value)}>
         for rows in reverse 1..=row_count { <option value="{rows}">"{2 * rows} seats"</option> }
       </select>
     </label>
@@ -109,7 +109,11 @@ view StrokeChoice(side: Side) {
 
   <label class="{side.name}-stroke">
     "{side.label} stroke"
-    <select value={store.book.stroke(side)?.id} on.change={name_stroke(side, value)}>
+    <select
+      id="stroke-{side.name}"
+      value={store.book.stroke(side)?.id}
+      on.change={name_stroke(side, value)}
+    >
       <option value="">"Nobody"</option>
       for paddler in @able { <option value="{Int(paddler.id)}">{paddler.name}</option> }
     </select>
