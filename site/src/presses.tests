@@ -1,6 +1,8 @@
 // Saving a field can move what's below it, just as the coach is pressing there.
+import json
 import test_tabs { BrowserTab, css, open_blank_tab, role }
-import ./visits { enter }
+import ./rules/fixtures { log, piece, squad_of }
+import ./visits { enter, press_keys }
 
 with test_tabs
 
@@ -10,16 +12,21 @@ fn Device.press(self, tab: BrowserTab, target: Str) {
   if self == :touch { tab.tap(target) } else { tab.click(target) }
 }
 
-// Logs the sample's trial, and enters its first times.
-fn Device.log_trial(self, times: [Str], browser: Str = "tab") -> BrowserTab {
-  tab = open_blank_tab(browser: browser)
+fn Device.open(self) -> BrowserTab {
+  tab = open_blank_tab()
   if self == :touch { tab.add_touch_screen() }
   tab.resize(if self == :touch { 390 } else { 1280 }, 900)
   tab.visit("/")
-  tab.click("Log this trial")
 
-  // Only a browser with a layout can miss a control.
+  // This moves the test to Chromium, since only a browser with a layout can miss a control.
   expect not tab.overflows_horizontally(css("html"))
+  tab
+}
+
+// Logs the sample's trial, and enters its first times.
+fn Device.log_trial(self, times: [Str]) -> BrowserTab {
+  tab = @open()
+  tab.click("Log this trial")
   for at, time in times { enter(tab, "Time of piece {at + 1}", time) }
   tab
 }
@@ -48,4 +55,62 @@ test "a later piece's More and Crew take the first press after a time is typed" 
   }
 
   expect tab.value("Time of piece 2") == "2:05.0"
+}
+
+// Each of these makes the session taller or shorter when it's saved or refused.
+table Entry  | field: Str          | keys: Str {
+  time       | "Time of piece 2"   | "2 : 0 5"
+  not_a_time | "Time of piece 2"   | "2 : 7"
+  meters     | "Meters in piece 1" | "end backspace"
+  date       | "Date"              | "0 3 0 1 2 0 2 7"
+}
+
+fn controls() -> List<Text> {
+  [
+    "Add a piece",
+    "More for piece 3",
+    "Crew of piece 3: Starting crew",
+    "That time is right for piece 4",
+    "Meters in piece 4",
+    "Next piece",
+    "row 1 left: A",
+    "All sessions",
+    css(".pieces li:nth-child(3) > button"),
+    css(".pieces li:nth-child(3) .position"),
+  ]
+}
+
+// The saved book, the screen and the name of what has the focus, after a press in a fresh session.
+fn outcome(tab: BrowserTab, entry: Entry, then: fn()) -> (Text?, Text, Text) {
+  var book = squad_of("LRLR")
+  log(edit book, [
+    piece("AB", "2:01"),
+    piece("AD", "", direction: :back),
+    piece("AB", "2:02"),
+    piece("AB", "3:00"),
+    piece("AB", "2:00"),
+  ])
+  tab.store(:unsent, "book", json.encode(book))
+  tab.visit("/?screen=log&session=1")
+  press_keys(tab, entry.field, entry.keys)
+  then()
+  focus = if tab.count(css(":focus")) == 0 { "" } else { tab.name_of(css(":focus")) }
+  (tab.stored(:unsent, "book"), tab.screen(), focus)
+}
+
+test "any press after typing does what it would have done after Enter" {
+  set_time_limit(5m)
+  (device, entry) = (each(Device.all), each(Entry.all))
+  tab = device.open()
+  for control in controls() {
+    after_enter = outcome(tab, entry, () => {
+      tab.press("enter")
+
+      // Enter in a time also moves on to the next piece, and so would the boat.
+      tab.focus(entry.field)
+      device.press(tab, control)
+    })
+
+    expect outcome(tab, entry, () => device.press(tab, control)) == after_enter
+  }
 }
