@@ -37,6 +37,7 @@ tab changes the book. These are tested, and not proved:
   reach by keys without opening its list, is saved when you press Enter or leave the field, and takes
   one Undo. A pick from an open list or the calendar is saved at once. A date that's refused gets a
   notice, and the field goes back to the saved one.
+- A press after typing does what it would have done after Enter, even if saving moves the button.
 - The page asks before it replaces a book, unless that's empty or the untouched sample.
 - A saved book that can't be read is set aside, and can be downloaded from Squad.
 - A name that's in the book already is refused, whatever its case, and whatever the number or kind of

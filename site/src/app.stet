@@ -40,7 +40,10 @@ view Page() {
         :redo => store.redo()
       }
     }
-    on.mount={typing.save_only_the_last_value()}
+    on.mount={
+      typing.save_only_the_last_value()
+      typing.save_as_a_press_ends()
+    }
     on.input={typing.begin()}
     on.change={typing.end()}
     on.focusout={typing.end()}

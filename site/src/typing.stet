@@ -10,6 +10,9 @@ const hasty_fields = "select, input[type=date]"
 // alone, since another tab may have saved something newer.
 var unsaved: Text? = none
 
+// What the coach is pressing, while that field waits for them to let go.
+var pressed: Element? = none
+
 // Back would remove the field before it could be saved, so it's held up for a moment.
 live leaving = router.hold_before_leaving(@unsaved is not none, "Leave without saving?")
 
@@ -62,6 +65,32 @@ fn hear_key(event: KeyboardEvent) {
 
 fn hold_back(change: Event) {
   if key_stroke.running and is_unfinished(change) { change.stop_propagation() }
+}
+
+// A press takes the focus as it begins, and the save could then move the control out from under
+// it. So the field keeps the focus until the press is let go, which is just before the click.
+pub fn save_as_a_press_ends() {
+  window.on_mousedown(event => begin_press(event), capture: true)
+  window.on_pointerup(_ => end_press(), capture: true)
+
+  // A finger has already lifted by the time of its mousedown.
+  window.on_mouseup(_ => end_press(), capture: true)
+}
+
+fn begin_press(event: MouseEvent) {
+  target = event.target_element else return
+
+  // Another field acts as the press begins, so it can't be missed.
+  is_field = target.closest("input, select, textarea") is not none
+  if @unsaved is none or event.button != 0 or is_field { return }
+  event.prevent_default()
+  @pressed = target
+}
+
+fn end_press() {
+  target = @pressed.take() else return
+  document.active_element?.blur()
+  target.closest("a, button, [tabindex]")?.focus(focus_visible: false, prevent_scroll: true)
 }
 
 task save_before_going_back {
