@@ -1,5 +1,5 @@
 // Fields in which the keys pass through other values on the way to the one that's meant.
-import test_tabs { BrowserTab, css, open_tab, role }
+import test_tabs { BrowserTab, becomes_true, css, open_tab, role }
 import ./rules/backup { read_backup }
 import ./rules/book { Book }
 import ./rules/fixtures { id, log, march, piece, squad_of }
@@ -145,5 +145,16 @@ test "Undo straight from a select takes back that choice, and not the change bef
     press_keys(tab, "Right stroke", "down down")
     if is_shortcut { tab.press("control+z") } else { tab.click(undo) }
     expect saved(tab) == Entry.seats.book_after() and tab.value("Right stroke") == ""
+  }
+}
+
+test "one Back leaves a field that's unfinished, even if there's nothing to save" {
+  set_time_limit(5m)
+  tab = open_book(first_book(), "log")
+  for (field, keys) in [("Date", "1 2 2 0 2 6"), ("Date", "up down"), ("Time of piece 1", "x")] {
+    tab.click(css(".session"))
+    press_keys(tab, field, keys)
+    tab.back()
+    expect tab.texts(css("h1")) == ["Log"] and saved(tab) == first_book()
   }
 }

@@ -10,6 +10,9 @@ const hasty_fields = "select, input[type=date]"
 // alone, since another tab may have saved something newer.
 var unsaved: Text? = none
 
+// The address of that field's screen.
+var typed_at = ""
+
 // What the coach is pressing, while that field waits for them to let go.
 var pressed: Element? = none
 
@@ -19,6 +22,7 @@ live leaving = router.hold_before_leaving(@unsaved is not none, "Leave without s
 // What's typed in a combobox is only a search.
 pub fn begin() {
   @unsaved = Window.find(":is(input, select)[id]:not([role=combobox]):focus", "id").first()?.0
+  @typed_at = window.location.href
 }
 
 pub fn end() { @unsaved = none }
@@ -68,29 +72,36 @@ fn hold_back(change: Event) {
 }
 
 // A press takes the focus as it begins, and the save could then move the control out from under
-// it. So the field keeps the focus until the press is let go, which is just before the click.
+// it. So the field is saved as the press is let go, and only then gives up the focus.
 pub fn save_as_a_press_ends() {
   window.on_mousedown(event => begin_press(event), capture: true)
-  window.on_pointerup(_ => end_press(), capture: true)
 
-  // A finger has already lifted by the time of its mousedown.
+  // A mouse sends all three of these after its mousedown, and a finger just the last two.
+  window.on_pointerup(_ => end_press(), capture: true)
   window.on_mouseup(_ => end_press(), capture: true)
+  window.on_click(_ => end_press(), capture: true)
+
+  // A press may end with no click, as when the save removes its button.
+  window.on_keydown(_ => @pressed = none, capture: true)
 }
 
 fn begin_press(event: MouseEvent) {
-  target = event.target_element else return
-
   // Another field acts as the press begins, so it can't be missed.
-  is_field = target.closest("input, select, textarea") is not none
-  if @unsaved is none or event.button != 0 or is_field { return }
-  event.prevent_default()
-  @pressed = target
+  is_field = event.target_element?.matches("input, select, textarea") == true
+  must_wait = @unsaved is not none and event.button == 0 and not is_field
+  @pressed = if must_wait { event.target_element } else { none }
+  if must_wait { event.prevent_default() }
 }
 
+// The first call saves the field, and the next moves the focus. In one step, the field would be
+// left before its change had been sent, and Stet could put its old value back.
 fn end_press() {
-  target = @pressed.take() else return
-  document.active_element?.blur()
-  target.closest("a, button, [tabindex]")?.focus(focus_visible: false, prevent_scroll: true)
+  if @pressed is not none and @unsaved is not none {
+    save()
+  } else if @pressed.take() is some(target) {
+    document.active_element?.blur()
+    target.closest("a, button, [tabindex]")?.focus(focus_visible: false, prevent_scroll: true)
+  }
 }
 
 task save_before_going_back {
@@ -98,6 +109,10 @@ task save_before_going_back {
 
   save()
   await next_draw()
+
+  // Back is held by going forward again, and the browser drops a move that's made during that one.
+  deadline = Clock.monotonic() + 1s
+  while window.location.href != @typed_at and Clock.monotonic() < deadline { await sleep(0ms) }
   @leaving.go_on()
 }
 
