@@ -80,7 +80,8 @@ With no swap to suggest, the choice isn't shown.
 - A pair shares one seat. If they can't paddle on the same side, they have a crosser of their own, who
   paddles every trip. The other seats go to the strongest who are coming and fit, near where they
   usually sit. That's their last seat, except after a session paddled in trips, when it's the seat
-  that they began in. One swap and the race crew go by the same seats.
+  that they began in. One swap and the race crew go by the same seats. **One piece more or less ends a
+  session's being in trips,** so after you add or delete one, everyone goes by their last seat again.
 
 | The reserve paddles these trips, and the holder the rest | Of 4 | Of 6 |
 |-|-|-|
@@ -241,14 +242,24 @@ form of the regression, and on simulated seasons. It hasn't been tried on a real
 - A time that means under 0.5 or over 10 meters a second is taken for a slip, and isn't counted. If
   a piece and the last one like it both count, a gap of more than about 6% is still pointed out.
 
+The reckoning has three more limits, and the page gives no warning of them:
+
+- **A tide that changes during a session may be put down to a paddler.** One swap's order cancels
+  tiredness, but a building tide favors the same paddler both ways. A drift of 0.5 s a piece can change
+  the race crew.
+- **A very large gap is partly taken for luck, so a bigger win can give a smaller effect.** In a new
+  book, winning a trial by 3 s each way gives +0.9, and winning by 7 s gives +0.4.
+- **A short piece counts for as much as a long one.** Over 50 m, 0.2 s on the stopwatch can change the
+  race crew.
+
 ## The code
 
 site/src/rules has the rules and their claims, with no vars or views. `outlook.stet` ties them
 together, and is the place to start. `planner.stet` proposes a whole practice, and `practice.stet` has
 its rules. `plan.stet` takes a trial or a practice into the log, and `far_out.stet` sets times aside.
-site/src/views has the screens, `store.stet` saves the book, and `typing.stet` saves a field that's
-left unfinished. Page tests drive each screen and read back its figures and drawings. Nothing about a
-view is proved, and nor is it proved that the rules never panic.
+site/src/views has the screens, `store.stet` saves the book, and `typing.stet` decides when a field is
+saved, for any field that has an id. Page tests drive each screen and read back its figures and drawings.
+Nothing about a view is proved, and nor is it proved that the rules never panic.
 
 The page uses Stet's look, data table, sortable list, undo, file button, icons, dialogs, menus,
 toasts, tooltips, shortcuts and MultiSelect. It leaves out tabs, since each screen is a link that Back

@@ -1,5 +1,9 @@
 # Reviews
 
+Of the bugs below, two are still open: the evidence that opens by itself in a later replay, and a
+session's distance being cut at 320 pixels. The rest are fixed. The owner has answered all eight
+questions: those rules stay, and README.md gives their limits.
+
 ## 2027-01-09, at 7fdb9cd
 
 Two bugs, both in the screens. I found no fault in the brief's rules on sessions, groups and sides.
