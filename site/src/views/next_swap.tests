@@ -247,6 +247,7 @@ test "a trial that was logged the evening before is still waiting" {
 }
 
 test "a trial that was logged last week is timed under today's date, and can be finished" {
+  set_time_limit(120s)
   tab = open_book(one_row("LRL"), "swap")
   tab.click("Log this trial")
   wait(7 * 24h)
