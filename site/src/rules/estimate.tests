@@ -66,7 +66,7 @@ type Tide = Int where 1 <= it <= 4
 data Run { a: Letter, b: Letter, direction: Direction, time: Hundredths, is_confirmed: Bool }
 data Day { runs: List<Run>, tide_out: Tide, tide_back: Tide }
 
-fn book_of(days: [Day], has_tides: Bool) -> Book {
+fn season_of(days: [Day], has_tides: Bool) -> Book {
   var book = squad_of("EEEEE")
   for day in days.first_items(4) {
     log(edit book, day.runs.first_items(8).map(run => {
@@ -91,8 +91,8 @@ fn book_of(days: [Day], has_tides: Bool) -> Book {
 }
 
 test "however slow one day or one direction was, no effect changes" (days: List<Day>) {
-  calm = estimate_of(book_of(days, false))
-  tidal = estimate_of(book_of(days, true))
+  calm = estimate_of(season_of(days, false))
+  tidal = estimate_of(season_of(days, true))
   for letter in ["A", "B", "C", "D", "E"] {
     expect tidal.effect(id(letter)).mean.is_near(calm.effect(id(letter)).mean, 1e-9)
     expect tidal.effect(id(letter)).deviation.is_near(calm.effect(id(letter)).deviation, 1e-9)
@@ -104,7 +104,7 @@ test "however slow one day or one direction was, no effect changes" (days: List<
 test "the effects are those of a regression with a baseline for each set of like pieces" (
   days: List<Day>,
 ) {
-  book = book_of(days, true)
+  book = season_of(days, true)
   estimate = estimate_of(book)
   for paddler in book.paddlers {
     pull = book.sessions.sum(session => errors_with(paddler.id, session.pieces, estimate))

@@ -2,11 +2,15 @@
 // on.
 import random
 import time { Date }
-import ./book { Book }
-import ./lineup { Lineup, Seat }
+import ./book { Book, Rows }
+import ./lineup { Lineup, Seat, row_count }
+import ./outlook { Outlook }
 import ./paddler { PaddlerId, Side, Sides }
+import ./planner { practice_for }
+import ./practice { Practice }
 import ./session { Direction, Meters, Piece, PieceId }
 import ./stopwatch { read_time }
+import ./trips { Trips }
 
 pub fn id(letter: Str) -> PaddlerId { PaddlerId(Int(letter[0]) - Int('A') + 1) }
 
@@ -15,8 +19,9 @@ pub fn letters(ids: [PaddlerId]) -> Text {
 }
 
 // "LRE" is a squad in which A paddles on the left, B on the right and C on either side.
-pub fn squad_of(sides: Str) -> Book {
+pub fn squad_of(sides: Str, rows: Rows = row_count) -> Book {
   var book = Book()
+  book.race_rows = rows
   for at, side in sides.bytes {
     book.add_paddler(letters([PaddlerId(at + 1)]), match side {
       'L' => Sides.left_only
@@ -71,4 +76,10 @@ pub fn draw_strokes(edit book: Book, edit rng: random.Rng) {
       book.name_stroke(side, able[rng.below(able.size)].id)
     }
   }
+}
+
+// The practice that Next swap shows when the close call at this position is picked.
+pub fn practice_of(book: Book, trips: Trips, rank: Int = 0) -> Practice {
+  outlook = Outlook(book)
+  practice_for(outlook.trials[rank], trips, book, outlook) else panic("no practice")
 }

@@ -4,19 +4,13 @@ import ./fixtures { draw_strokes, id, letters, log, march, piece, squad_of }
 import ./lineup { Lineup, all_seats }
 import ./paddler { Paddler, PaddlerId, Side, Sides }
 
-fn book_of(sides: Str, rows: Rows) -> Book {
-  var book = squad_of(sides)
-  book.race_rows = rows
-  book
-}
-
 fn suggestions(book: Book) -> List<Text> {
   Outlook(book).trials
     .map(it => "{letters(it.lineup(false).aboard())} then {letters(it.lineup(true).aboard())}")
 }
 
 test "an untested reserve is tried before one who has already lost narrowly" {
-  var book = book_of("LRLL", 1)
+  var book = squad_of("LRLL", rows: 1)
   log(edit book, [
     piece("AB", "2:00"), piece("CB", "2:00.3"), piece("CB", "2:00.3"), piece("AB", "2:00"),
   ])
@@ -26,42 +20,42 @@ test "an untested reserve is tried before one who has already lost narrowly" {
 // By hand: the doubt is √0.72 = 0.849 now, and 1 / √(1/0.72 + 1/0.36) = 0.490 afterward. So the
 // estimate will swing by √(0.72 - 0.24) = 0.693, and half of a bell curve averages 0.399 of that.
 test "a trial's worth, and the doubt that it leaves, match a sum done by hand" {
-  trial = Outlook(book_of("LRL", 1)).trials[0]
+  trial = Outlook(squad_of("LRL", rows: 1)).trials[0]
   expect trial.worth().is_near(0.276, 0.001)
   expect trial.margin_after().is_near(1.645 * 0.490, 0.001)
 }
 
 test "the list has five trials at most, and two of any one paddler" {
-  expect suggestions(book_of("LRLLLL", 1)) == ["AB then CB", "AB then DB"]
-  expect suggestions(book_of("E".repeat(12), 3)).size == 5
+  expect suggestions(squad_of("LRLLLL", rows: 1)) == ["AB then CB", "AB then DB"]
+  expect suggestions(squad_of("E".repeat(12), rows: 3)).size == 5
 }
 
 test "nobody who is away is in a trial, though they keep their place in the race" {
-  var book = book_of("LRLR", 1)
+  var book = squad_of("LRLR", rows: 1)
   book.set_away(id("B"), true)
   expect suggestions(book) == ["AD then CD"]
   expect Outlook(book).crew?.has(id("B")) == true
 }
 
 test "a row is dropped if that's the only way to have someone to swap" {
-  var book = book_of("LRLRL", 2)
+  var book = squad_of("LRLRL", rows: 2)
   book.set_away(id("D"), true)
   expect suggestions(book) == ["AB then EB", "CB then EB"]
 }
 
 test "a paddler who can take either side starts on the challenger's" {
-  trial = Outlook(book_of("EER", 1)).trials[0]
+  trial = Outlook(squad_of("EER", rows: 1)).trials[0]
   expect (letters(trial.lineup(false).aboard()), trial.crosser()) == ("BA", none)
 }
 
 test "someone crosses over when the two rivals paddle on opposite sides" {
-  book = book_of("LER", 1)
+  book = squad_of("LER", rows: 1)
   expect suggestions(book) == ["AB then BC", "AB then AC"]
   expect Outlook(book).trials[0].crosser()?.name == "B"
 }
 
 test "a stroke has row 1 whatever their effect or usual seat, until they can't come" {
-  var book = book_of("LRLRLL", 2)
+  var book = squad_of("LRLRLL", rows: 2)
   log(edit book, [piece("ABFD", "2:03"), piece("ABCD", "2:00")])
   book.name_stroke(:left, id("F"))
   expect suggestions(book) == ["FBCD then FBAD", "FBCD then FBED"]
@@ -71,17 +65,17 @@ test "a stroke has row 1 whatever their effect or usual seat, until they can't c
 }
 
 test "a stroke who can paddle on either side doesn't cross over, even to make up a row" {
-  var book = book_of("LER", 1)
+  var book = squad_of("LER", rows: 1)
   book.name_stroke(:right, id("B"))
   expect not Outlook(book).has_rivals
 
-  book = book_of("LELE", 2)
+  book = squad_of("LELE", rows: 2)
   book.name_stroke(:left, id("B"))
   expect Outlook(book).crew?.lineup().aboard() == [id("B"), id("D")]
 }
 
 test "a swap isn't tried if the only row that can be filled has no room for it beside the stroke" {
-  var book = book_of("LRLRL", 2)
+  var book = squad_of("LRLRL", rows: 2)
   book.name_stroke(:left, id("A"))
   book.set_away(id("D"), true)
   expect Outlook(book).calls.size == 1 and suggestions(book) == []
@@ -100,7 +94,7 @@ fn is_safe(lineup: Lineup, members: [Member]) -> Bool {
 }
 
 fn book_with(members: [Member], rows: Rows) -> Book {
-  var book = book_of("", rows)
+  var book = squad_of("", rows: rows)
   for at, member in members {
     paddler = book.add_paddler("{at}", member.sides)
     book.set_away(paddler, member.is_away)
@@ -203,7 +197,7 @@ test "whoever is away, the suggestion is the close call that's worth most of tho
 
 // Paddles ten practices with made-up paddlers, and returns the true strength of the crew picked.
 fn crew_strength(seed: Int, follows_advice: Bool) -> F64 {
-  var rng = random.new(seed), book = book_of("E".repeat(12), 4)
+  var rng = random.new(seed), book = squad_of("E".repeat(12), rows: 4)
   effects = List.filled_by(12, _ => 0.6 * rng.normal())
   for _ in 0..10 {
     outlook = Outlook(book)

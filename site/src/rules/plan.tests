@@ -1,8 +1,7 @@
 import random
 import ./book { Rows }
-import ./fixtures { draw_strokes, letters, lineup_of, log, march, piece, squad_of }
+import ./fixtures { draw_strokes, letters, lineup_of, log, march, piece, practice_of, squad_of }
 import ./outlook { Outlook }
-import ./planner { practice_for }
 import ./sample { sample_book }
 import ./trips { Trips }
 
@@ -47,8 +46,7 @@ test "a plan whose crews or pieces have changed isn't the trial's, but its dista
 }
 
 test "logging one of several equal swaps doesn't put another at the top" {
-  var book = squad_of("EER")
-  book.race_rows = 1
+  var book = squad_of("EER", rows: 1)
   trial = Outlook(book).trials[0]
   _ = log_plan(edit book, :trial(trial), march(9))
   expect Outlook(book).trials[0].call == trial.call
@@ -56,8 +54,8 @@ test "logging one of several equal swaps doesn't put another at the top" {
 
 fn drawn_book(seed: u32, rows: Rows) -> Book {
   var rng = random.new(seed)
-  var book = squad_of(List.filled_by(rng.below(27), _ => ["L", "E", "R"][rng.below(3)]).join(""))
-  book.race_rows = rows
+  var book =
+    squad_of(List.filled_by(rng.below(27), _ => ["L", "E", "R"][rng.below(3)]).join(""), rows: rows)
   everyone = book.paddlers.map(it => it.id)
   log(edit book, [piece(letters(rng.sample(everyone, min(everyone.size, 20))), "2:00")])
   for paddler in everyone { book.set_away(paddler, rng.chance(0.1)) }
@@ -78,8 +76,7 @@ test "in any squad, a trial that has just been logged is still suggested, and le
 }
 
 test "logging a second trial doesn't lose the way back to the first" {
-  var book = squad_of("EEELL")
-  book.race_rows = 2
+  var book = squad_of("EEELL", rows: 2)
   first = log_plan(edit book, :trial(Outlook(book).trials[0]), march(9))
   _ = log_plan(edit book, :trial(Outlook(book).trials[1]), march(9))
   expect waiting_plan(book, :trial(Outlook(book).trials[0]), march(9))?.id == first
@@ -118,15 +115,9 @@ test "in any squad, a trial that was half timed today is still suggested, and le
   }
 }
 
-fn practice_of(book: Book, trips: Trips, rank: Int = 0) -> Plan {
-  outlook = Outlook(book)
-  :practice(practice_for(outlook.trials[rank], trips, book, outlook) else panic("no practice"))
-}
-
 test "a practice is logged as one session, in which each crew goes out and then back" {
-  var book = squad_of("LRLR")
-  book.race_rows = 1
-  _ = log_plan(edit book, practice_of(book, :four), march(9))
+  var book = squad_of("LRLR", rows: 1)
+  _ = log_plan(edit book, :practice(practice_of(book, :four)), march(9))
   expect book.sessions.map(it => (it.date, it.note)) == [(march(9), "C for A, D for B")]
   expect book.sessions[0].pieces.map(it => "{letters(it.lineup.aboard())} {it.direction.name}")
     == ["AB out", "AB back", "CD out", "CD back", "CB out", "CB back", "AD out", "AD back"]
@@ -135,7 +126,7 @@ test "a practice is logged as one session, in which each crew goes out and then 
 // The sample with four trips planned on March 1, and then changed.
 fn is_practice_waiting_on(day: Int, change: fn(edit Session)) -> Bool {
   var book = sample_book()
-  plan = practice_of(book, :four)
+  plan = Plan.practice(practice_of(book, :four))
   book.change_session(log_plan(edit book, plan, march(1)), change)
   waiting_plan(book, plan, march(day)) is not none
 }
@@ -160,12 +151,14 @@ test "in any squad, a practice leads to its plan once it's logged, and once any 
   book = drawn_book(seed, rows)
   for rank, _ in Outlook(book).trials {
     var logged = copy book
-    session = log_plan(edit logged, practice_of(book, trips, rank), march(9))
-    expect waiting_plan(logged, practice_of(logged, trips, rank), march(9))?.id == session
+    session = log_plan(edit logged, :practice(practice_of(book, trips, rank)), march(9))
+    expect waiting_plan(logged, :practice(practice_of(logged, trips, rank)), march(9))?.id
+      == session
     for timed in 0..2 {
       at = 2 * (Int(seed) % trips.count) + timed
       logged.change_session(session, it => it.pieces[at].time = 12_000)
-      expect waiting_plan(logged, practice_of(logged, trips, rank), march(9))?.id == session
+      expect waiting_plan(logged, :practice(practice_of(logged, trips, rank)), march(9))?.id
+        == session
     }
   }
 }
@@ -177,9 +170,8 @@ test "in any squad, a practice that's timed leaves each of its rivals in a group
 ) {
   var book = drawn_book(seed, rows)
   if Outlook(book).trials.is_empty() { return }
-  plan = practice_of(book, trips)
-  :practice(practice) = plan else panic("not a practice")
-  book.change_session(log_plan(edit book, plan, march(9)), session => {
+  practice = practice_of(book, trips)
+  book.change_session(log_plan(edit book, :practice(practice), march(9)), session => {
     for edit each in session.pieces { each.time = 12_000 }
   })
 

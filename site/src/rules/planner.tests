@@ -1,20 +1,9 @@
 import random
 import ./belief { Belief }
 import ./book { Rows }
-import ./fixtures { draw_strokes, id, letters, log, piece, squad_of }
+import ./fixtures { draw_strokes, id, letters, log, piece, practice_of, squad_of }
 import ./paddler { Side }
 import ./sample { sample_book }
-
-fn planned(book: Book, trips: Trips, rank: Int = 0) -> Practice {
-  outlook = Outlook(book)
-  practice_for(outlook.trials[rank], trips, book, outlook) else panic("no practice")
-}
-
-fn book_of(sides: Str, rows: Rows) -> Book {
-  var book = squad_of(sides)
-  book.race_rows = rows
-  book
-}
 
 fn swaps(practice: Practice) -> List<Text> {
   practice.swaps.map(swap => {
@@ -41,65 +30,65 @@ fn sides_of_trips(practice: Practice) -> List<Text> {
 }
 
 test "a swap is skipped if there's no second crosser for it" {
-  practice = planned(book_of("LLRERR", 2), :four)
+  practice = practice_of(squad_of("LLRERR", rows: 2), :four)
   expect swaps(practice) == ["E for A, D crossing", "F for C"]
   expect sides_of_trips(practice) == ["AB CD", "BD EF", "BD CE", "AB DF"]
 }
 
 test "with a second crosser, two pairs can each have their own" {
-  practice = planned(book_of("LLEERR", 2), :four)
+  practice = practice_of(squad_of("LLEERR", rows: 2), :four)
   expect practice.swaps.map(it => (it.call.challenger.name, it.call.holder.name))
     == [("E", "A"), ("F", "B")]
   expect sides_of_trips(practice)[1] == "CD EF"
 }
 
 test "a crosser isn't taken for a later swap" {
-  expect swaps(planned(book_of("LERLRR", 2), :six)) == ["E for A, B crossing", "F for C"]
+  expect swaps(practice_of(squad_of("LERLRR", rows: 2), :six)) == ["E for A, B crossing", "F for C"]
 }
 
 test "a crosser gets a seat ahead of a stronger paddler, even if another pair could sit anywhere" {
-  var book = book_of("LEREREE", 2)
+  var book = squad_of("LEREREE", rows: 2)
   book.set_away(id("D"), true)
-  practice = planned(book, :four)
+  practice = practice_of(book, :four)
   expect swaps(practice) == ["E for A, G crossing", "F for B"]
   expect sides_of_trips(practice) == ["AB CG", "FG CE", "BG CE", "AF CG"]
 }
 
 test "the boat has only as many rows as the first swap's trial" {
-  var book = book_of("LRLRL", 2)
+  var book = squad_of("LRLRL", rows: 2)
   book.set_away(id("D"), true)
-  expect sides_of_trips(planned(book, :four)) == ["A B", "E B", "E B", "A B"]
+  expect sides_of_trips(practice_of(book, :four)) == ["A B", "E B", "E B", "A B"]
 }
 
 test "everyone starts where they usually sit, and the nearest who can cross does" {
-  var book = book_of("LEEELER", 3)
+  var book = squad_of("LEEELER", rows: 3)
   log(edit book, [piece("CDEFAB", "2:00")])
-  practice = planned(book, :four)
+  practice = practice_of(book, :four)
   expect letters(practice.crew(1).lineup().aboard()) == "CDEFAB"
   expect letters(practice.crew(2).lineup().aboard()) == "CDEFBG"
 }
 
 test "a crosser's usual seat is the one that they began their trips in, or else the last that they had" {
   for (crews, start) in [(["CDAB", "CDAB", "CBAD", "CBAD"], "CDAB"), (["CDAB", "CBAD"], "CBAD")] {
-    var book = book_of("LELEL", 2)
+    var book = squad_of("LELEL", rows: 2)
     log(edit book, crews.map(crew => piece(crew, "2:00")))
-    expect letters(planned(book, :four).start.lineup().aboard()) == start
+    expect letters(practice_of(book, :four).start.lineup().aboard()) == start
   }
 }
 
 test "a stroke who could cross doesn't, even when they're the nearest" {
-  var book = book_of("LELER", 2)
+  var book = squad_of("LELER", rows: 2)
   log(edit book, [piece("ABCD", "2:00")])
-  expect swaps(planned(book, :four)) == ["E for A, B crossing"]
+  expect swaps(practice_of(book, :four)) == ["E for A, B crossing"]
   book.name_stroke(:right, id("B"))
-  expect swaps(planned(book, :four)) == ["E for A, D crossing"]
+  expect swaps(practice_of(book, :four)) == ["E for A, D crossing"]
 }
 
 test "the sample has three swaps for four trips, and a fourth for six" {
   three: List<Text> = ["Ivy for Ho Yin", "Hei for Lok Yi, Bikash crossing", "Yan for Nok"]
-  expect swaps(planned(sample_book(), :four)) == three
-  expect swaps(planned(sample_book(), :six)) == three + ["Wai Man for Ka Ho, Grace crossing"]
-  expect planned(sample_book(), :six).start == Outlook(sample_book()).trials[0].before
+  expect swaps(practice_of(sample_book(), :four)) == three
+  expect swaps(practice_of(sample_book(), :six)) == three + ["Wai Man for Ka Ho, Grace crossing"]
+  expect practice_of(sample_book(), :six).start == Outlook(sample_book()).trials[0].before
 }
 
 // The rest of this file checks any squad against a slow, plain version of the rules.
@@ -114,7 +103,7 @@ fn drawn_book(seed: u32) -> Book {
     sides.sort_by(side => "LER".find(side) else panic("not a side"))
   }
 
-  var book = book_of(sides.utf8_lossy(), Rows(1 + rng.below(5)))
+  var book = squad_of(sides.utf8_lossy(), rows: Rows(1 + rng.below(5)))
   everyone = book.paddlers.map(it => it.id)
 
   // With no pieces, every call is a tie.
@@ -196,7 +185,7 @@ test "in any squad, a practice has the swaps that the rules give, and the strong
   book = drawn_book(seed)
   outlook = Outlook(book)
   for rank, first in outlook.trials {
-    practice = planned(book, trips, rank)
+    practice = practice_of(book, trips, rank)
     calls = plain_calls(book, outlook, first, reserve_trips(trips).size)
     expect practice.swaps.map(it => it.call) == calls
 
@@ -215,7 +204,7 @@ test "in any squad, each pair takes turns as the table says, and only their own 
 ) {
   book = drawn_book(seed)
   for rank, _ in Outlook(book).trials {
-    practice = planned(book, trips, rank)
+    practice = practice_of(book, trips, rank)
     crossers = practice.swaps.filter_map(swap => practice.crosser(swap)?.id)
     expect Set.of(crossers).size == practice.swaps.count(it => shared_sides(it.call).is_empty())
     for trip in trips.numbers() {

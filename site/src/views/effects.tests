@@ -8,8 +8,7 @@ import ../visits { log_sample_trial, open_book }
 with test_tabs
 
 fn two_sessions() -> Book {
-  var book = squad_of("LRLRLR")
-  book.race_rows = 2
+  var book = squad_of("LRLRLR", rows: 2)
   log(edit book, trial("ABCD", "ABEF"))
   log(edit book, trial("ABCF", "ABEF"))
   book
@@ -20,8 +19,7 @@ fn names_shown(tab: BrowserTab) -> List<Text> { tab.texts(css(".who")) }
 // estimate.tests has C's advantage as 0.681, with a variance of 0.227. Each has half of it, with a
 // variance of (0.227 + 0.72) / 4, which makes a margin of 0.80. The scale runs from -2 to 2.
 test "each effect is shown with its range, as figures and as a bar" {
-  var book = squad_of("LRL")
-  book.race_rows = 1
+  var book = squad_of("LRL", rows: 1)
   log(edit book, trial("AB", "CB"))
   tab = open_book(book, "effects")
   expect names_shown(tab) == ["C", "A"]
@@ -60,8 +58,7 @@ test "the replay runs from the first session to the last, and can be paused" {
 }
 
 test "the race crew, its safe places and the bars' colors follow the replay" {
-  var book = squad_of("LRLR")
-  book.race_rows = 1
+  var book = squad_of("LRLR", rows: 1)
   for _ in 0..6 { log(edit book, trial("AB", "CB")) }
   tab = open_book(book, "effects")
   expect tab.texts(css(".seat.taken")) == ["C (safe)", "B"]
@@ -123,8 +120,7 @@ test "someone who has left is only shown as part of a group" {
 }
 
 test "a group that's only partly selected says so" {
-  var book = squad_of("LLLLR")
-  book.race_rows = 1
+  var book = squad_of("LLLLR", rows: 1)
   log(edit book, trial("A.BE", "C.DE"))
   expect open_book(book, "effects").texts(css(".who, .place"))
     == ["C & D", "1 of 2 in", "A & B", "Reserve"]

@@ -6,18 +6,12 @@ import ../visits { enter, open_book }
 
 with test_tabs
 
-fn one_row(sides: Str) -> Book {
-  var book = squad_of(sides)
-  book.race_rows = 1
-  book
-}
-
 fn heading(tab: BrowserTab) -> Text { tab.texts(css("h1")).join("") }
 
 fn seated(tab: BrowserTab) -> Text { tab.texts(css(".seat.taken > span")).join("") }
 
 test "the suggestion shows its odds, its four pieces and both crews" {
-  tab = open_book(one_row("LRL"), "swap")
+  tab = open_book(squad_of("LRL", rows: 1), "swap")
   expect heading(tab) == "Try C in place of A"
   expect tab.texts(css(".how")) == ["They share row 1 left, and everyone else stays put."]
   expect tab.texts(css(".odds .sides p")) == ["50% A", "C 50%"]
@@ -30,10 +24,10 @@ test "the suggestion shows its odds, its four pieces and both crews" {
 }
 
 test "the odds say when a rival is untested, or has only been tested in a group" {
-  expect open_book(one_row("LRL"), "swap").texts(css(".caveat"))
+  expect open_book(squad_of("LRL", rows: 1), "swap").texts(css(".caveat"))
     == ["A hasn't been tested yet.", "C hasn't been tested yet."]
 
-  var book = one_row("LRLR")
+  var book = squad_of("LRLR", rows: 1)
   log(edit book, trial("AB", "CD"))
   expect open_book(book, "swap").texts(css(".caveat"))
     == ["C has only been tested together with D.", "A has only been tested together with B."]
@@ -81,8 +75,7 @@ fn due_caveat(name: Text, squad: [Text], trials: [(Text, Text)]) -> Text? {
 
 test "in any book, all odds say which rivals are untested or in a group, and with whom" {
   set_time_limit(120s)
-  var rng = random.new(each(0..20)), book = squad_of("EEEEEEEE")
-  book.race_rows = 2
+  var rng = random.new(each(0..20)), book = squad_of("EEEEEEEE", rows: 2)
   squad = book.paddlers.map(it => it.name)
   trials = List.filled_by(
     1 + rng.below(3),
@@ -103,7 +96,7 @@ test "in any book, all odds say which rivals are untested or in a group, and wit
 }
 
 test "a swap across the boat says who crosses over" {
-  tab = open_book(one_row("LER"), "swap")
+  tab = open_book(squad_of("LER", rows: 1), "swap")
   expect tab.texts(css(".how")) == ["B crosses to row 1 left, and C takes row 1 right."]
   tab.click("With C")
   expect tab.texts(css(".seat.marked")) == ["B", "C"]
@@ -112,7 +105,7 @@ test "a swap across the boat says who crosses over" {
 // estimate.tests works these times out by hand, as 0.681 with a deviation of 0.477. That's 1.43
 // deviations, which a table gives as 92%.
 test "a coach logs the trial, and its times overturn the selection" {
-  tab = open_book(one_row("LRL"), "swap")
+  tab = open_book(squad_of("LRL", rows: 1), "swap")
   tab.click("Log this trial")
   expect tab.texts(css(".crew")) == ["Starting crew", "C for A", "C for A", "Starting crew"]
   expect tab.value("Direction of piece 2") == "back" and tab.value("Direction of piece 3") == "out"
@@ -156,7 +149,7 @@ test "those who paddle on the left are drawn on the left, from the bow down" {
 }
 
 test "a trial is planned over the distance that was last paddled" {
-  var book = one_row("LRL")
+  var book = squad_of("LRL", rows: 1)
   log(edit book, [piece("AB", "2:00"), piece("AB", "0:50", meters: 200)])
   tab = open_book(book, "swap")
   tab.click("Log this trial")
@@ -164,7 +157,7 @@ test "a trial is planned over the distance that was last paddled" {
 }
 
 test "a trial that's waiting for its times isn't logged twice" {
-  tab = open_book(one_row("LRL"), "swap")
+  tab = open_book(squad_of("LRL", rows: 1), "swap")
   tab.click("Log this trial")
   tab.back()
   expect not tab.is_visible("Log this trial")
@@ -200,7 +193,7 @@ test "a trial that was half timed last week is planned afresh" {
 }
 
 test "a page that was left open for a week doesn't lead to last week's times" {
-  tab = open_book(one_row("LRL"), "swap")
+  tab = open_book(squad_of("LRL", rows: 1), "swap")
   half_time_the_trial(tab)
   wait(7 * 24h)
   tab.click("Enter the times")
@@ -208,7 +201,7 @@ test "a page that was left open for a week doesn't lead to last week's times" {
 }
 
 test "a trial that was half timed today can be finished, or begun again at a second practice" {
-  tab = open_book(one_row("LRL"), "swap")
+  tab = open_book(squad_of("LRL", rows: 1), "swap")
   half_time_the_trial(tab)
   tab.click("Enter the times")
   expect times(tab) == ["2:01.0", "2:00.0", "", ""]
@@ -223,7 +216,7 @@ test "a trial that was half timed today can be finished, or begun again at a sec
 }
 
 test "two trials that are logged on one day aren't compared with each other" {
-  tab = open_book(one_row("LRL"), "swap")
+  tab = open_book(squad_of("LRL", rows: 1), "swap")
   half_time_the_trial(tab)
   tab.click("Start a new session")
   enter(tab, "Time of piece 3", "1:55")
@@ -238,7 +231,7 @@ test "two trials that are logged on one day aren't compared with each other" {
 }
 
 test "a trial that was logged the evening before is still waiting" {
-  tab = open_book(one_row("LRL"), "swap")
+  tab = open_book(squad_of("LRL", rows: 1), "swap")
   tab.click("Log this trial")
   wait(24h)
   tab.visit("/")
@@ -248,7 +241,7 @@ test "a trial that was logged the evening before is still waiting" {
 
 test "a trial that was logged last week is timed under today's date, and can be finished" {
   set_time_limit(120s)
-  tab = open_book(one_row("LRL"), "swap")
+  tab = open_book(squad_of("LRL", rows: 1), "swap")
   tab.click("Log this trial")
   wait(7 * 24h)
   tab.visit("/")
@@ -278,7 +271,7 @@ test "once a paddler's side has changed, the suggestion doesn't lead to the old 
 }
 
 test "once a paddler is away, the suggestion doesn't lead to a plan that has them" {
-  tab = open_book(one_row("LRLR"), "swap")
+  tab = open_book(squad_of("LRLR", rows: 1), "swap")
   tab.click("Log this trial")
   tab.back()
   tab.type("Away next practice", "b")
@@ -289,7 +282,7 @@ test "once a paddler is away, the suggestion doesn't lead to a plan that has the
 }
 
 test "another close call can be picked" {
-  var book = one_row("LRLR")
+  var book = squad_of("LRLR", rows: 1)
   log(edit book, [
     piece("AB", "2:00"), piece("CB", "2:01"), piece("CB", "2:01"), piece("AB", "2:00"),
   ])
@@ -303,7 +296,7 @@ test "another close call can be picked" {
 }
 
 test "the close call that's picked is the one that's logged, and each leads to its own plan" {
-  tab = open_book(one_row("LRLR"), "swap")
+  tab = open_book(squad_of("LRLR", rows: 1), "swap")
   tab.click(css(".call strong", text: "D for B"))
   tab.click("Log this trial")
   expect tab.texts(css(".crew")) == ["Starting crew", "D for B", "D for B", "Starting crew"]
@@ -317,7 +310,7 @@ test "the close call that's picked is the one that's logged, and each leads to i
 }
 
 test "the suggestion does without whoever is away" {
-  tab = open_book(one_row("LRLR"), "swap")
+  tab = open_book(squad_of("LRLR", rows: 1), "swap")
   tab.type("Away next practice", "a")
   tab.click(role(:option, "A"))
   expect heading(tab) == "Try D in place of B" and seated(tab) == "CB"
@@ -341,7 +334,7 @@ test "with nothing to suggest, the page says why" {
 }
 
 test "a crew whose reserves are clearly slower is settled" {
-  var book = one_row("LRL")
+  var book = squad_of("LRL", rows: 1)
   pieces = [piece("AB", "2:02"), piece("CB", "2:00"), piece("CB", "2:00"), piece("AB", "2:02")]
   for _ in 0..2 { log(edit book, pieces) }
   tab = open_book(book, "swap")

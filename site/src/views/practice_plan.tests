@@ -12,14 +12,6 @@ fn sample_with(choice: Str) -> BrowserTab {
   tab
 }
 
-fn four_trips_of(sides: Str, rows: Rows) -> BrowserTab {
-  var book = squad_of(sides)
-  book.race_rows = rows
-  tab = open_book(book, "swap")
-  tab.click("4 trips")
-  tab
-}
-
 fn choice(tab: BrowserTab) -> List<Text> { tab.texts(css(".what-to-plan [aria-pressed=true]")) }
 
 fn swaps(tab: BrowserTab) -> List<Text> { tab.texts(css(".odds h3")) }
@@ -172,7 +164,8 @@ fn sides(tab: BrowserTab, trip: Int) -> Text {
 
 test "a pair who can't paddle on one side need a crosser of their own" {
   set_time_limit(120s)
-  tab = four_trips_of("LLRERR", 2)
+  tab = open_book(squad_of("LLRERR", rows: 2), "swap")
+  tab.click("4 trips")
   expect swaps(tab) == ["E for A", "F for C"]
   expect tab.texts(css(".how")).map(how => how.contains("D crosses")) == [true, false]
   expect [1, 2, 3, 4].map(trip => sides(tab, trip)) == ["AB CD", "BD EF", "BD CE", "AB DF"]
@@ -185,7 +178,8 @@ test "a pair who can't paddle on one side need a crosser of their own" {
 
 test "with one swap, two trips in a row may have the same crew" {
   set_time_limit(120s)
-  tab = four_trips_of("LRL", 1)
+  tab = open_book(squad_of("LRL", rows: 1), "swap")
+  tab.click("4 trips")
   expect tab.texts(css("h1")) == ["Try 1 swap in 4 trips"] and chart(tab) == ["A", "C", "C", "A"]
   expect tab.texts(css(".stop"))[1] == "Between trips 2 and 3 Everyone stays put."
 }
