@@ -2,7 +2,7 @@ import random
 import test_tabs { css, open_tab }
 import ./rules/fixtures { id, letters, log, piece, squad_of }
 import ./rules/sample { sample_book }
-import ./visits { enter, open_book }
+import ./visits { enter_times, open_book }
 
 with test_tabs
 
@@ -60,8 +60,7 @@ test "a book of several seasons still works" {
   tab.click("Effects")
   expect tab.texts(css(".as-of")) == ["After session 150 of 150, Jul 28"]
   tab.visit("/?screen=log&session=150")
-  enter(tab, "Time of piece 1", "2:05")
-  enter(tab, "Time of piece 2", "2:04")
+  enter_times(tab, ["2:05", "2:04"])
   expect tab.texts(css(".verdict"))[1] == "1.0 s faster than piece 1"
 }
 

@@ -1,9 +1,8 @@
 // Fields in which the keys pass through other values on the way to the one that's meant.
 import test_tabs { BrowserTab, becomes_true, css, open_tab, role }
-import ./rules/backup { read_backup }
 import ./rules/book { Book }
 import ./rules/fixtures { id, log, march, piece, squad_of }
-import ./visits { log_sample_trial, open_book, press_keys }
+import ./visits { log_sample_trial, open_book, press_keys, saved_book }
 
 with test_tabs
 
@@ -93,8 +92,6 @@ fn open_for(entry: Entry) -> BrowserTab {
   tab
 }
 
-fn saved(tab: BrowserTab) -> Book? { read_backup(tab.stored(:unsent, "book") else "") }
-
 test "the list of dates and selects here is complete" {
   set_time_limit(120s)
   fields = css("main :is(select, input[type=date]):not(form *, .members *)")
@@ -108,16 +105,18 @@ test "only the value that the keys end on changes the book, and it takes one Und
   tab = open_for(entry)
   for leave in ["enter", "press", "another field"] {
     before = tab.value(entry.field)
-    always(() => saved(tab) == first_book(), () => press_keys(tab, entry.field, entry.keys))
+    always(() => saved_book(tab) == first_book(), () => press_keys(tab, entry.field, entry.keys))
     match leave {
       "enter" => tab.press("enter")
       "press" => tab.click(css("h1"))
       else => tab.focus(if entry.is_in_squad() { "Names" } else { "Note" })
     }
 
-    expect saved(tab) == entry.book_after()
+    expect saved_book(tab) == entry.book_after()
     if entry.book_after() != first_book() { tab.click(undo) }
-    expect saved(tab) == first_book() and tab.value(entry.field) == before and tab.is_disabled(undo)
+    expect saved_book(tab) == first_book()
+      and tab.value(entry.field) == before
+      and tab.is_disabled(undo)
   }
 }
 
@@ -133,18 +132,18 @@ test "the value that the keys end on is saved however the coach leaves the page"
     else => tab.hide()
   }
 
-  expect saved(open_tab("/")) == entry.book_after()
+  expect saved_book(open_tab("/")) == entry.book_after()
 }
 
 test "Undo straight from a select takes back that choice, and not the change before it" {
   set_time_limit(120s)
   tab = open_for(:right_stroke)
   tab.type("Seats to fill", "16 seats")
-  expect saved(tab) == Entry.seats.book_after()
+  expect saved_book(tab) == Entry.seats.book_after()
   for is_shortcut in [true, false] {
     press_keys(tab, "Right stroke", "down down")
     if is_shortcut { tab.press("control+z") } else { tab.click(undo) }
-    expect saved(tab) == Entry.seats.book_after() and tab.value("Right stroke") == ""
+    expect saved_book(tab) == Entry.seats.book_after() and tab.value("Right stroke") == ""
   }
 }
 
@@ -155,6 +154,6 @@ test "one Back leaves a field that's unfinished, even if there's nothing to save
     tab.click(css(".session"))
     press_keys(tab, field, keys)
     tab.back()
-    expect tab.texts(css("h1")) == ["Log"] and saved(tab) == first_book()
+    expect tab.texts(css("h1")) == ["Log"] and saved_book(tab) == first_book()
   }
 }

@@ -2,7 +2,7 @@
 import json
 import test_tabs { BrowserTab, css, open_blank_tab, role }
 import ./rules/fixtures { log, piece, squad_of }
-import ./visits { enter, press_keys }
+import ./visits { enter_times, press_keys }
 
 with test_tabs
 
@@ -27,7 +27,7 @@ fn Device.open(self) -> BrowserTab {
 fn Device.log_trial(self, times: [Str]) -> BrowserTab {
   tab = @open()
   tab.click("Log this trial")
-  for at, time in times { enter(tab, "Time of piece {at + 1}", time) }
+  enter_times(tab, times)
   tab
 }
 

@@ -1,11 +1,8 @@
 import test_tabs { BrowserTab, css, role }
-import ../rules/backup { read_backup }
 import ../rules/fixtures { letters, log, piece, squad_of }
-import ../visits { log_sample_trial, open_book, open_session }
+import ../visits { boat_letters, log_sample_trial, open_book, open_session, saved_book }
 
 with test_tabs
-
-fn seated(tab: BrowserTab) -> Text { tab.texts(css(".seat.taken")).join("") }
 
 test "a swap changes only the piece that's shown, and is named in its row" {
   tab = open_session([piece("AB", "2:00"), piece("AB", "2:01")])
@@ -14,14 +11,14 @@ test "a swap changes only the piece that's shown, and is named in its row" {
   expect tab.texts(role(:menuitem))
     == ["Leave it empty", "D ashore", "C ashore, other side", "A from row 1 left"]
   tab.click("D ashore")
-  expect seated(tab) == "AD" and tab.texts(css(".seat.marked")) == ["D"]
+  expect boat_letters(tab) == "AD" and tab.texts(css(".seat.marked")) == ["D"]
   expect tab.texts(css(".ashore")) == ["Ashore: B & C"]
   expect tab.texts(css(".crew")) == ["Starting crew", "D for B"]
 
   tab.focus("Time of piece 1")
-  expect tab.is_visible("Crew for piece 1") and seated(tab) == "AB"
+  expect tab.is_visible("Crew for piece 1") and boat_letters(tab) == "AB"
   tab.click("Next piece")
-  expect seated(tab) == "AD" and tab.is_disabled("Next piece")
+  expect boat_letters(tab) == "AD" and tab.is_disabled("Next piece")
 }
 
 test "uneven sides and a wrong side are logged, and pointed out" {
@@ -31,7 +28,7 @@ test "uneven sides and a wrong side are logged, and pointed out" {
   tab.click("Leave it empty")
   tab.click("row 3 right: empty")
   tab.click("A from row 1 left")
-  expect seated(tab) == "BDA"
+  expect boat_letters(tab) == "BDA"
   expect tab.texts(css(".oddity"))
     == ["The sides are uneven, with 0 left and 3 right.", "A doesn't usually paddle on the right."]
 }
@@ -40,10 +37,10 @@ test "a whole crew can be taken from another piece" {
   tab = open_session([piece("AB", "2:00"), piece("CD", "2:01")])
   tab.click("Change the whole crew")
   tab.click("The crew of piece 2")
-  expect seated(tab) == "CD"
+  expect boat_letters(tab) == "CD"
   tab.click("Change the whole crew")
   tab.click("The race crew")
-  expect seated(tab).size == 4
+  expect boat_letters(tab).size == 4
   tab.click("Change the whole crew")
   tab.click("An empty boat")
   expect tab.texts(css(".verdict"))[0] == "Not counted, as nobody is aboard"
@@ -53,14 +50,14 @@ test "a whole crew can be taken from another piece" {
 test "the boat goes back to the first piece when its own is deleted, and goes with the last" {
   tab = open_session([piece("AB", "2:00"), piece("CD", "2:01")])
   tab.click("More for piece 2")
-  expect seated(tab) == "CD"
+  expect boat_letters(tab) == "CD"
   tab.click("Delete it")
-  expect seated(tab) == "AB"
+  expect boat_letters(tab) == "AB"
   tab.click("More for piece 1")
   tab.click("Delete it")
   expect tab.count(css(".boat")) == 0
   tab.click("Add a piece")
-  expect seated(tab) == "ABCD"
+  expect boat_letters(tab) == "ABCD"
 }
 
 test "a new session starts with the latest crew, less anyone who has left" {
@@ -70,7 +67,7 @@ test "a new session starts with the latest crew, less anyone who has left" {
   tab.click("Remove D")
   tab.click("Log")
   tab.click("Log a session")
-  expect seated(tab) == "CAB"
+  expect boat_letters(tab) == "CAB"
 }
 
 // Presses Tab until the target has the focus, and expects the boat to show this piece all the way.
@@ -114,7 +111,7 @@ test "from any piece's Crew button, any change by keyboard stays in that piece's
   for key in keys { tab.press(key) }
   expect tab.is_visible("Crew for piece {number}") and tab.count(css("#lineup button:focus")) == 1
 
-  book = read_backup(tab.stored(:unsent, "book") else "") else panic("no book is saved")
+  book = saved_book(tab) else panic("no book is saved")
   for at, saved in book.sessions[0].pieces {
     expect letters(saved.lineup.aboard()) == if at + 1 == number { crew } else { "AB" }
   }

@@ -1,7 +1,7 @@
 import random
 import test_tabs { BrowserTab, css, open_tab }
 import ../rules/book { Book }
-import ../visits { enter, open_book }
+import ../visits { boat, enter, open_book }
 
 with test_tabs
 
@@ -38,8 +38,7 @@ test "ordinary Hong Kong names read in full, in every boat and in Squad" {
   tab.click("Add to the squad")
   tab.type("Seats to fill", "4 seats")
   tab.click("Effects")
-  expect tab.texts(css(".seat.taken > span"))
-    == ["Cheung Ka Ho", "Wong Siu Ming", "Cheung Ka Man", "Wong Siu Man"]
+  expect boat(tab) == ["Cheung Ka Ho", "Wong Siu Ming", "Cheung Ka Man", "Wong Siu Man"]
   expect_boat_in_full(tab)
 
   tab.click("Squad")

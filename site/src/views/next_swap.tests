@@ -2,13 +2,11 @@ import random
 import test_tabs { BrowserTab, css, open_tab, role, wait }
 import ../rules/book { Book }
 import ../rules/fixtures { id, log, piece, squad_of, trial }
-import ../visits { enter, open_book }
+import ../visits { boat_letters, enter, enter_times, open_book }
 
 with test_tabs
 
 fn heading(tab: BrowserTab) -> Text { tab.texts(css("h1")).join("") }
-
-fn seated(tab: BrowserTab) -> Text { tab.texts(css(".seat.taken > span")).join("") }
 
 test "the suggestion shows its odds, its four pieces and both crews" {
   tab = open_book(squad_of("LRL", rows: 1), "swap")
@@ -18,9 +16,9 @@ test "the suggestion shows its odds, its four pieces and both crews" {
   expect tab.has_text(css(".doubt"), "0.0 s in a two-minute race, give or take 1.4.")
   expect tab.has_text(css(".doubt"), "narrow that to 0.8.")
   expect tab.texts(css(".legs li")) == ["Out A", "Back C", "Out C", "Back A"]
-  expect seated(tab) == "AB" and tab.texts(css(".seat.marked")) == ["A"]
+  expect boat_letters(tab) == "AB" and tab.texts(css(".seat.marked")) == ["A"]
   tab.click("With C")
-  expect seated(tab) == "CB"
+  expect boat_letters(tab) == "CB"
 }
 
 test "the odds say when a rival is untested, or has only been tested in a group" {
@@ -111,7 +109,7 @@ test "a coach logs the trial, and its times overturn the selection" {
   expect tab.value("Direction of piece 2") == "back" and tab.value("Direction of piece 3") == "out"
   enter(tab, "Time of piece 1", "2:01")
   expect tab.is_focused("Time of piece 2")
-  for at, time in ["2:00", "2:00", "2:01"] { enter(tab, "Time of piece {at + 2}", time) }
+  enter_times(tab, ["2:00", "2:00", "2:01"], first: 2)
 
   tab.click("Next swap")
   expect heading(tab) == "Try A in place of C"
@@ -124,14 +122,14 @@ test "a coach logs the trial, and its times overturn the selection" {
 test "all twenty seats of both crews are drawn, and reach each piece in the log" {
   tab = open_book(squad_of("LR".repeat(10) + "R"), "swap")
   (before, after) = ("ADCFEHGJILKNMPORQTSB", "ADCFEHGJILKNMPORQTSU")
-  expect heading(tab) == "Try U in place of B" and seated(tab) == before
+  expect heading(tab) == "Try U in place of B" and boat_letters(tab) == before
   tab.click("With U")
-  expect seated(tab) == after
+  expect boat_letters(tab) == after
 
   tab.click("Log this trial")
   for at, crew in [before, after, after, before] {
     tab.focus("Time of piece {at + 1}")
-    expect tab.is_visible("Crew for piece {at + 1}") and seated(tab) == crew
+    expect tab.is_visible("Crew for piece {at + 1}") and boat_letters(tab) == crew
     expect tab.is_visible("row 10 left: S") and tab.count(css(".oddity")) == 0
   }
 }
@@ -168,8 +166,7 @@ test "a trial that's waiting for its times isn't logged twice" {
 // Logs the suggested trial, times its first two pieces, and goes back to the suggestion.
 fn half_time_the_trial(tab: BrowserTab) {
   tab.click("Log this trial")
-  enter(tab, "Time of piece 1", "2:01")
-  enter(tab, "Time of piece 2", "2:00")
+  enter_times(tab, ["2:01", "2:00"])
   tab.click("Next swap")
 }
 
@@ -219,8 +216,7 @@ test "two trials that are logged on one day aren't compared with each other" {
   tab = open_book(squad_of("LRL", rows: 1), "swap")
   half_time_the_trial(tab)
   tab.click("Start a new session")
-  enter(tab, "Time of piece 3", "1:55")
-  enter(tab, "Time of piece 4", "1:59")
+  enter_times(tab, ["1:55", "1:59"], first: 3)
   expect tab.value("Date") == "2027-03-01" and tab.count(css(".lesson")) == 0
 
   tab.click("Next swap")
@@ -247,8 +243,7 @@ test "a trial that was logged last week is timed under today's date, and can be 
   tab.visit("/")
   tab.click("Enter the times")
   expect tab.value("Date") == "2027-03-08" and tab.is_visible("Moved the plan from Mar 1 to today.")
-  enter(tab, "Time of piece 1", "2:01")
-  enter(tab, "Time of piece 2", "2:00")
+  enter_times(tab, ["2:01", "2:00"])
 
   tab.click("Next swap")
   tab.click("Enter the times")
@@ -278,7 +273,7 @@ test "once a paddler is away, the suggestion doesn't lead to a plan that has the
   tab.click(role(:option, "B"))
   expect heading(tab) == "Try C in place of A" and not tab.is_visible("Enter the times")
   tab.click("Log this trial")
-  expect seated(tab) == "AD"
+  expect boat_letters(tab) == "AD"
 }
 
 test "another close call can be picked" {
@@ -313,7 +308,7 @@ test "the suggestion does without whoever is away" {
   tab = open_book(squad_of("LRLR", rows: 1), "swap")
   tab.type("Away next practice", "a")
   tab.click(role(:option, "A"))
-  expect heading(tab) == "Try D in place of B" and seated(tab) == "CB"
+  expect heading(tab) == "Try D in place of B" and boat_letters(tab) == "CB"
 
   tab.type("Away next practice", "d")
   tab.click(role(:option, "D"))
@@ -338,6 +333,6 @@ test "a crew whose reserves are clearly slower is settled" {
   pieces = [piece("AB", "2:02"), piece("CB", "2:00"), piece("CB", "2:00"), piece("AB", "2:02")]
   for _ in 0..2 { log(edit book, pieces) }
   tab = open_book(book, "swap")
-  expect heading(tab) == "The crew is settled" and seated(tab) == "CB"
+  expect heading(tab) == "The crew is settled" and boat_letters(tab) == "CB"
   expect tab.is_visible("A place turns green once it's safe: 2 of 2.")
 }

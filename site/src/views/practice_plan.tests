@@ -2,7 +2,7 @@ import test_tabs { BrowserTab, css, open_tab, role, wait }
 import ../rules/book { Book, Rows }
 import ../rules/fixtures { id, squad_of }
 import ../rules/sample { sample_book }
-import ../visits { changes_by_piece, enter, open_book, open_copy }
+import ../visits { boat, changes_by_piece, enter, enter_times, open_book, open_copy }
 
 with test_tabs
 
@@ -20,9 +20,9 @@ fn chart(tab: BrowserTab) -> List<Text> {
   tab.texts(css(".chart .paddler")).chunks(swaps(tab).size).map(trip => trip.join(", "))
 }
 
-fn boat(tab: BrowserTab, trip: Int) -> List<Text> {
+fn crew_of_trip(tab: BrowserTab, trip: Int) -> List<Text> {
   tab.click("Trip {trip}")
-  tab.texts(css(".seat.taken > span"))
+  boat(tab)
 }
 
 test "the sample's 4 trips have three swaps, each with its odds and their caveats" {
@@ -50,7 +50,7 @@ test "the boat shows any trip, and the changes lead from each to the next" {
     "Yan, Ivy, Bikash, Lok Yi",
     "Yan, Ho Yin, Hei, Bikash",
   ] {
-    crew = boat(tab, at + 1)
+    crew = crew_of_trip(tab, at + 1)
     expect crew.size == 20 and not crew.has("Wai Man") and not crew.has("Kelvin")
     expect [7, 8, 12, 15].map(seat => crew[seat]).join(", ") == marked
     expect tab.texts(css(".seat.marked")).join(", ") == marked
@@ -104,7 +104,7 @@ test "6 trips add a fourth swap with a crosser of its own, and end with the crew
     "Ho Yin, Lok Yi, Nok, Ka Ho",
   ]
 
-  expect boat(tab, 1) == boat(tab, 6) and tab.count(css(".stop")) == 5
+  expect crew_of_trip(tab, 1) == crew_of_trip(tab, 6) and tab.count(css(".stop")) == 5
   tab.click("4 trips")
   expect tab.is_visible("Crew for trip 1")
 }
@@ -150,7 +150,7 @@ test "with three away, the sample has fewer swaps, and keeps all six trips" {
   expect tab.has_text(css(".fewer"), "fewer swaps than the 4 that there's room for")
   expect tab.texts(css(".others")) == ["Everyone else in the boat paddles every trip."]
   for trip in 1..=6 {
-    crew = boat(tab, trip)
+    crew = crew_of_trip(tab, trip)
     expect crew.size == 20 and ["Kelvin", "Wai Man", "Yan"].all(name => crew.has(name))
     expect not ["Bikash", "Fai", "Grace"].any(name => crew.has(name))
   }
@@ -158,7 +158,7 @@ test "with three away, the sample has fewer swaps, and keeps all six trips" {
 
 // Gives "AB CD" for a boat with A and B on the left, whatever their rows.
 fn sides(tab: BrowserTab, trip: Int) -> Text {
-  crew = boat(tab, trip)
+  crew = crew_of_trip(tab, trip)
   [0, 1].map(side => crew.chunks(2).map(row => row[side]).sorted().join("")).join(" ")
 }
 
@@ -191,10 +191,6 @@ test "with no swap to try, the screen is the same whatever was chosen" {
   expect open_book(book, "swap").screen() == screen and not screen.contains("trips")
 }
 
-fn enter_times(tab: BrowserTab, first: Int, times: [Str]) {
-  for at, time in times { enter(tab, "Time of piece {first + at}", time) }
-}
-
 test "half of a practice leaves groups, and the whole of it tells everyone in its swaps apart" {
   set_time_limit(120s)
   var book = Book()
@@ -203,13 +199,13 @@ test "half of a practice leaves groups, and the whole of it tells everyone in it
   tab.click("4 trips")
   expect swaps(tab) == ["P21 for P1", "P22 for P2", "P23 for P3"]
   tab.click("Log this practice")
-  enter_times(tab, 1, ["2:00", "2:10", "1:59", "2:09"])
+  enter_times(tab, ["2:00", "2:10", "1:59", "2:09"])
   tab.click("Effects")
   expect tab.texts(css(".who, .effect")) == ["P21 & P22", "+0.2", "P1 & P2", "−0.2"]
   expect tab.count(css(".grouped")) == 2
 
   tab.back()
-  enter_times(tab, 5, ["2:01.5", "2:11.5", "2:01", "2:11"])
+  enter_times(tab, ["2:01.5", "2:11.5", "2:01", "2:11"], first: 5)
   tab.click("Effects")
   expect tab.texts(css(".who, .effect")).join(" ")
     == "P22 +0.5 P3 +0.4 P21 +0.1 P1 −0.1 P23 −0.4 P2 −0.5"
@@ -225,14 +221,14 @@ test "a practice is logged as one session for today, in the seats that were draw
   ])
 
   tab = sample_with("{count} trips")
-  crews = List.filled_by(count, at => boat(tab, at + 1))
+  crews = List.filled_by(count, at => crew_of_trip(tab, at + 1))
   tab.click("Log this practice")
   expect tab.value("Date") == "2027-03-01" and tab.value("Note") == note
   expect tab.count(css(".piece")) == 2 * count
   for at in 0..2 * count {
     tab.focus("Time of piece {at + 1}")
     expect tab.value("Direction of piece {at + 1}") == ["out", "back"][at % 2]
-    expect tab.texts(css(".seat.taken > span")) == crews[at / 2]
+    expect boat(tab) == crews[at / 2]
   }
 
   tab.click("All sessions")
@@ -247,7 +243,7 @@ test "the session gives Next swap's changes until a piece is timed, and follows 
   expect told.all(changes => changes.contains("Bikash crosses"))
   tab.click("Log this practice")
   expect changes_by_piece(tab) == ["", "", told[0], "", told[1], "", told[2], ""]
-  enter_times(tab, 1, ["2:00", "2:10", "1:59", "2:09"])
+  enter_times(tab, ["2:00", "2:10", "1:59", "2:09"])
   expect changes_by_piece(tab) == ["", "", "", "", told[1], "", told[2], ""]
 
   tab.focus("Time of piece 5")
@@ -299,7 +295,7 @@ test "a practice whose first trip is timed can be finished or begun again, on th
   set_time_limit(120s)
   tab = sample_with("4 trips")
   tab.click("Log this practice")
-  enter_times(tab, 1, ["2:00", "2:10"])
+  enter_times(tab, ["2:00", "2:10"])
   tab.click("Next swap")
   expect ways_to_log(tab) == ["Enter the times", "Start a new session"]
   tab.click("Enter the times")
@@ -320,13 +316,13 @@ test "after 4 trips, One swap and the race crew have a crosser in the seat that 
   tab.type("Away next practice", "Yan")
   tab.click(role(:option, "Yan"))
   tab.press("escape")
-  expect boat(tab, 4)[0] == "Nok"
+  expect crew_of_trip(tab, 4)[0] == "Nok"
   tab.click("Log this practice")
-  enter_times(tab, 1, ["2:00", "2:10"])
+  enter_times(tab, ["2:00", "2:10"])
   tab.click("Next swap")
   for place in ["One swap", "Effects"] {
     tab.click(place)
-    crew = tab.texts(css(".seat.taken > span"))
+    crew = boat(tab)
     expect [0, 7, 12, 15].map(seat => crew[seat]) == ["Ka Ho", "Nok", "Bikash", "Lok Yi"]
   }
 }

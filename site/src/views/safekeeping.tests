@@ -1,7 +1,7 @@
 import test_tabs { BrowserTab, css, open_tab }
 import ../rules/fixtures { id, log, squad_of, trial }
 import ../rules/session { SessionId }
-import ../visits { open_book, open_copy }
+import ../visits { open_book, open_copy, saved_book }
 
 with test_tabs
 
@@ -62,8 +62,6 @@ test "paddlers who were added to the sample aren't cleared without asking" {
   tab.click("Replace")
   expect tally(tab).starts_with("0 paddlers")
 }
-
-fn saved_book(tab: BrowserTab) -> Book? { read_backup(try tab.stored(:unsent, "book")) }
 
 // Every control that puts another book in place of this one.
 type Replacement = own_book | start_again | sample | file

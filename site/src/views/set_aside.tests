@@ -1,7 +1,7 @@
 import test_tabs { BrowserTab, css, open_tab }
 import ../rules/fixtures { log, march, piece, squad_of }
 import ../rules/session { SessionId }
-import ../visits { enter, log_sample_trial, open_book, open_copy }
+import ../visits { enter, has_safe_places, log_sample_trial, open_book, open_copy }
 
 with test_tabs
 
@@ -16,10 +16,6 @@ fn notice(tab: BrowserTab) -> List<Text> {
 
   expect shown[0] == shown[1]
   shown[1]
-}
-
-fn has_safe_places(tab: BrowserTab, count: Int) -> Bool {
-  tab.is_visible("A place turns green once it's safe: {count} of 20.")
 }
 
 test "both screens lead to a slip until it's corrected" {

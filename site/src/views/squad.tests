@@ -2,7 +2,7 @@ import test_tabs { BrowserTab, css, open_tab, role }
 import ../rules/backup { write_backup }
 import ../rules/fixtures { log, piece, squad_of }
 import ../rules/sample { sample_book }
-import ../visits { enter, open_book, open_copy }
+import ../visits { boat, enter, open_book, open_copy }
 
 with test_tabs
 
@@ -120,7 +120,7 @@ test "a book or a copy that already has Ka Ho twice still opens, and can be put 
   tab.click("Log")
   expect tab.count(css(".session")) == 10
   tab.click("Effects")
-  expect tab.texts(css(".seat.taken > span")) == [
+  expect boat(tab) == [
     "Ka Ho", "Winnie", "Mei Ling", "Chun Kit", "Tsz Hin", "Carmen", "Fai", "Nok", "Bikash",
     "Marcus", "Jasmine", "Siu Ming", "Priya", "Grace", "Ah Keung", "Lok Yi", "Tom", "Sze Wai",
     "Ka Ho", "Desmond",

@@ -1,6 +1,6 @@
 import test_tabs { BrowserTab, css, open_tab, role }
 import ../rules/fixtures { squad_of }
-import ../visits { enter, open_book, open_copy, press_keys }
+import ../visits { boat, enter, enter_times, has_safe_places, open_book, open_copy, press_keys }
 
 with test_tabs
 
@@ -90,15 +90,9 @@ test "two tabs can each name a stroke" {
   expect strokes(second) == ["Nobody", "A"]
 }
 
-fn boat(tab: BrowserTab) -> List<Text> { tab.texts(css(".seat.taken > span")) }
-
 fn race_crew(tab: BrowserTab) -> List<Text> {
   tab.click("Effects")
   boat(tab)
-}
-
-fn has_safe_places(tab: BrowserTab, count: Int) -> Bool {
-  tab.is_visible("A place turns green once it's safe: {count} of 20.")
 }
 
 fn suggestion(tab: BrowserTab) -> Text {
@@ -234,6 +228,6 @@ test "the Log takes anyone in a stroke's seat, and the stroke still has it in th
   expect boat(tab)[0] == "Kelvin" and strokes(tab) == ["Ka Ho", "Winnie"]
 
   tab.back()
-  for at, time in ["2:00", "2:10", "2:01", "2:11"] { enter(tab, "Time of piece {at + 1}", time) }
+  enter_times(tab, ["2:00", "2:10", "2:01", "2:11"])
   expect race_crew(tab)[0] == "Ka Ho"
 }
