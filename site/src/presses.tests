@@ -57,6 +57,17 @@ test "a later piece's More and Crew take the first press after a time is typed" 
   expect tab.value("Time of piece 2") == "2:05.0"
 }
 
+test "Undo takes back a time that's only been typed, and Redo gives it again" {
+  set_time_limit(120s)
+  device = each(Device.all)
+  tab = device.log_trial(["2:07", "2:05", "2:01"])
+  tab.type("Time of piece 4", "2:05")
+  device.press(tab, "Undo the last change")
+  expect tab.value("Time of piece 4") == "" and tab.value("Time of piece 3") == "2:01.0"
+  tab.press("control+shift+z")
+  expect tab.value("Time of piece 4") == "2:05.0"
+}
+
 // Each of these makes the session taller or shorter when it's saved or refused.
 table Entry  | field: Str          | keys: Str {
   time       | "Time of piece 2"   | "2 : 0 5"

@@ -3,7 +3,7 @@ import ../rules/book { Book }
 import ../rules/fixtures { id, log, march, piece, squad_of, trial }
 import ../rules/session { SessionId }
 import ../rules/stopwatch { Time }
-import ../visits { log_sample_trial, open_book }
+import ../visits { enter_times, has_safe_places, log_sample_trial, open_book }
 
 with test_tabs
 
@@ -166,4 +166,42 @@ test "a slip in one time leaves the effects as they'd be without that time" {
   })
 
   expect figures[0] == figures[1]
+}
+
+// Each row of the table, as its name, effect, range and place.
+fn rows_shown(tab: BrowserTab) -> List<Text> {
+  tab.texts(css(".who, .effect, .limits, .place")).chunks(4).map(row => row.join(" | "))
+}
+
+// README.md walks through this.
+test "the sample's trial gives Ivy the place that Ho Yin had, and leads to another swap" {
+  set_time_limit(120s)
+  tab = log_sample_trial(["2:00", "2:10.5", "1:59", "2:11.5"])
+  expect tab.texts(css(".verdict"))[2..]
+    == ["1.0 s faster than piece 1", "1.0 s slower than piece 2"]
+  expect tab.texts(css(".lesson strong, .lesson .number"))
+    == ["Ivy", "−0.5 → −0.2", "Ho Yin", "−0.4 → −0.7"]
+
+  tab.click("Effects")
+  expect rows_shown(tab).has("Ivy | −0.2 | −0.7 to +0.4 | In")
+  expect rows_shown(tab).has("Ho Yin | −0.7 | −1.2 to −0.2 | Reserve")
+  expect has_safe_places(tab, 9)
+  tab.click("Next swap")
+  expect tab.texts(css("h1")) == ["Try Hei in place of Lok Yi"]
+}
+
+test "a very large gap is partly taken for luck, so a bigger win can give a smaller effect" {
+  set_time_limit(120s)
+  (slower, effect) = each([("2:03", "0.9"), ("2:05", "0.7"), ("2:07", "0.4")])
+  tab = open_book(Book(), "squad")
+  tab.type("Names", "Amy, Ben, Cho, Dee, Eve, Fay, Gus, Hal, Ian, Joy")
+  tab.click("Add to the squad")
+  tab.type("Seats to fill", "4 seats")
+  tab.click("Next swap")
+  expect tab.texts(css("h1")) == ["Try Eve in place of Amy"]
+
+  tab.click("Log this trial")
+  enter_times(tab, [slower, "2:00", "2:00", slower])
+  tab.click("Effects")
+  expect tab.texts(css(".who, .effect")) == ["Eve", "+{effect}", "Amy", "−{effect}"]
 }

@@ -310,8 +310,8 @@ test "a practice whose first trip is timed can be finished or begun again, on th
   expect ways_to_log(tab) == ["Log this practice"]
 }
 
-test "after 4 trips, One swap and the race crew have a crosser in the seat that they began in" {
-  set_time_limit(120s)
+// In this practice, Nok crosses to row 1 left for the last trip.
+fn time_one_of_4_trips_without_yan() -> BrowserTab {
   tab = sample_with("4 trips")
   tab.type("Away next practice", "Yan")
   tab.click(role(:option, "Yan"))
@@ -319,10 +319,34 @@ test "after 4 trips, One swap and the race crew have a crosser in the seat that 
   expect crew_of_trip(tab, 4)[0] == "Nok"
   tab.click("Log this practice")
   enter_times(tab, ["2:00", "2:10"])
+  tab
+}
+
+// Who has row 1 left, row 4 right, row 7 left and row 8 right.
+fn in_crossers_seats(tab: BrowserTab) -> Text {
+  crew = boat(tab)
+  [0, 7, 12, 15].map(seat => crew[seat]).join(", ")
+}
+
+test "after 4 trips, One swap and the race crew have a crosser in the seat that they began in" {
+  set_time_limit(120s)
+  tab = time_one_of_4_trips_without_yan()
   tab.click("Next swap")
   for place in ["One swap", "Effects"] {
     tab.click(place)
-    crew = boat(tab)
-    expect [0, 7, 12, 15].map(seat => crew[seat]) == ["Ka Ho", "Nok", "Bikash", "Lok Yi"]
+    expect in_crossers_seats(tab) == "Ka Ho, Nok, Bikash, Lok Yi"
   }
+}
+
+test "with one piece more, a session isn't in trips, so the race crew goes by the last seats" {
+  set_time_limit(120s)
+  tab = time_one_of_4_trips_without_yan()
+  tab.click("Effects")
+  expect in_crossers_seats(tab) == "Ka Ho, Nok, Bikash, Lok Yi"
+  tab.back()
+  tab.click("Add a piece")
+  tab.click("Effects")
+  expect in_crossers_seats(tab) == "Nok, Lok Yi, Ka Ho, Bikash"
+  tab.click("Undo the last change")
+  expect in_crossers_seats(tab) == "Ka Ho, Nok, Bikash, Lok Yi"
 }

@@ -2,7 +2,7 @@ import test_tabs { BrowserTab, css, open_blank_tab, open_tab, wait }
 import time
 import ../rules/fixtures { log, piece, squad_of }
 import ../rules/session { Piece }
-import ../visits { enter, log_sample_trial, open_book, open_session }
+import ../visits { enter, enter_times, log_sample_trial, open_book, open_session }
 
 with test_tabs
 
@@ -100,6 +100,87 @@ test "a slip of the finger is pointed out" {
 test "a wide gap is pointed out even when both of its times count" {
   tab = open_session([piece("AB", "2:05"), piece("AB", "2:00"), piece("CB", "2:10")])
   expect verdicts(tab)[2] == "10.0 s slower than piece 2. That's a lot, so check both times."
+}
+
+// The session starts with one piece, out over 500 m.
+fn new_sample_session() -> BrowserTab {
+  tab = open_tab("/?screen=log")
+  tab.click("Log a session")
+  tab
+}
+
+fn add_piece_out(tab: BrowserTab) {
+  tab.click("Add a piece")
+  tab.type("Direction of piece {tab.count(css(".piece"))}", "Out")
+}
+
+test "beside 2:00, a time that counts is pointed out at 2:07.5, and not yet at 2:07.4" {
+  set_time_limit(120s)
+  tab = new_sample_session()
+  for _ in 0..2 { add_piece_out(tab) }
+  enter_times(tab, ["2:03", "2:00", "2:07.4"])
+  expect verdicts(tab)
+    == ["Sets the mark for piece 2", "3.0 s faster than piece 1", "7.4 s slower than piece 2"]
+  enter(tab, "Time of piece 3", "2:07.5")
+  expect verdicts(tab)[2] == "7.5 s slower than piece 2. That's a lot, so check both times."
+}
+
+test "a time over 500 m counts from 50 s to 16:40, and a distance is saved up to 50,000 m" {
+  set_time_limit(120s)
+  tab = new_sample_session()
+  for (possible, impossible) in [("50", "49.99"), ("16:40", "16:40.01")] {
+    enter(tab, "Time of piece 1", possible)
+    expect verdicts(tab) == ["Needs another piece out, over 500 m with 20 aboard"]
+    enter(tab, "Time of piece 1", impossible)
+    expect verdicts(tab) == ["Not counted, as no boat takes that time over 500 m"]
+  }
+
+  for meters in ["50000", "50001"] {
+    enter(tab, "Meters in piece 1", meters)
+    tab.reload()
+    expect tab.value("Meters in piece 1") == "50000"
+  }
+}
+
+// Puts someone from ashore in this paddler's seat, in the boat that's showing.
+fn put_in(tab: BrowserTab, name: Str, in_place_of: Str) {
+  tab.click(css(".seat", text: in_place_of))
+  tab.click("{name} ashore")
+}
+
+// What the Crew button of piece 2 says, and the session's card in the Log.
+fn swap_as_told(tab: BrowserTab) -> (Text, Text) {
+  button = tab.texts(css(".crew"))[1]
+  tab.click("All sessions")
+  card = tab.texts(css(".tested"))[0]
+  tab.back()
+  tab.focus("Time of piece 2")
+  (button, card)
+}
+
+test "a Crew button names up to three who got in, and a session's card up to eight it tested" {
+  set_time_limit(120s)
+  tab = new_sample_session()
+  add_piece_out(tab)
+  enter_times(tab, ["2:00", "2:01"])
+  for (name, other) in [("Priya", "Ka Ho"), ("Siu Ming", "Winnie"), ("Hei", "Mei Ling")] {
+    put_in(tab, name, other)
+  }
+
+  expect swap_as_told(tab).0 == "Priya, Siu Ming & Hei for Ka Ho, Winnie & Mei Ling"
+  put_in(tab, "Yan", "Chun Kit")
+  expect swap_as_told(tab)
+    == ("4 in, 4 out", "Tested Priya, Siu Ming, Hei, Yan, Ka Ho, Winnie, Mei Ling & Chun Kit")
+  put_in(tab, "Nok", "Tsz Hin")
+  expect swap_as_told(tab) == ("5 in, 5 out", "Tested 10 paddlers")
+}
+
+test "just the last fifty changes can be undone" {
+  set_time_limit(5m)
+  tab = new_sample_session()
+  for number in 1..=51 { enter(tab, "Note", "n{number}") }
+  for _ in 0..50 { tab.click("Undo the last change") }
+  expect tab.is_disabled("Undo the last change") and tab.value("Note") == "n1"
 }
 
 test "a row that's set aside names the like pieces that it's far from" {
