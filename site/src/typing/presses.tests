@@ -1,8 +1,8 @@
 // Saving a field can move what's below it, just as the coach is pressing there.
 import json
 import test_tabs { BrowserTab, css, open_blank_tab, role }
-import ./rules/fixtures { log, piece, squad_of }
-import ./visits { enter_times, press_keys }
+import ../rules/fixtures { log, piece, squad_of }
+import ../visits { enter_times, press_keys }
 
 with test_tabs
 
@@ -68,12 +68,12 @@ test "Undo takes back a time that's only been typed, and Redo gives it again" {
   expect tab.value("Time of piece 4") == "2:05.0"
 }
 
-// Each of these makes the session taller or shorter when it's saved or refused.
-table Entry  | field: Str          | keys: Str {
-  time       | "Time of piece 2"   | "2 : 0 5"
-  not_a_time | "Time of piece 2"   | "2 : 7"
-  meters     | "Meters in piece 1" | "end backspace"
-  date       | "Date"              | "0 3 0 1 2 0 2 7"
+// Typing that makes the session taller or shorter when it's saved or refused.
+table Resizing | field: Str          | keys: Str {
+  time         | "Time of piece 2"   | "2 : 0 5"
+  not_a_time   | "Time of piece 2"   | "2 : 7"
+  meters       | "Meters in piece 1" | "end backspace"
+  date         | "Date"              | "0 3 0 1 2 0 2 7"
 }
 
 fn controls() -> List<Text> {
@@ -92,7 +92,7 @@ fn controls() -> List<Text> {
 }
 
 // The saved book, the screen and the name of what has the focus, after a press in a fresh session.
-fn outcome(tab: BrowserTab, entry: Entry, then: fn()) -> (Text?, Text, Text) {
+fn outcome(tab: BrowserTab, resizing: Resizing, then: fn()) -> (Text?, Text, Text) {
   var book = squad_of("LRLR")
   log(edit book, [
     piece("AB", "2:01"),
@@ -103,7 +103,7 @@ fn outcome(tab: BrowserTab, entry: Entry, then: fn()) -> (Text?, Text, Text) {
   ])
   tab.store(:unsent, "book", json.encode(book))
   tab.visit("/?screen=log&session=1")
-  press_keys(tab, entry.field, entry.keys)
+  press_keys(tab, resizing.field, resizing.keys)
   then()
   focus = if tab.count(css(":focus")) == 0 { "" } else { tab.name_of(css(":focus")) }
   (tab.stored(:unsent, "book"), tab.screen(), focus)
@@ -111,17 +111,17 @@ fn outcome(tab: BrowserTab, entry: Entry, then: fn()) -> (Text?, Text, Text) {
 
 test "any press after typing does what it would have done after Enter" {
   set_time_limit(5m)
-  (device, entry) = (each(Device.all), each(Entry.all))
+  (device, resizing) = (each(Device.all), each(Resizing.all))
   tab = device.open()
   for control in controls() {
-    after_enter = outcome(tab, entry, () => {
+    after_enter = outcome(tab, resizing, () => {
       tab.press("enter")
 
       // Enter in a time also moves on to the next piece, and so would the boat.
-      tab.focus(entry.field)
+      tab.focus(resizing.field)
       device.press(tab, control)
     })
 
-    expect outcome(tab, entry, () => device.press(tab, control)) == after_enter
+    expect outcome(tab, resizing, () => device.press(tab, control)) == after_enter
   }
 }

@@ -1,13 +1,13 @@
 import test_tabs { BrowserTab, css, open_tab }
-import ./rules/fixtures { log, piece, squad_of }
-import ./visits { open_book }
+import ../rules/fixtures { log, piece, squad_of }
+import ../visits { open_book }
 
 with test_tabs
 
 const session_screen = "/?screen=log&session=1"
 const squad_screen = "/?screen=squad"
 
-// Every field that takes typing, apart from a date, which is in last_value.tests.
+// Every field that takes typing, apart from a date, which is in keys.tests.
 table Field | address: Str   | selector: Str                | typed: Str {
   note      | session_screen | ".details input:not([type])" | "Ebb tide"
   meters    | session_screen | ".meters input"              | "250"

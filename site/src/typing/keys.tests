@@ -1,8 +1,8 @@
 // Fields in which the keys pass through other values on the way to the one that's meant.
-import test_tabs { BrowserTab, becomes_true, css, open_tab, role }
-import ./rules/book { Book }
-import ./rules/fixtures { id, log, march, piece, squad_of }
-import ./visits { log_sample_trial, open_book, press_keys, saved_book }
+import test_tabs { BrowserTab, css, open_tab, role }
+import ../rules/book { Book }
+import ../rules/fixtures { id, log, march, piece, squad_of }
+import ../visits { log_sample_trial, open_book, press_keys, saved_book }
 
 with test_tabs
 
@@ -54,7 +54,7 @@ fn first_book() -> Book {
 }
 
 // Every date and select that's saved in the book, with keys that pass at least one other value.
-table Entry       | field: Str             | keys: Str {
+table KeyRun      | field: Str             | keys: Str {
   date            | "Date"                 | "0 3 1 5 2 0 2 6"
   impossible_date | "Date"                 | "0 2 3 0"
   short_year      | "Date"                 | "1 2 2 0 2 6"
@@ -68,10 +68,10 @@ table Entry       | field: Str             | keys: Str {
   same_stroke     | "Right stroke"         | "end up home"
 }
 
-fn Entry.is_in_squad(self) -> Bool { self is :seats | :left_stroke | :right_stroke | :same_stroke }
+fn KeyRun.is_in_squad(self) -> Bool { self is :seats | :left_stroke | :right_stroke | :same_stroke }
 
 // The book with just the value that the keys end on, unless that's refused.
-fn Entry.book_after(self) -> Book {
+fn KeyRun.book_after(self) -> Book {
   var book = first_book()
   session = book.sessions[0].id
   match self {
@@ -86,9 +86,9 @@ fn Entry.book_after(self) -> Book {
   book
 }
 
-fn open_for(entry: Entry) -> BrowserTab {
+fn open_for(run: KeyRun) -> BrowserTab {
   tab = open_book(first_book(), "log")
-  tab.click(if entry.is_in_squad() { "Squad" } else { css(".session") })
+  tab.click(if run.is_in_squad() { "Squad" } else { css(".session") })
   tab
 }
 
@@ -96,35 +96,35 @@ test "the list of dates and selects here is complete" {
   set_time_limit(120s)
   fields = css("main :is(select, input[type=date]):not(form *, .members *)")
   expect open_for(:date).count(fields) + open_for(:seats).count(fields)
-    == Set.of(Entry.all.map(entry => Text(entry.field))).size
+    == Set.of(KeyRun.all.map(run => Text(run.field))).size
 }
 
 test "only the value that the keys end on changes the book, and it takes one Undo" {
   set_time_limit(5m)
-  entry = each(Entry.all)
-  tab = open_for(entry)
+  run = each(KeyRun.all)
+  tab = open_for(run)
   for leave in ["enter", "press", "another field"] {
-    before = tab.value(entry.field)
-    always(() => saved_book(tab) == first_book(), () => press_keys(tab, entry.field, entry.keys))
+    before = tab.value(run.field)
+    always(() => saved_book(tab) == first_book(), () => press_keys(tab, run.field, run.keys))
     match leave {
       "enter" => tab.press("enter")
       "press" => tab.click(css("h1"))
-      else => tab.focus(if entry.is_in_squad() { "Names" } else { "Note" })
+      else => tab.focus(if run.is_in_squad() { "Names" } else { "Note" })
     }
 
-    expect saved_book(tab) == entry.book_after()
-    if entry.book_after() != first_book() { tab.click(undo) }
+    expect saved_book(tab) == run.book_after()
+    if run.book_after() != first_book() { tab.click(undo) }
     expect saved_book(tab) == first_book()
-      and tab.value(entry.field) == before
+      and tab.value(run.field) == before
       and tab.is_disabled(undo)
   }
 }
 
 test "the value that the keys end on is saved however the coach leaves the page" {
   set_time_limit(5m)
-  entry = each(Entry.date, Entry.impossible_date, Entry.right_stroke)
-  tab = open_for(entry)
-  press_keys(tab, entry.field, entry.keys)
+  run = each(KeyRun.date, KeyRun.impossible_date, KeyRun.right_stroke)
+  tab = open_for(run)
+  press_keys(tab, run.field, run.keys)
   match each("back", "reload", "close", "other app") {
     "back" => tab.back()
     "reload" => tab.reload()
@@ -132,18 +132,18 @@ test "the value that the keys end on is saved however the coach leaves the page"
     else => tab.hide()
   }
 
-  expect saved_book(open_tab("/")) == entry.book_after()
+  expect saved_book(open_tab("/")) == run.book_after()
 }
 
 test "Undo straight from a select takes back that choice, and not the change before it" {
   set_time_limit(120s)
   tab = open_for(:right_stroke)
   tab.type("Seats to fill", "16 seats")
-  expect saved_book(tab) == Entry.seats.book_after()
+  expect saved_book(tab) == KeyRun.seats.book_after()
   for is_shortcut in [true, false] {
     press_keys(tab, "Right stroke", "down down")
     if is_shortcut { tab.press("control+z") } else { tab.click(undo) }
-    expect saved_book(tab) == Entry.seats.book_after() and tab.value("Right stroke") == ""
+    expect saved_book(tab) == KeyRun.seats.book_after() and tab.value("Right stroke") == ""
   }
 }
 
