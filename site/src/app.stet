@@ -9,7 +9,8 @@ import widgets/tooltips
 import ./rules/book { Book }
 import ./screens { Screen }
 import ./store
-import ./typing
+import ./typing { SavingFields }
+import ./typing/field
 import ./views/effects { Effects }
 import ./views/next_swap { NextSwap }
 import ./views/safekeeping { UnreadableNotice, replace_with }
@@ -30,23 +31,16 @@ const commands: List<shortcuts.Command<Shortcut>> = [
 view Page() {
   var listener = shortcuts.Listener()
 
-  <div
+  <SavingFields
     class="shell"
     on.keydown={
       shortcut = @listener.press(event, commands) else return
-      await typing.finish()
+      await field.save_and_wait()
       match shortcut {
         :undo => store.undo()
         :redo => store.redo()
       }
     }
-    on.mount={
-      typing.save_only_the_last_value()
-      typing.save_as_a_press_ends()
-    }
-    on.input={typing.begin()}
-    on.change={typing.end()}
-    on.focusout={typing.end()}
   >
     <title>"{screens.current.label} · Dragon Boat Trial Book"</title>
     <TopBar/>
@@ -71,7 +65,7 @@ view Page() {
     <dialog.ConfirmDialog/>
     <toasts.ToastList/>
     <tooltips.Tooltips/>
-  </div>
+  </SavingFields>
 }
 
 view TopBar() {

@@ -147,6 +147,14 @@ test "Undo straight from a select takes back that choice, and not the change bef
   }
 }
 
+test "after Enter on a date that's refused, the field has the saved date and the focus" {
+  set_time_limit(120s)
+  tab = open_for(:impossible_date)
+  press_keys(tab, "Date", KeyRun.impossible_date.keys)
+  tab.press("enter")
+  expect tab.value("Date") == "2026-03-01" and tab.is_focused("Date")
+}
+
 test "one Back leaves a field that's unfinished, even if there's nothing to save" {
   set_time_limit(5m)
   tab = open_book(first_book(), "log")

@@ -68,6 +68,17 @@ test "Undo takes back a time that's only been typed, and Redo gives it again" {
   expect tab.value("Time of piece 4") == "2:05.0"
 }
 
+test "a press on the bare page saves a time and takes the focus, and the shortcuts still work" {
+  set_time_limit(120s)
+  device = each(Device.all)
+  tab = device.log_trial([])
+  tab.type("Time of piece 1", "2:05")
+  device.press(tab, css("h1"))
+  expect tab.value("Time of piece 1") == "2:05.0" and tab.count(css(":focus")) == 0
+  tab.press("control+z")
+  expect tab.value("Time of piece 1") == ""
+}
+
 // Typing that makes the session taller or shorter when it's saved or refused.
 table Resizing | field: Str          | keys: Str {
   time         | "Time of piece 2"   | "2 : 0 5"

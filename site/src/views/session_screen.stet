@@ -7,6 +7,7 @@ import extra/sortable { Sortable }
 import ../rules/session { PieceId, Session, SessionId }
 import ../screens { Screen }
 import ../store
+import ../typing/field
 import ./lessons { Lessons }
 import ./lineup_editor { LineupEditor }
 import ./piece_row { PieceRow, focus_time }
@@ -152,9 +153,7 @@ view DateField(date: Date, on.set: Date) {
   var refusals = 0
 
   fn start_over_if_refused() -> ignorable Bool {
-    // A date is only judged when its change has been sent, which is just after this event.
-    await sleep(0ms)
-    is_refused = not Window.find("#date:invalid", "id").is_empty()
+    is_refused = await field.is_refused("date")
     if is_refused { @refusals += 1 }
     is_refused
   }
