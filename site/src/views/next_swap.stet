@@ -8,9 +8,10 @@ import ../rules/trips { Trips }
 import ../screens { Screen }
 import ../store
 import ../wording { percent }
+import ./odds { caveats_about }
 import ./practice_plan { PracticeBoat, PracticePlan }
 import ./race_boat { RaceBoat }
-import ./trial_plan { TrialBoat, TrialPlan, caveats_about }
+import ./trial_plan { TrialBoat, TrialPlan }
 
 pub view NextSwap() {
   // A trial is remembered by its rivals, since its crews are worked out afresh after each change.

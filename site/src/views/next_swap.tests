@@ -42,7 +42,7 @@ test "the sample's close calls say that Hei and Yan have only been tested togeth
 }
 
 // Every part of the page that gives odds.
-const odds = ".odds, .call"
+const odds_givers = ".odds, .call"
 
 test "the list here of what gives odds is complete" {
   set_time_limit(120s)
@@ -50,7 +50,7 @@ test "the list here of what gives odds is complete" {
   for screen in ["Next swap", "Effects", "Log", "Squad"] {
     tab.click(screen)
     expect tab.screen().bytes.count(c => c == '%')
-      == tab.texts(css(odds)).join("").bytes.count(c => c == '%')
+      == tab.texts(css(odds_givers)).join("").bytes.count(c => c == '%')
   }
 }
 
@@ -86,7 +86,7 @@ test "in any book, all odds say which rivals are untested or in a group, and wit
   for call in tab.texts(css(".call strong")) {
     tab.click(css(".call strong", text: call))
     due = call.split_text(" for ").list().filter_map(name => due_caveat(name, squad, trials))
-    for shown in tab.texts(css(":is({odds}):not([aria-pressed=false])")) {
+    for shown in tab.texts(css(":is({odds_givers}):not([aria-pressed=false])")) {
       expect due.all(caveat => shown.contains(caveat))
       expect shown.split_text("been tested").list().size - 1 == due.size
     }

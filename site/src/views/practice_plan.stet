@@ -7,7 +7,9 @@ import ../rules/practice { Practice, Swap }
 import ../store
 import ../wording { names, seat_name }
 import ./changes { Changes }
-import ./trial_plan { CrewBoat, TugOfWar, WaysToLog, caveats_about }
+import ./crew_boat { CrewBoat }
+import ./odds { TugOfWar, caveats_about }
+import ./ways_to_log { WaysToLog }
 
 pub data TripLine { trip: Int }
 pub TripLine is fields.Fields
@@ -128,7 +130,7 @@ pub view PracticeBoat(practice: Practice) {
     </div>
     <CrewBoat
       label="The crew for trip {@shown}"
-      crew={practice.crew(@shown)}
+      seats={practice.crew(@shown).seats}
       marked={all_seats.filter(seat => practice.swaps.any(swap => swap.uses(seat)))}
     />
   </aside>

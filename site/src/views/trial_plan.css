@@ -4,12 +4,6 @@ h1 em:first-child { color: var(--challenger) }
 .how { margin-top: 0.6rem; font-size: 1.05rem }
 
 .odds { --gap: 0.6rem }
-.sides { display: flex; justify-content: space-between; gap: 1rem }
-.sides strong { color: var(--primary-text); font: 700 1.6rem var(--font-heading) }
-.sides p:last-child { text-align: end }
-.sides p:last-child strong { color: var(--challenger) }
-.tug { height: 0.7rem; overflow: hidden; border-radius: 1rem; background: var(--challenger) }
-.tug div { height: 100%; border-right: 3px solid var(--card); background: var(--primary); transition: width 0.4s }
 
 .legs {
   display: grid;
