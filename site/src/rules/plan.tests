@@ -1,5 +1,6 @@
 import random
 import ./book { Rows }
+import ./crew { Crew }
 import ./fixtures { draw_strokes, letters, lineup_of, log, march, piece, practice_of, squad_of }
 import ./outlook { Outlook }
 import ./sample { sample_book }
