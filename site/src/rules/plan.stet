@@ -2,7 +2,7 @@
 import time { Date }
 import ./book { Book }
 import ./practice { Practice }
-import ./session { Meters, Piece, Session, SessionId }
+import ./session { Meters, Piece, PlannedPiece, Session, SessionId }
 import ./trial { Trial }
 
 pub type Plan = trial(Trial) | practice(Practice)
@@ -14,20 +14,24 @@ spec fn Plan.is_laid_out_as(self, pieces: [Piece]) -> Bool {
   }
 }
 
-fn Plan.is_planned_in(self, session: Session) -> Bool {
+fn Plan.planned_pieces(self) -> List<PlannedPiece> {
   match self {
-    :trial(trial) => trial.is_planned_in(session)
-    :practice(practice) => practice.is_planned_in(session)
+    :trial(trial) => trial.planned_pieces()
+    :practice(practice) => practice.planned_pieces()
   }
 }
 
+// Adds the plan to a new session, as pieces that only need their times.
 fn Plan.plan_in(self, edit session: Session, meters: Meters) {
   proved require session.pieces.is_empty()
-
-  match self {
-    :trial(trial) => trial.plan_in(edit session, meters)
-    :practice(practice) => practice.plan_in(edit session, meters)
+  claim @is_laid_out_as(session.pieces)
+  claim every piece in session.pieces {
+    piece.meters == meters and piece.time is none and not piece.is_left_out
   }
+
+  claim identical(session, Session { ..old session, pieces: session.pieces })
+
+  for piece in @planned_pieces() { session.add_piece(piece.direction, meters, piece.lineup) }
 }
 
 fn Plan.note(self) -> Text {
@@ -78,7 +82,8 @@ pub fn waiting_plan(book: Book, plan: Plan, today: Date) -> Session? {
     }
   }
 
-  book.sessions.last_where(session => plan.is_planned_in(session) and is_open(session, today))
+  planned = plan.planned_pieces()
+  book.sessions.last_where(session => session.has_just(planned) and is_open(session, today))
 }
 
 // Gives the session in which to enter today's times for this plan, which is a new one if none is

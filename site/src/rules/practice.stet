@@ -1,9 +1,8 @@
 // A whole practice, which tries several swaps at once.
 import ./crew { Crew, can_sit }
-import ./lineup { Lineup }
 import ./paddler { Paddler, PaddlerId }
 import ./selection { Call }
-import ./session { Direction, Meters, Piece, Session }
+import ./session { Piece, PlannedPiece, Session }
 import ./trips { Trips, has_reserve }
 
 // The two seats are the same, unless a crosser has the reserve's seat while the holder is aboard.
@@ -137,29 +136,11 @@ pub spec fn Practice.is_laid_out_as(self, pieces: [Piece]) -> Bool {
   }
 }
 
-// Adds the trips to a new session, as pieces that only need their times.
-pub fn Practice.plan_in(self, edit session: Session, meters: Meters) {
-  proved require session.pieces.is_empty()
-  claim @is_laid_out_as(session.pieces)
-  claim every piece in session.pieces {
-    piece.meters == meters and piece.time is none and not piece.is_left_out
-  }
+pub fn Practice.planned_pieces(self) -> List<PlannedPiece> {
+  claim every session: Session { session.has_just(result) == @is_laid_out_as(session.pieces) }
 
-  claim identical(session, Session { ..old session, pieces: session.pieces })
-
-  for (direction, lineup) in @legs() { session.add_piece(direction, meters, lineup) }
-}
-
-// Whether the session has just the trips, with everyone in the seat that the practice gives them.
-pub fn Practice.is_planned_in(self, session: Session) -> Bool {
-  claim result == @is_laid_out_as(session.pieces)
-
-  session.pieces.size == 2 * @trips.count
-    and session.pieces.map(piece => (piece.direction, piece.lineup)) == @legs()
-}
-
-fn Practice.legs(self) -> List<(Direction, Lineup)> {
-  List.filled_by(2 * @trips.count, at => {
-    (if at % 2 == 0 { Direction.out } else { Direction.back }, @crew(at / 2 + 1).lineup())
+  List.filled_by(2 * @trips.count, at => PlannedPiece {
+    direction: if at % 2 == 0 { :out } else { :back },
+    lineup: @crew(at / 2 + 1).lineup(),
   })
 }

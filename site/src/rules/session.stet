@@ -72,10 +72,25 @@ pub fn are_alike(a: Piece, b: Piece) -> Bool {
     and a.lineup.head_count() == b.lineup.head_count()
 }
 
+// What a trial or a practice says about one piece. The distance is left to the coach.
+pub data PlannedPiece { direction: Direction, lineup: Lineup }
+
 // The pieces are in the order that they were paddled.
 pub data Session { key id: SessionId, date: Date, note: Text = "", pieces: List<Piece> = [] }
 
 pub fn Session.positions(self) -> List<Int> { List.filled_by(@pieces.size, at => at) }
+
+// Whether the session has these pieces and no others, with everyone in the seat that's planned.
+pub fn Session.has_just(self, planned: [PlannedPiece]) -> Bool {
+  if @pieces.size != planned.size { return false }
+  for at, piece in @pieces {
+    if piece.direction != planned[at].direction or piece.lineup != planned[at].lineup {
+      return false
+    }
+  }
+
+  true
+}
 
 pub fn Session.add_piece(
   edit self,

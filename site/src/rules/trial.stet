@@ -5,7 +5,7 @@ import ./lineup { Lineup }
 import ./paddler { Paddler }
 import ./seating { Habits, fill, seat }
 import ./selection { Call }
-import ./session { Direction, Meters, Piece, Session }
+import ./session { Direction, Piece, PlannedPiece, Session }
 
 // Each crew goes once in each direction, and the order lets a steady fade cancel out.
 pub table Leg | direction: Direction | is_swapped: Bool {
@@ -140,27 +140,8 @@ pub spec fn Trial.is_laid_out_as(self, pieces: [Piece]) -> Bool {
     and @before.is_seated_in(pieces[3].lineup)
 }
 
-// Adds the legs to a new session, as pieces that only need their times.
-pub fn Trial.plan_in(self, edit session: Session, meters: Meters) {
-  proved require session.pieces.is_empty()
-  claim @is_laid_out_as(session.pieces)
-  claim every piece in session.pieces {
-    piece.meters == meters and piece.time is none and not piece.is_left_out
-  }
+pub fn Trial.planned_pieces(self) -> List<PlannedPiece> {
+  claim every session: Session { session.has_just(result) == @is_laid_out_as(session.pieces) }
 
-  claim identical(session, Session { ..old session, pieces: session.pieces })
-
-  for leg in Leg.all {
-    session.add_piece(leg.direction, meters, @lineup(leg.is_swapped))
-  }
-}
-
-// Whether the session has just the legs, with everyone in the seat that the trial gives them.
-pub fn Trial.is_planned_in(self, session: Session) -> Bool {
-  claim result == @is_laid_out_as(session.pieces)
-
-  session.pieces.size == Leg.all.size and Leg.all.all(leg => {
-    piece = session.pieces[Int(leg)]
-    piece.direction == leg.direction and piece.lineup == @lineup(leg.is_swapped)
-  })
+  Leg.all.map(leg => PlannedPiece { direction: leg.direction, lineup: @lineup(leg.is_swapped) })
 }
