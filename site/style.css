@@ -7,7 +7,7 @@
   --font-size: 15px;
   --radius: 0.6rem;
   --background: light-dark(#fbf7ef, #171514);
-  --challenger: light-dark(#0b6b72, #5cc5c9);
+  --reserve: light-dark(#0b6b72, #5cc5c9);
 
   /* The boat is painted the same by day and by night. */
   --lacquer: #a81e16;

@@ -19,12 +19,12 @@ live slot =
   storage.slot(slot_key, sample_book(), area: :unsent, on.outside_change: forget_history())
 
 // A slot moves text that it couldn't read to this key, when something is saved in its place.
-live set_aside = storage.slot("{slot_key}.unread", "", from_text: as_text, area: :unsent)
+live earlier_unreadable_book = storage.slot("{slot_key}.unread", "", from_text: as_text, area: :unsent)
 
 pub live book = @slot.value
 pub live outlook = Outlook(@book)
 pub live is_unreadable = @slot.is_unreadable
-pub live has_set_aside = not @set_aside.value.is_empty()
+pub live has_earlier_unreadable_book = not @earlier_unreadable_book.value.is_empty()
 pub live can_undo = @history.can_undo()
 pub live can_redo = @history.can_redo()
 
@@ -60,7 +60,7 @@ pub fn starting_lineup() -> Lineup {
 }
 
 pub fn unreadable_text() -> Text {
-  if @is_unreadable { Storage.get(:unsent, slot_key) else "" } else { @set_aside.value }
+  if @is_unreadable { Storage.get(:unsent, slot_key) else "" } else { @earlier_unreadable_book.value }
 }
 
 fn as_text(saved: Str) -> Text? { saved }

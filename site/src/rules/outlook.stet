@@ -131,7 +131,7 @@ fn shortlist(trials: [Trial]) -> List<Trial> {
 
   var kept = List<Trial>()
   for trial in trials {
-    rivals = [trial.call.holder, trial.call.challenger]
+    rivals = [trial.call.holder, trial.call.reserve]
     has_room = rivals.all(rival => kept.count(it => it.call.involves(rival.id)) < max_trials_each)
     if has_room and kept.size < max_trials { kept.push(trial) }
   }

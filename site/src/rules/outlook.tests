@@ -43,7 +43,7 @@ test "a row is dropped if that's the only way to have someone to swap" {
   expect suggestions(book) == ["AB then EB", "CB then EB"]
 }
 
-test "a paddler who can take either side starts on the challenger's" {
+test "a paddler who can take either side starts on the reserve's" {
   trial = Outlook(squad_of("EER", rows: 1)).trials[0]
   expect (letters(trial.lineup(false).aboard()), trial.crosser()) == ("BA", none)
 }
@@ -138,7 +138,7 @@ test "in any squad, a suggestion is balanced, and seats only those who can sit t
 // The smallest trial is one row, with a third paddler who can sit beside either rival. It may take
 // two rows to have the strokes aboard as well.
 fn can_be_tried(call: Call, book: Book) -> Bool {
-  rivals = [call.holder, call.challenger]
+  rivals = [call.holder, call.reserve]
   coming = book.squad().filter(it => not it.is_away and not call.involves(it.id))
   strokes = coming.filter(it => it.stroke is not none)
   var choices = coming.map(third => [third].list())

@@ -36,7 +36,7 @@ fn Plan.plan_in(self, edit session: Session, meters: Meters) {
 
 fn Plan.note(self) -> Text {
   match self {
-    :trial(trial) => "{trial.call.challenger.name} or {trial.call.holder.name}?"
+    :trial(trial) => "{trial.call.reserve.name} or {trial.call.holder.name}?"
     :practice(practice) => practice.swaps.map(swap => swap.call.label()).join(", ")
   }
 }

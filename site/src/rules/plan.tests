@@ -177,7 +177,7 @@ test "in any squad, a practice that's timed leaves each of its rivals in a group
   })
 
   groups = Outlook(book).groups
-  for rival in practice.swaps.flat_map(swap => [swap.call.holder.id, swap.call.challenger.id]) {
+  for rival in practice.swaps.flat_map(swap => [swap.call.holder.id, swap.call.reserve.id]) {
     expect groups.any(group => group.is_tested and group.members == [rival])
   }
 }

@@ -50,15 +50,15 @@ pub fn practice_for(first: Trial, trips: Trips, book: Book, outlook: Outlook) ->
 fn choose_calls(offered: [Call], trips: Trips, present: [Paddler], rows: Int) -> List<Call> {
   claim every call in result {
     present.has(call.holder)
-      and present.has(call.challenger)
+      and present.has(call.reserve)
       and any given in offered { identical(call, given) }
   }
 
   var taken = List<Call>()
   for call in offered {
     if taken.size == trips.max_swaps { break }
-    if not present.has(call.holder) or not present.has(call.challenger) { continue }
-    if taken.any(it => it.involves(call.holder.id) or it.involves(call.challenger.id)) { continue }
+    if not present.has(call.holder) or not present.has(call.reserve) { continue }
+    if taken.any(it => it.involves(call.holder.id) or it.involves(call.reserve.id)) { continue }
     if fill(present, rows, shared: copy taken + [call]) is not none { taken.push(call) }
   }
 

@@ -8,7 +8,7 @@ import ./sample { sample_book }
 fn swaps(practice: Practice) -> List<Text> {
   practice.swaps.map(swap => {
     crossing = if practice.crosser(swap) is some(it) { ", {it.name} crossing" } else { "" }
-    "{swap.call.challenger.name} for {swap.call.holder.name}{crossing}"
+    "{swap.call.reserve.name} for {swap.call.holder.name}{crossing}"
   })
 }
 
@@ -37,7 +37,7 @@ test "a swap is skipped if there's no second crosser for it" {
 
 test "with a second crosser, two pairs can each have their own" {
   practice = practice_of(squad_of("LLEERR", rows: 2), :four)
-  expect practice.swaps.map(it => (it.call.challenger.name, it.call.holder.name))
+  expect practice.swaps.map(it => (it.call.reserve.name, it.call.holder.name))
     == [("E", "A"), ("F", "B")]
   expect sides_of_trips(practice)[1] == "CD EF"
 }
@@ -124,7 +124,7 @@ fn drawn_book(seed: u32) -> Book {
 }
 
 fn shared_sides(call: Call) -> List<Side> {
-  Side.all.filter(side => call.holder.can_paddle(side) and call.challenger.can_paddle(side))
+  Side.all.filter(side => call.holder.can_paddle(side) and call.reserve.can_paddle(side))
 }
 
 // A pair with no side in common and their crosser take one seat on each side. A stroke takes one on
@@ -162,7 +162,7 @@ fn plain_calls(book: Book, outlook: Outlook, first: Trial, limit: Int) -> List<C
   var taken: List<Call> = [first.call]
   for call in outlook.calls.sorted_by(it => -plain_worth(it, outlook.estimate.luck)) {
     tried = copy taken + [call]
-    rivals = tried.flat_map(it => [it.holder, it.challenger])
+    rivals = tried.flat_map(it => [it.holder, it.reserve])
     if tried.size <= limit
         and rivals.all(rival => not rival.is_away and rivals.count(it => it == rival) == 1)
         and not ways_to_fill(book, tried, first.before.seats.size / 2).is_empty() {
@@ -215,8 +215,8 @@ test "in any squad, each pair takes turns as the table says, and only their own 
       }
 
       for at, swap in practice.swaps {
-        expect crew.has(swap.call.challenger.id) == reserve_trips(trips)[at].contains("{trip}")
-        expect crew.has(swap.call.holder.id) != crew.has(swap.call.challenger.id)
+        expect crew.has(swap.call.reserve.id) == reserve_trips(trips)[at].contains("{trip}")
+        expect crew.has(swap.call.holder.id) != crew.has(swap.call.reserve.id)
       }
 
       for seat, paddler in crew.seats {

@@ -13,15 +13,15 @@ pub fn Swap.uses(self, seat: Int) -> Bool { seat == @holder_seat or seat == @res
 fn Swap.can_be_made_in(self, crew: Crew) -> Bool {
   crew.seats.get(@holder_seat) == @call.holder
     and not @call.holder.is_stroke()
-    and not crew.has(@call.challenger.id)
-    and can_sit(@call.challenger, @reserve_seat)
+    and not crew.has(@call.reserve.id)
+    and can_sit(@call.reserve, @reserve_seat)
     and crew.seats.get(@reserve_seat) is some(other)
     and can_sit(other, @holder_seat)
     and (@holder_seat != @reserve_seat) == @call.needs_crosser()
 }
 
 fn Swap.is_apart_from(self, other: Swap) -> Bool {
-  @call.challenger.id != other.call.challenger.id
+  @call.reserve.id != other.call.reserve.id
     and not other.uses(@holder_seat)
     and not other.uses(@reserve_seat)
 }
@@ -64,7 +64,7 @@ pub fn Practice.crew(self, trip: Int) -> Crew {
 
   // Just one of each pair is aboard, and everyone else paddles every trip.
   claim every at, swap in @swaps {
-    result.has(swap.call.challenger.id) == has_reserve(@trips, at, trip)
+    result.has(swap.call.reserve.id) == has_reserve(@trips, at, trip)
       and result.has(swap.call.holder.id) != has_reserve(@trips, at, trip)
   }
 
@@ -74,7 +74,7 @@ pub fn Practice.crew(self, trip: Int) -> Crew {
   }
 
   claim every paddler in result.seats {
-    @start.seats.has(paddler) or @swaps.any(swap => swap.call.challenger == paddler)
+    @start.seats.has(paddler) or @swaps.any(swap => swap.call.reserve == paddler)
   }
 
   claim every paddler in @start.seats { result.keeps_seat_for(paddler) }
@@ -85,13 +85,13 @@ pub fn Practice.crew(self, trip: Int) -> Crew {
 
 pub spec fn Practice.paddles(self, id: PaddlerId, trip: Int) -> Bool {
   at = @swaps.find_where(swap => swap.call.involves(id)) else return @start.has(id)
-  has_reserve(@trips, at, trip) == (id == @swaps[at].call.challenger.id)
+  has_reserve(@trips, at, trip) == (id == @swaps[at].call.reserve.id)
 }
 
 // A seat is for whoever starts in it, or for a reserve, or for a crosser in their holder's place.
 spec fn Practice.may_seat(self, paddler: Paddler, seat: Int) -> Bool {
   @start.seats.get(seat) == paddler or any swap in @swaps {
-    (seat == swap.reserve_seat and paddler == swap.call.challenger)
+    (seat == swap.reserve_seat and paddler == swap.call.reserve)
       or (seat == swap.holder_seat and @crosser(swap) == paddler)
   }
 }
@@ -102,7 +102,7 @@ fn Practice.paddler_at(self, seat: Int, trip: Int) -> Paddler {
   at = @swaps.find_where(swap => swap.uses(seat)) else return @start.seats[seat]
   if not has_reserve(@trips, at, trip) { return @start.seats[seat] }
   swap = @swaps[at]
-  if seat == swap.reserve_seat { swap.call.challenger } else { @start.seats[swap.reserve_seat] }
+  if seat == swap.reserve_seat { swap.call.reserve } else { @start.seats[swap.reserve_seat] }
 }
 
 // Anyone who has two seats in the course of a practice is the crosser that one of its swaps names.
@@ -120,7 +120,7 @@ pub proof fn only_a_crosser_changes_seat(practice: Practice, one: Int, another: 
 pub proof fn swaps_share_nobody(practice: Practice, a: Int, b: Int) {
   claim if practice.swaps.get(a) is some(one) and practice.swaps.get(b) is some(other) and a != b {
     not other.call.involves(one.call.holder.id)
-      and not other.call.involves(one.call.challenger.id)
+      and not other.call.involves(one.call.reserve.id)
       and if practice.crosser(one) is some(crosser) {
         not other.call.involves(crosser.id) and practice.crosser(other)?.id != crosser.id
       }

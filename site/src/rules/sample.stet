@@ -30,73 +30,73 @@ const roster: List<(Text, Sides, F64)> = [
 ]
 
 // Each swap is one trial, written as "who gets in > who gets out".
-data Practice { note: Text, meters: Meters, pace: F64, tide: F64, swaps: List<Text> }
+data SampleDay { note: Text, meters: Meters, pace: F64, tide: F64, swaps: List<Text> }
 
-const practices: List<Practice> = [
-  Practice {
+const days: List<SampleDay> = [
+  SampleDay {
     note: "Stanley, flat calm",
     meters: 500,
     pace: 141.0,
     tide: 1.5,
     swaps: ["Priya,Siu Ming>Kelvin,Wai Man", "Hei,Yan>Tom,Sze Wai"],
   },
-  Practice {
+  SampleDay {
     note: "Strong ebb",
     meters: 500,
     pace: 143.0,
     tide: 8.0,
     swaps: ["Priya>Fai", "Siu Ming>Bikash"],
   },
-  Practice {
+  SampleDay {
     note: "Easterly, choppy",
     meters: 250,
     pace: 146.0,
     tide: -5.0,
     swaps: ["Nok>Kelvin", "Nok>Marcus"],
   },
-  Practice {
+  SampleDay {
     note: "Slack water",
     meters: 500,
     pace: 137.0,
     tide: 0.5,
     swaps: ["Priya>Ho Yin", "Siu Ming>Wai Man"],
   },
-  Practice {
+  SampleDay {
     note: "Amber rain",
     meters: 500,
     pace: 144.0,
     tide: -3.0,
     swaps: ["Nok>Mei Ling", "Siu Ming>Carmen"],
   },
-  Practice {
+  SampleDay {
     note: "Spring tide",
     meters: 500,
     pace: 139.0,
     tide: 10.0,
     swaps: ["Priya>Jasmine", "Hei,Yan>Tom,Sze Wai"],
   },
-  Practice {
+  SampleDay {
     note: "Hot and still",
     meters: 250,
     pace: 133.0,
     tide: 2.0,
     swaps: ["Nok>Grace", "Priya>Kelvin"],
   },
-  Practice {
+  SampleDay {
     note: "Ferry wash all morning",
     meters: 500,
     pace: 140.0,
     tide: -4.0,
     swaps: ["Siu Ming>Lok Yi", "Nok>Ivy"],
   },
-  Practice {
+  SampleDay {
     note: "Light southerly",
     meters: 500,
     pace: 135.0,
     tide: 3.0,
     swaps: ["Priya>Ah Keung", "Siu Ming>Desmond"],
   },
-  Practice {
+  SampleDay {
     note: "Flood tide",
     meters: 500,
     pace: 134.0,
@@ -112,31 +112,31 @@ pub fn sample_book() -> Book {
     book.add_paddler(name, sides) catch _ { panic("the sample has a bad name") }
   }
 
-  for week, practice in practices {
+  for week, day in days {
     sunday = Date.of(2026, 3, 29)?.plus_days(7 * week) else panic("the sample has a bad date")
     id = book.add_session(sunday)
-    book.change_session(id, session => paddle(edit session, practice, edit rng))
+    book.change_session(id, session => paddle(edit session, day, edit rng))
   }
 
   book
 }
 
-fn paddle(edit session: Session, practice: Practice, edit rng: random.Rng) {
-  session.note = practice.note
-  for swap in practice.swaps {
+fn paddle(edit session: Session, day: SampleDay, edit rng: random.Rng) {
+  session.note = day.note
+  for swap in day.swaps {
     for leg in Leg.all {
       lineup = if leg.is_swapped { lineup_after(swap) } else { usual_lineup() }
       seconds_lost = fade * F64(session.pieces.size) + luck * rng.normal() - strength_of(lineup)
-      id = session.add_piece(leg.direction, practice.meters, lineup)
-      session.change_piece(id, piece => piece.time = time_of(practice, leg.direction, seconds_lost))
+      id = session.add_piece(leg.direction, day.meters, lineup)
+      session.change_piece(id, piece => piece.time = time_of(day, leg.direction, seconds_lost))
     }
   }
 }
 
 // The stopwatch is read to a tenth of a second.
-fn time_of(practice: Practice, direction: Direction, seconds_lost: F64) -> Time? {
-  per_500_meters = practice.pace + if direction == :out { practice.tide } else { -practice.tide }
-  seconds = per_500_meters * F64(practice.meters) / 500.0 * (seconds_lost / race_seconds).exp()
+fn time_of(day: SampleDay, direction: Direction, seconds_lost: F64) -> Time? {
+  per_500_meters = day.pace + if direction == :out { day.tide } else { -day.tide }
+  seconds = per_500_meters * F64(day.meters) / 500.0 * (seconds_lost / race_seconds).exp()
   Time.of(10 * try (seconds * 10.0).round().to_int())
 }
 

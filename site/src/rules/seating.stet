@@ -60,9 +60,9 @@ pub fn fill(ranked: [Paddler], rows: Int, shared: [Call] = []) -> List<Paddler>?
   var room = Room {
     seats: 2 * rows - shared.size,
     left: rows
-      - shared.count(it => it.holder.sides == :left_only or it.challenger.sides == :left_only),
+      - shared.count(it => it.holder.sides == :left_only or it.reserve.sides == :left_only),
     right: rows
-      - shared.count(it => it.holder.sides == :right_only or it.challenger.sides == :right_only),
+      - shared.count(it => it.holder.sides == :right_only or it.reserve.sides == :right_only),
     one_sided: 2 * rows - shared.size - shared.count(call => call.needs_crosser()),
   }
 
@@ -117,7 +117,7 @@ pub fn seat_for_swaps(others: [Paddler], shared: [Call], habits: Habits) -> Crew
   var free =
     others.filter(it => it.open_sides() == :either).sorted_by(it => leaning(it, habits, KeptTo()))
   for call in shared {
-    sides = call.challenger.sides
+    sides = call.reserve.sides
     if call.needs_crosser() {
       crosser = try if sides == :left_only { free.first() } else { free.last() }
       kept_to[crosser.id] = sides

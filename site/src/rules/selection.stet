@@ -9,22 +9,22 @@ import ./seating { Habits, fill, seat }
 // A reserve who might deserve a place more than the paddler who holds it.
 pub data Call {
   holder: Paddler,
-  challenger: Paddler,
-  // What the boat would gain with the challenger in.
+  reserve: Paddler,
+  // What the boat would gain with the reserve in.
   advantage: Belief,
 }
 
-pub fn Call.involves(self, id: PaddlerId) -> Bool { @holder.id == id or @challenger.id == id }
+pub fn Call.involves(self, id: PaddlerId) -> Bool { @holder.id == id or @reserve.id == id }
 
-pub fn Call.label(self) -> Text { "{@challenger.name} for {@holder.name}" }
+pub fn Call.label(self) -> Text { "{@reserve.name} for {@holder.name}" }
 
 // Whether there's no side that both can paddle.
 pub fn Call.needs_crosser(self) -> Bool {
-  @holder.sides != :either and @challenger.sides != :either and @holder.sides != @challenger.sides
+  @holder.sides != :either and @reserve.sides != :either and @holder.sides != @reserve.sides
 }
 
 pub spec fn Call.goes_by(self, estimate: Estimate) -> Bool {
-  identical(@advantage, estimate.advantage(@challenger.id, @holder.id))
+  identical(@advantage, estimate.advantage(@reserve.id, @holder.id))
 }
 
 // A call is close if the range of doubt leaves it open who is the faster.
@@ -59,34 +59,30 @@ pub fn best_crew(ranking: [Paddler], rows: Int, habits: Habits) -> Crew? {
 pub fn all_calls(crew: Crew, squad: [Paddler], estimate: Estimate) -> List<Call> {
   claim every call in result { call.goes_by(estimate) }
   claim every call in result {
-    not call.challenger.is_stroke()
+    not call.reserve.is_stroke()
       and squad.has(call.holder)
       and every paddler in crew.seats { not paddler.is_stroke() or not call.involves(paddler.id) }
   }
 
   // Nobody who could take a seat as it stands is overlooked, but a stroke's isn't to be had.
-  claim every challenger in squad {
+  claim every reserve in squad {
     every holder in squad {
       if crew.seat_of(holder.id) is some(at)
-          and challenger.can_paddle(side_of(at))
-          and not crew.has(challenger.id)
-          and not challenger.is_stroke()
+          and reserve.can_paddle(side_of(at))
+          and not crew.has(reserve.id)
+          and not reserve.is_stroke()
           and not crew.seats[at].is_stroke() {
-        any call in result { call.holder == holder and call.challenger == challenger }
+        any call in result { call.holder == holder and call.reserve == reserve }
       }
     }
   }
 
   var calls = List<Call>()
-  for challenger in squad {
+  for reserve in squad {
     for holder in squad {
       at = crew.seat_of(holder.id) else continue
-      if crew.swapped(at, challenger) is none { continue }
-      calls.push(Call {
-        holder,
-        challenger,
-        advantage: estimate.advantage(challenger.id, holder.id),
-      })
+      if crew.swapped(at, reserve) is none { continue }
+      calls.push(Call { holder, reserve, advantage: estimate.advantage(reserve.id, holder.id) })
     }
   }
 

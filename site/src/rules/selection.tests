@@ -81,10 +81,10 @@ fn calls_in(book: Book, rows: Int) -> List<Text> {
   crew = best_crew(ranked(book.squad(), estimate), rows, Habits()) else panic("no crew")
   all_calls(crew, book.squad(), estimate)
     .filter(call => call.is_close())
-    .map(call => "{call.challenger.name} for {call.holder.name}")
+    .map(call => "{call.reserve.name} for {call.holder.name}")
 }
 
-test "a reserve only challenges those whose place they could take" {
+test "a reserve is only a rival to those whose place they could take" {
   expect calls_in(squad_of("LRL"), 1) == ["C for A"]
   expect calls_in(squad_of("ERL"), 1) == ["C for A", "C for B"]
   expect calls_in(squad_of("LR"), 1) == []

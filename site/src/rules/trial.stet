@@ -17,23 +17,23 @@ pub table Leg | direction: Direction | is_swapped: Bool {
 
 pub type Trial {
   pub readonly call: Call,
-  // The crew with the holder in it, and then with the challenger in the holder's place.
+  // The crew with the holder in it, and then with the reserve in the holder's place.
   pub readonly before: Crew,
   pub readonly after: Crew,
-  // The standard deviation that will be left in the challenger's advantage.
+  // The standard deviation that will be left in the reserve's advantage.
   deviation_after: F64,
 }
   claim @after.seats.size == @before.seats.size
   claim @before.has(@call.holder.id) and not @after.has(@call.holder.id)
-  claim @after.seats.has(@call.challenger) and not @before.has(@call.challenger.id)
+  claim @after.seats.has(@call.reserve) and not @before.has(@call.reserve.id)
   claim every paddler in @before.seats {
     paddler.id == @call.holder.id or @after.seats.has(paddler)
   }
 
-  // Only the holder's seat and the one that the challenger takes change hands.
+  // Only the holder's seat and the one that the reserve takes change hands.
   claim every at, paddler in @before.seats {
     paddler.id == @call.holder.id
-      or @after.seats[at] == @call.challenger
+      or @after.seats[at] == @call.reserve
       or @after.seats[at] == paddler
   }
 
@@ -61,22 +61,22 @@ pub fn trials_for(
   }
 
   calls
-    .filter(call => present.has(call.holder) and present.has(call.challenger))
+    .filter(call => present.has(call.holder) and present.has(call.reserve))
     .filter_map(call => trial_of(call, try starting_crew(call, present, rows, habits), luck))
     .sorted_by(trial => -trial.worth().round_to(6))
 }
 
 fn trial_of(call: Call, before: Crew, luck: F64) -> Trial? {
-  after = try before.swapped(try before.seat_of(call.holder.id), call.challenger)
+  after = try before.swapped(try before.seat_of(call.holder.id), call.reserve)
 
   // The four legs make two comparisons, whose average has as much luck in it as one piece has.
   precision = 1.0 / call.advantage.deviation.powi(2) + 1.0 / luck.powi(2)
   Trial { call, before, after, deviation_after: (1.0 / precision).sqrt() }
 }
 
-// The strongest crew that has the holder, and has room for the challenger in the holder's place.
+// The strongest crew that has the holder, and has room for the reserve in the holder's place.
 fn starting_crew(call: Call, present: [Paddler], rows: Int, habits: Habits) -> Crew? {
-  claim if present.has(call.holder) and present.has(call.challenger) and result is some(crew) {
+  claim if present.has(call.holder) and present.has(call.reserve) and result is some(crew) {
     crew.is_drawn_from(present)
   }
 
@@ -88,9 +88,9 @@ fn starting_crew(call: Call, present: [Paddler], rows: Int, habits: Habits) -> C
     others = fill(present, fewer, shared: [call]) else continue
     if call.holder.sides != :either { return seat(others + [call.holder], habits) }
 
-    // The holder goes on the challenger's side, so that nobody has to cross over on the water.
-    crew = try seat(others + [call.challenger], habits)
-    return crew.swapped(try crew.seat_of(call.challenger.id), call.holder)
+    // The holder goes on the reserve's side, so that nobody has to cross over on the water.
+    crew = try seat(others + [call.reserve], habits)
+    return crew.swapped(try crew.seat_of(call.reserve.id), call.holder)
   }
 
   none
@@ -117,7 +117,7 @@ pub fn Trial.crosser(self) -> Paddler? {
   claim if result is some(paddler) { @before.seats.has(paddler) }
 
   paddler = @after.seats[try @before.seat_of(@call.holder.id)]
-  if paddler.id == @call.challenger.id { none } else { paddler }
+  if paddler.id == @call.reserve.id { none } else { paddler }
 }
 
 pub fn Trial.lineup(self, is_swapped: Bool) -> Lineup {

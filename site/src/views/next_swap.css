@@ -21,7 +21,7 @@
 .call[aria-pressed="true"] { background: color-mix(in srgb, var(--gold) 22%, var(--background)); color: inherit }
 .call small { color: var(--muted-foreground) }
 .proviso { grid-column: 1 / -1; color: var(--muted-foreground); font-size: 0.85rem; white-space: normal }
-.worth span { display: block; min-width: 0.4rem; height: 0.4rem; border-radius: 1rem; background: var(--challenger) }
+.worth span { display: block; min-width: 0.4rem; height: 0.4rem; border-radius: 1rem; background: var(--reserve) }
 
 @media (max-width: 34rem) {
   .call { grid-template-columns: minmax(0, 1fr) 5rem }

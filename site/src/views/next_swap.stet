@@ -50,9 +50,7 @@ pub view NextSwap() {
   </div>
 }
 
-fn rivals(trial: Trial) -> (PaddlerId, PaddlerId) {
-  (trial.call.holder.id, trial.call.challenger.id)
-}
+fn rivals(trial: Trial) -> (PaddlerId, PaddlerId) { (trial.call.holder.id, trial.call.reserve.id) }
 
 view WhatToPlan() {
   fn choose(trips: Trips?) { store.change(book => book.trips = trips) }

@@ -9,7 +9,7 @@ pub view TugOfWar(call: Call) {
 
   <div class="sides">
     <p><strong>{percent(1.0 - @chance)}</strong> " {call.holder.name}"</p>
-    <p>"{call.challenger.name} " <strong>{percent(@chance)}</strong></p>
+    <p>"{call.reserve.name} " <strong>{percent(@chance)}</strong></p>
   </div>
   <div class="tug" aria-hidden="true"><div style.width="{100.0 * (1.0 - @chance)}%"></div></div>
 }
@@ -17,7 +17,7 @@ pub view TugOfWar(call: Call) {
 // Odds are about two single paddlers, so wherever they're given, say when there's no evidence about
 // one of them alone.
 pub fn caveats_about(call: Call) -> List<Text> {
-  [call.holder, call.challenger].filter_map(rival => caveat_about(rival))
+  [call.holder, call.reserve].filter_map(rival => caveat_about(rival))
 }
 
 fn caveat_about(paddler: Paddler) -> Text? {

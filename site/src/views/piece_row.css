@@ -29,10 +29,10 @@ select { width: 5.4rem }
 .changeover { grid-column: 2 / -1 }
 .reason { margin-inline-end: 0.3rem }
 
-.shown .position { background: var(--challenger); color: var(--background) }
+.shown .position { background: var(--reserve); color: var(--background) }
 .crew { flex: 1 1 9rem; min-width: 0; justify-content: start }
 .crew span { overflow: hidden; text-overflow: ellipsis; white-space: nowrap }
-.shown .crew { border-color: var(--challenger); background: color-mix(in srgb, var(--challenger) 12%, var(--card)); color: inherit }
+.shown .crew { border-color: var(--reserve); background: color-mix(in srgb, var(--reserve) 12%, var(--card)); color: inherit }
 
 @media (max-width: 34rem) {
   .piece { grid-template-columns: 1.9rem 3rem minmax(0, 1fr) 2.6rem 2.6rem; gap: 0.35rem }

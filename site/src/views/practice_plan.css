@@ -22,7 +22,7 @@ h3 { margin: 0; font-size: 1.05rem }
   background: color-mix(in srgb, var(--tone) 10%, var(--card));
 }
 
-.reserve { --tone: var(--challenger); box-shadow: inset 0 0 0 2px var(--tone); font-weight: 600 }
+.reserve { --tone: var(--reserve); box-shadow: inset 0 0 0 2px var(--tone); font-weight: 600 }
 
 .segmented { width: 100% }
 .segmented button { min-width: 0; padding-inline: 0 }

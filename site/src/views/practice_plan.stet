@@ -57,7 +57,7 @@ view SwapCard(practice: Practice, swap: Swap) {
 
 fn how_they_share(practice: Practice, swap: Swap) -> Text {
   crosser = practice.crosser(swap) else return "They share {seat_name(swap.holder_seat)}."
-  "{swap.call.holder.name} has {seat_name(swap.holder_seat)}, and {swap.call.challenger.name} {seat_name(swap.reserve_seat)}. {crosser.name} crosses between those seats."
+  "{swap.call.holder.name} has {seat_name(swap.holder_seat)}, and {swap.call.reserve.name} {seat_name(swap.reserve_seat)}. {crosser.name} crosses between those seats."
 }
 
 view Chart(practice: Practice) {
@@ -75,8 +75,8 @@ view Chart(practice: Practice) {
         <b>"{line.trip}"</b>
       } else {
         call = practice.swaps.get(field.to_int() else return)?.call else return
-        if practice.crew(line.trip).has(call.challenger.id) {
-          <span class="paddler reserve">{call.challenger.name}</span>
+        if practice.crew(line.trip).has(call.reserve.id) {
+          <span class="paddler reserve">{call.reserve.name}</span>
         } else {
           <span class="paddler">{call.holder.name}</span>
         }

@@ -29,7 +29,7 @@ pub view Safekeeping() {
         "Start again"
       </button>
     </div>
-    if store.has_set_aside and not store.is_unreadable {
+    if store.has_earlier_unreadable_book and not store.is_unreadable {
       <div class="alert row">
         "An earlier book in this browser couldn't be read, and was set aside."
         <RescueButton/>

@@ -8,6 +8,6 @@ svg { width: 100% }
 text { fill: var(--muted-foreground); font-size: 12px }
 line { stroke: var(--border) }
 line.zero { stroke: var(--input) }
-polygon { fill: color-mix(in srgb, var(--challenger) 22%, transparent) }
-polyline { fill: none; stroke: var(--challenger); stroke-width: 2; stroke-linejoin: round }
-circle { fill: var(--challenger) }
+polygon { fill: color-mix(in srgb, var(--reserve) 22%, transparent) }
+polyline { fill: none; stroke: var(--reserve); stroke-width: 2; stroke-linejoin: round }
+circle { fill: var(--reserve) }

@@ -1,6 +1,6 @@
 h1 { font-size: clamp(1.9rem, 4.4vw, 2.9rem); line-height: 1.1 }
 h1 em { color: var(--primary-text); font-style: normal }
-h1 em:first-child { color: var(--challenger) }
+h1 em:first-child { color: var(--reserve) }
 .how { margin-top: 0.6rem; font-size: 1.05rem }
 
 .odds { --gap: 0.6rem }
@@ -25,7 +25,7 @@ h1 em:first-child { color: var(--challenger) }
   background: color-mix(in srgb, var(--tone) 10%, var(--card));
 }
 
-.legs .swapped { --tone: var(--challenger) }
+.legs .swapped { --tone: var(--reserve) }
 .legs small { display: flex; align-items: center; gap: 0.25rem; color: var(--muted-foreground) }
 
 .follow-up { display: flex; flex-wrap: wrap; align-items: center; justify-content: space-between; gap: 0.5rem 1rem }

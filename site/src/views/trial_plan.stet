@@ -19,7 +19,7 @@ pub view TrialPlan(trial: Trial, is_best: Bool) {
       </p>
       <h1 id="suggestion" tabindex="-1">
         "Try "
-        <em>{trial.call.challenger.name}</em>
+        <em>{trial.call.reserve.name}</em>
         " in place of "
         <em>{trial.call.holder.name}</em>
       </h1>
@@ -33,8 +33,8 @@ pub view TrialPlan(trial: Trial, is_best: Bool) {
 fn how_to_swap(trial: Trial) -> Text {
   seat = trial.before.seat_of(trial.call.holder.id) else panic("the holder isn't aboard")
   crosser = trial.crosser() else return "They share {seat_name(seat)}, and everyone else stays put."
-  new_seat = trial.after.seat_of(trial.call.challenger.id) else panic("the challenger isn't aboard")
-  "{crosser.name} crosses to {seat_name(seat)}, and {trial.call.challenger.name} takes {seat_name(new_seat)}."
+  new_seat = trial.after.seat_of(trial.call.reserve.id) else panic("the reserve isn't aboard")
+  "{crosser.name} crosses to {seat_name(seat)}, and {trial.call.reserve.name} takes {seat_name(new_seat)}."
 }
 
 view Legs(trial: Trial) {
@@ -48,7 +48,7 @@ view Legs(trial: Trial) {
             "{leg.direction.label} "
           </small>
           <strong>
-            if leg.is_swapped { {trial.call.challenger.name} } else { {trial.call.holder.name} }
+            if leg.is_swapped { {trial.call.reserve.name} } else { {trial.call.holder.name} }
           </strong>
         </li>
       }
@@ -86,7 +86,7 @@ pub view TrialBoat(trial: Trial) {
         "With {trial.call.holder.name}"
       </button>
       <button aria-pressed={@is_swapped} on.click={@is_swapped = true}>
-        "With {trial.call.challenger.name}"
+        "With {trial.call.reserve.name}"
       </button>
     </div>
     <CrewBoat
