@@ -5,10 +5,10 @@ import ./crew { Crew }
 import ./estimate { Estimate }
 import ./groups { Group, groups_of }
 import ./paddler { PaddlerId, Side }
-import ./seating { habits_of }
-import ./selection { Call, all_calls, best_crew, ranked }
+import ./selection { Call, all_calls, best_crew }
 import ./session { Session }
 import ./trial { Trial, trials_for }
+import ./turnout { Turnout }
 
 const max_trials = 5
 const max_trials_each = 2
@@ -81,16 +81,10 @@ pub fn Outlook.new(book: Book) -> Outlook {
 
   estimate = estimate_from(book, book.sessions)
   groups = groups_of(book.paddlers.map(paddler => paddler.id), book.sessions)
-  ranking = ranked(book.squad(), estimate)
-  habits = habits_of(book.sessions_by_date())
+  Turnout { ranking, present, habits } = Turnout(book, estimate)
   crew = best_crew(ranking, book.race_rows, habits) else return Outlook { estimate, groups }
   rivalries = all_calls(crew, ranking, estimate)
   calls = rivalries.filter(call => call.is_close())
-  present = ranking.filter(paddler => not paddler.is_away)
-  prove every paddler in present {
-    book.paddlers.has(paddler) and not paddler.is_away and not paddler.has_left
-  }
-
   trials = trials_for(calls, present, book.race_rows, habits, estimate.luck)
   Outlook {
     estimate,

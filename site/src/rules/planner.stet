@@ -6,10 +6,11 @@ import ./lineup { all_seats, row_of, side_of }
 import ./outlook { Outlook, can_turn_out, seats_the_strokes_who_come }
 import ./paddler { Paddler }
 import ./practice { Practice, Swap }
-import ./seating { fill, habits_of, seat_for_swaps }
-import ./selection { Call, ranked }
+import ./seating { fill, seat_for_swaps }
+import ./selection { Call }
 import ./trial { Trial }
 import ./trips { Trips }
+import ./turnout { Turnout }
 
 // The practice that begins with this trial's swap, in a boat of as many rows.
 pub fn practice_for(first: Trial, trips: Trips, book: Book, outlook: Outlook) -> Practice? {
@@ -29,19 +30,10 @@ pub fn practice_for(first: Trial, trips: Trips, book: Book, outlook: Outlook) ->
     }
   }
 
-  present = ranked(book.squad(), outlook.estimate).filter(paddler => not paddler.is_away)
-  prove every paddler in present {
-    book.paddlers.has(paddler) and not paddler.is_away and not paddler.has_left
-  }
-
+  Turnout { present, habits, .. } = Turnout(book, outlook.estimate)
   rows = first.before.seats.size / 2
   calls = choose_calls([first.call] + outlook.calls_by_worth, trips, present, rows)
-  habits = habits_of(book.sessions_by_date())
   start = try seat_for_swaps(try fill(present, rows, shared: calls), calls, habits)
-  prove every paddler in book.paddlers {
-    paddler.is_away or not paddler.is_stroke() or present.has(paddler)
-  }
-
   prove every paddler in present { not paddler.is_stroke() or start.seats.has(paddler) }
 
   Practice.of(trips, start, try swaps_in(start, calls))
