@@ -2,11 +2,12 @@
 // the last word.
 import ./book { Book }
 import ./crew { Crew }
+import ./filling { fill }
 import ./lineup { all_seats, row_of, side_of }
 import ./outlook { Outlook, can_turn_out, seats_the_strokes_who_come }
 import ./paddler { Paddler }
 import ./practice { Practice, Swap }
-import ./seating { fill, seat_for_swaps }
+import ./seating { seat_for_swaps }
 import ./selection { Call }
 import ./trial { Trial }
 import ./trips { Trips }

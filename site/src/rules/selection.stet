@@ -2,9 +2,11 @@
 import ./belief { Belief }
 import ./crew { Crew }
 import ./estimate { Estimate }
+import ./filling { fill }
+import ./habits { Habits }
 import ./lineup { side_of }
 import ./paddler { Paddler, PaddlerId }
-import ./seating { Habits, fill, seat }
+import ./seating { seat }
 
 // A reserve who might deserve a place more than the paddler who holds it.
 pub data Call {

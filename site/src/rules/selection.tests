@@ -1,8 +1,8 @@
 import ./book { Book }
 import ./comparison { all_comparisons }
 import ./fixtures { id, letters, log, piece, squad_of }
+import ./habits { habits_of }
 import ./paddler { Sides }
-import ./seating { habits_of }
 
 // The squad is ranked in alphabetical order.
 fn crew_of(sides: Str, rows: Int) -> Text? {

@@ -1,9 +1,11 @@
 // Works out which swap to try at the next practice.
 import ./belief { Belief }
 import ./crew { Crew }
+import ./filling { fill }
+import ./habits { Habits }
 import ./lineup { Lineup }
 import ./paddler { Paddler }
-import ./seating { Habits, fill, seat }
+import ./seating { seat }
 import ./selection { Call }
 import ./session { Direction, Piece, PlannedPiece, Session }
 

@@ -1,8 +1,8 @@
 // What every crew is chosen from, whether it's for the race, a trial or a whole practice.
 import ./book { Book }
 import ./estimate { Estimate }
+import ./habits { Habits, habits_of }
 import ./paddler { Paddler }
-import ./seating { Habits, habits_of }
 import ./selection { ranked }
 
 pub data Turnout {
