@@ -7,7 +7,7 @@ import ./lineup { all_seats, row_of, side_of }
 import ./outlook { Outlook, can_turn_out, seats_the_strokes_who_come }
 import ./paddler { Paddler }
 import ./practice { Practice, Swap }
-import ./seating { seat_for_swaps }
+import ./seating { seat_for_practice }
 import ./selection { Call }
 import ./trial { Trial }
 import ./trips { Trips }
@@ -34,7 +34,7 @@ pub fn practice_for(first: Trial, trips: Trips, book: Book, outlook: Outlook) ->
   Turnout { present, habits, .. } = Turnout(book, outlook.estimate)
   rows = first.before.seats.size / 2
   calls = choose_calls([first.call] + outlook.calls_by_worth, trips, present, rows)
-  start = try seat_for_swaps(try fill(present, rows, shared: calls), calls, habits)
+  start = try seat_for_practice(try fill(present, rows, shared: calls), calls, habits)
   prove every paddler in present { not paddler.is_stroke() or start.seats.has(paddler) }
 
   Practice.of(trips, start, try swaps_in(start, calls))

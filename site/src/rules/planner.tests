@@ -68,6 +68,14 @@ test "everyone starts where they usually sit, and the nearest who can cross does
   expect letters(practice.crew(2).lineup().aboard()) == "CDEFBG"
 }
 
+test "a holder who can take either side has the reserve's usual row in a trial, but not in trips" {
+  var book = squad_of("ERLRL", rows: 2)
+  log(edit book, [piece("CBAD", "2:00"), piece("EB", "2:00")])
+  trial = Outlook(book).trials[0]
+  expect trial.call.label() == "E for A" and letters(trial.before.lineup().aboard()) == "ABCD"
+  expect letters(practice_of(book, :four).start.lineup().aboard()) == "CBAD"
+}
+
 test "a crosser's usual seat is the one that they began their trips in, or else the last that they had" {
   for (crews, start) in [(["CDAB", "CDAB", "CBAD", "CBAD"], "CDAB"), (["CDAB", "CBAD"], "CBAD")] {
     var book = squad_of("LELEL", rows: 2)

@@ -8,9 +8,21 @@ import ./selection { Call }
 // Those who can paddle on either side, and are wanted on just one.
 type KeptTo = Map<PaddlerId, Sides>
 
-// Seats the holders with the `others` that `fill` took for them. Each reserve's side gets their
-// holder, or else someone who can cross.
-pub fn seat_for_swaps(others: [Paddler], shared: [Call], habits: Habits) -> Crew? {
+// A holder who can paddle on either side goes on their reserve's side, so that nobody has to cross
+// over. The next two functions do that in two ways, which give different seats. Neither can stand
+// in for the other: a plan in the log is known by its seats, and would no longer be offered.
+
+// Seats a holder with the `others` that `fill` took for them. One who can paddle on either side
+// takes the seat that the reserve would get, so the pair go by the reserve's usual seat.
+pub fn seat_for_trial(others: [Paddler], call: Call, habits: Habits) -> Crew? {
+  if call.holder.sides != :either { return seat(others + [call.holder], habits) }
+  with_reserve = try seat(others + [call.reserve], habits)
+  with_reserve.swapped(try with_reserve.seat_of(call.reserve.id), call.holder)
+}
+
+// Seats all the holders at once, with the `others` that `fill` took for them. Each reserve's side
+// gets their holder, or else someone who can cross, and each pair go by the holder's usual seat.
+pub fn seat_for_practice(others: [Paddler], shared: [Call], habits: Habits) -> Crew? {
   claim if result is some(crew) {
     every paddler in crew.seats {
       others.has(paddler) or shared.any(call => call.holder == paddler)

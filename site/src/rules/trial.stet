@@ -5,7 +5,7 @@ import ./filling { fill }
 import ./habits { Habits }
 import ./lineup { Lineup }
 import ./paddler { Paddler }
-import ./seating { seat }
+import ./seating { seat_for_trial }
 import ./selection { Call }
 import ./session { Direction, Piece, PlannedPiece, Session }
 
@@ -88,11 +88,7 @@ fn starting_crew(call: Call, present: [Paddler], rows: Int, habits: Habits) -> C
 
   for fewer in reverse 1..=rows {
     others = fill(present, fewer, shared: [call]) else continue
-    if call.holder.sides != :either { return seat(others + [call.holder], habits) }
-
-    // The holder goes on the reserve's side, so that nobody has to cross over on the water.
-    crew = try seat(others + [call.reserve], habits)
-    return crew.swapped(try crew.seat_of(call.reserve.id), call.holder)
+    return seat_for_trial(others, call, habits)
   }
 
   none
