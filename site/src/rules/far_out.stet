@@ -3,7 +3,8 @@
 // own session alone.
 import ./session { Piece, Session, are_alike }
 
-// No change of crew makes a time longer by more than this.
+// Two times agree if the longer is at most this much more than the shorter, so 2:00 agrees with up
+// to 2:07.2. This decides what counts. `max_quiet_gain` in verdict.stet only decides on a warning.
 pub const agreeing_percent = 6
 
 fn times_agree(a: Piece, b: Piece) -> Bool {

@@ -5,8 +5,13 @@ import ./groups { was_swapped }
 import ./paddler { PaddlerId }
 import ./session { Exclusion, Session }
 
-// No change of crew explains a gap of more than this share of the time.
-const suspicious_share = 0.06
+// A comparison that gains or loses more seconds than this in a race gets a warning, and still
+// counts. It's not far_out.stet's `agreeing_percent`. A gain goes by the logarithm of the times'
+// ratio, so this is a gap of about 6.2%: beside 2:00, the warning begins at 2:07.43.
+//
+// Times that far apart disagree, so they're only compared if each has been confirmed, or agrees
+// with at least half of the other like pieces. Those are the cases that this is left to catch.
+const max_quiet_gain = 0.06 * race_seconds
 
 pub type Verdict =
   | excluded(Exclusion)
@@ -35,9 +40,7 @@ pub fn verdict_on(session: Session, position: Int) -> Verdict {
   :baseline_for(comparisons.first_where(it => it.first == position)?.second else return :alone)
 }
 
-pub fn looks_mistyped(comparison: Comparison) -> Bool {
-  comparison.gain().abs() > suspicious_share * race_seconds
-}
+pub fn looks_mistyped(comparison: Comparison) -> Bool { comparison.gain().abs() > max_quiet_gain }
 
 // Everyone whom a comparison in this session moved in or out.
 pub fn tested_in(session: Session) -> List<PaddlerId> {
