@@ -21,11 +21,13 @@ pub fn habits_of(sessions: [Session]) -> Habits {
     // at its first time.
     goes_by_first_seat = is_in_trips(session)
     for at, piece in session.pieces {
+      // A trip comes back in the seats that it went out in.
+      if goes_by_first_seat and at % 2 == 1 { continue }
       priority = earlier_pieces + if goes_by_first_seat { session.pieces.size - at } else { at + 1 }
       for seat in all_seats {
         paddler = piece.lineup.seats[seat] else continue
-        edit habit = habits.get_or_insert(paddler, Habit { seat, priority })
-        if priority > habit.priority { habit = Habit { seat, priority } }
+        if goes_by_first_seat and (habits.get(paddler)?.priority else 0) > priority { continue }
+        habits[paddler] = Habit { seat, priority }
       }
     }
 
