@@ -176,7 +176,15 @@ fn rows_shown(tab: BrowserTab) -> List<Text> {
 // README.md walks through this.
 test "the sample's trial gives Ivy the place that Ho Yin had, and leads to another swap" {
   set_time_limit(120s)
-  tab = log_sample_trial(["2:00", "2:10.5", "1:59", "2:11.5"])
+  tab = open_tab("/?screen=effects")
+  expect has_safe_places(tab, 8)
+  tab.click("Next swap")
+  expect tab.texts(css("h1")) == ["Try Ivy in place of Ho Yin"]
+  expect tab.texts(css(".odds .sides p")) == ["53% Ho Yin", "Ivy 47%"]
+  expect tab.texts(css(".legs li")) == ["Out Ho Yin", "Back Ivy", "Out Ivy", "Back Ho Yin"]
+
+  tab.click("Log this trial")
+  enter_times(tab, ["2:00", "2:10.5", "1:59", "2:11.5"])
   expect tab.texts(css(".verdict"))[2..]
     == ["1.0 s faster than piece 1", "1.0 s slower than piece 2"]
   expect tab.texts(css(".lesson strong, .lesson .number"))
