@@ -19,7 +19,8 @@ live slot =
   storage.slot(slot_key, sample_book(), area: :unsent, on.outside_change: forget_history())
 
 // A slot moves text that it couldn't read to this key, when something is saved in its place.
-live earlier_unreadable_book = storage.slot("{slot_key}.unread", "", from_text: as_text, area: :unsent)
+live earlier_unreadable_book =
+  storage.slot("{slot_key}.unread", "", from_text: as_text, area: :unsent)
 
 pub live book = @slot.value
 pub live outlook = Outlook(@book)
@@ -60,7 +61,11 @@ pub fn starting_lineup() -> Lineup {
 }
 
 pub fn unreadable_text() -> Text {
-  if @is_unreadable { Storage.get(:unsent, slot_key) else "" } else { @earlier_unreadable_book.value }
+  if @is_unreadable {
+    Storage.get(:unsent, slot_key) else ""
+  } else {
+    @earlier_unreadable_book.value
+  }
 }
 
 fn as_text(saved: Str) -> Text? { saved }
