@@ -31,7 +31,9 @@ fn Plan.plan_in(self, edit session: Session, meters: Meters) {
 
   claim identical(session, Session { ..old session, pieces: session.pieces })
 
-  for piece in @planned_pieces() { session.add_piece(piece.direction, meters, piece.lineup) }
+  planned = @planned_pieces()
+  for piece in planned { session.add_piece(piece.direction, meters, piece.lineup) }
+  prove session.has_just(planned)
 }
 
 fn Plan.note(self) -> Text {
